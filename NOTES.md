@@ -1,0 +1,19 @@
+# Notes
+
+## Open questions about the spec
+- **Does rock count as touching?** Taken literally: yes. Only the mesh says which cells touch, so a
+  partition gets a copy of an outside cell even if that cell touches nothing of its own but rock, and
+  a copy of rock is an empty record. So no change of fluids can alter who copies whom. A caller who
+  wants no copies across rock can leave those connections out of the mesh.
+- **Is there one vector in all, or one for each partition?** Taken as one in all, in which each
+  partition has one unbroken section. A layout always describes the whole model.
+- **Which unknowns go with which fluids?** The spec doesn't say, so the caller does, in a schema.
+
+## Rules that must always hold
+1. Every unknown that a cell needs has exactly one owner, and rock has no unknowns.
+2. The vector has no gaps, and no two values share a place in it.
+3. A partition's interior cells come first, then its boundary cells, and then its copies.
+4. A partition has copies of exactly those outside cells that touch its own.
+5. After a remap, every value that survives has the same bits, and every new one is my default.
+6. After an exchange, every copy equals its owner's record, and no owned value has changed.
+7. A call that's refused changes nothing.
