@@ -4,7 +4,11 @@
 pub module
 
 import ./core/fluids
+import ./core/mesh
+import ./core/problem
 import ./core/schema
 
 pub type Fluids = fluids.Fluids
+pub type Mesh = mesh.Mesh
+pub type Problem = problem.Problem
 pub type Schema = schema.Schema
