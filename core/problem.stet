@@ -1,11 +1,18 @@
 // Why a call was refused. A refused call changes nothing.
-pub type Problem = too_many_cells | no_such_cell(Int)
+pub type Problem =
+  | too_many_cells
+  | no_such_cell(Int)
+  | no_such_owner(Int)  // This holds the cell.
+  // A wrong size holds the size that was given, and then the size that was needed.
+  | wrong_owner_count(Size, Size)
 
 pub Problem is Shown {
   fn text(self) -> Text {
     match self {
       :too_many_cells => "a model needs fewer than 2^32 cells, counting their copies"
       :no_such_cell(cell) => "the mesh has no cell {cell}"
+      :no_such_owner(cell) => "cell {cell} is owned by a partition that doesn't exist"
+      :wrong_owner_count(given, needed) => "there are {given} owners for {needed} cells"
     }
   }
 }

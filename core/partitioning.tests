@@ -1,0 +1,32 @@
+test "each partition has its interior, then its boundary, and then its copies" {
+  partitioning = Partitioning.new(Mesh.box(6, 1, 1), [1, 1, 1, 0, 0, 0], 2)
+  expect partitioning.cells == [4, 5, 3, 2, 0, 1, 2, 3]
+  expect partitioning.home_slots == [4, 5, 6, 2, 0, 1]
+  expect partitioning.sections[1] == Section {
+    interior: Span { start: 4, end: 6 },
+    boundary: Span { start: 6, end: 7 },
+    copies: Span { start: 7, end: 8 },
+  }
+
+  expect partitioning.slot_in(0, 3) == 2 and partitioning.slot_in(1, 3) == 7
+  expect partitioning.slot_in(1, 4) is none
+}
+
+test "repeated connections make one copy, and a cell that touches itself makes none" {
+  var mesh = Mesh.new(3)
+  for (a, b) in [(0, 1), (1, 0), (0, 1), (2, 2)] { mesh.connect(a, b) }
+  expect Partitioning.new(mesh, [0, 1, 1], 2).cells == [0, 1, 2, 1, 0]
+}
+
+test "a partition may own nothing" {
+  partitioning = Partitioning.new(Mesh.box(2, 1, 1), [1, 3], 5)
+  expect partitioning.sections.map(section => section.whole().size()) == [0, 2, 0, 2, 0]
+  expect List.filled_by(4, slot => partitioning.partition_at(slot)) == [1, 1, 3, 3]
+}
+
+test "every cell needs one owner that exists" {
+  mesh = Mesh.box(3, 1, 1)
+  expect Partitioning.new(mesh, [0, 0], 1) fails :wrong_owner_count(2, 3)
+  expect Partitioning.new(mesh, [0, 0, 0, 0], 1) fails :wrong_owner_count(4, 3)
+  expect Partitioning.new(mesh, [0, 2, 1], 2) fails :no_such_owner(1)
+}
