@@ -4,11 +4,21 @@
 pub module
 
 import ./core/fluids
+import ./core/layout
 import ./core/mesh
 import ./core/problem
+import ./core/ranges
 import ./core/schema
 
+// What the caller says about the model.
 pub type Fluids = fluids.Fluids
 pub type Mesh = mesh.Mesh
-pub type Problem = problem.Problem
 pub type Schema = schema.Schema
+
+// Where the values are.
+pub type Layout = layout.Layout
+pub type Entry = layout.Entry
+pub type Section = ranges.Section
+pub type Span = ranges.Span
+
+pub type Problem = problem.Problem

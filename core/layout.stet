@@ -1,0 +1,121 @@
+import ./fluids { Fluids }
+import ./mesh { Mesh }
+import ./partitioning { Partitioning }
+import ./problem { Problem }
+import ./ranges { Section, Span }
+import ./schema { Schema }
+
+// Says where each value is in the vector, which the caller keeps. Asking about a cell, a partition
+// or an unknown that doesn't exist is the caller's mistake, and panics as a bad index does.
+pub type Layout {
+  pub readonly schema: Schema,
+  pub readonly fluids: List<Fluids>,  // What each cell holds.
+  partitioning: Frozen<Partitioning>,
+  offsets: List<Size>,  // Where each slot's record starts, and then where the last one ends.
+}
+
+// What one position in the vector holds. It's a copy unless the partition owns the cell.
+pub data Entry { partition: Int, cell: Int, unknown: Int }
+
+// `owners` and `fluids` have an item for each of the mesh's cells. Partitions are numbered from 0.
+pub fn Layout.new(
+  mesh: Mesh,
+  owners: [u32],
+  partition_count: u32,
+  take schema: Schema,
+  fluids: [Fluids],
+) -> Layout fails Problem {
+  if fluids.size != mesh.cell_count { fail :wrong_fluids_count(fluids.size, mesh.cell_count) }
+
+  partitioning = Partitioning.new(mesh, owners, partition_count)
+  var offsets = List<Size>.filled(partitioning.cells.size + 1, 0)
+  for slot, cell in partitioning.cells {
+    offsets[slot + 1] = offsets[slot] + schema.width(fluids[cell])
+  }
+
+  Layout { schema, fluids, partitioning: Frozen.of(partitioning), offsets }
+}
+
+// The number of values in the vector, counting copies.
+pub fn Layout.size(self) -> Size { @offsets[@partitioning.cells.size] }
+
+pub fn Layout.cell_count(self) -> Size { @fluids.size }
+
+pub fn Layout.partition_count(self) -> Size { @partitioning.sections.size }
+
+pub fn Layout.owner(self, cell: Int) -> Int {
+  require 0 <= cell < @cell_count()
+
+  @partitioning.partition_at(@partitioning.home_slots[cell])
+}
+
+// Where a cell's owner keeps its values. For rock, that's an empty span.
+pub fn Layout.record(self, cell: Int) -> Span {
+  require 0 <= cell < @cell_count()
+
+  @record_at(@partitioning.home_slots[cell])
+}
+
+// Where a partition keeps a cell's values, or none if it neither owns nor copies that cell.
+pub fn Layout.record_in(self, partition: Int, cell: Int) -> Span? {
+  require 0 <= partition < @partition_count(), 0 <= cell < @cell_count()
+
+  @record_at(try @partitioning.slot_in(partition, cell))
+}
+
+// Where a cell's owner keeps one of its unknowns, or none if the cell doesn't need that one now.
+pub fn Layout.offset(self, cell: Int, unknown: Int) -> Int? {
+  @record(cell).start + try @schema.position(@fluids[cell], unknown)
+}
+
+// Like `offset`, but within one partition's section, so it finds that partition's copies too.
+pub fn Layout.offset_in(self, partition: Int, cell: Int, unknown: Int) -> Int? {
+  record = @record_in(partition, cell)
+  position = try @schema.position(@fluids[cell], unknown)
+  (try record).start + position
+}
+
+// The reverse of `offset_in`, as for naming the cell that has the worst residual.
+pub fn Layout.entry_at(self, offset: Int) -> Entry {
+  require 0 <= offset < @size()
+
+  slot = @offsets.partition_point(start => start <= offset) - 1
+  cell = @partitioning.cells[slot]
+  unknown = @schema.unknowns(@fluids[cell])[offset - @offsets[slot]]
+  Entry { partition: @partitioning.partition_at(slot), cell, unknown }
+}
+
+// Where a partition's values are in the vector.
+pub fn Layout.section(self, partition: Int) -> Section {
+  slots = @slots_of(partition)
+  Section {
+    interior: @values_in(slots.interior),
+    boundary: @values_in(slots.boundary),
+    copies: @values_in(slots.copies),
+  }
+}
+
+// These three list the cells of a section's spans, rock included, in the order of their records.
+pub fn Layout.interior_cells(self, partition: Int) -> [u32] {
+  @cells_in(@slots_of(partition).interior)
+}
+
+pub fn Layout.boundary_cells(self, partition: Int) -> [u32] {
+  @cells_in(@slots_of(partition).boundary)
+}
+
+pub fn Layout.copied_cells(self, partition: Int) -> [u32] { @cells_in(@slots_of(partition).copies) }
+
+fn Layout.slots_of(self, partition: Int) -> Section {
+  require 0 <= partition < @partition_count()
+
+  @partitioning.sections[partition]
+}
+
+fn Layout.cells_in(self, slots: Span) -> [u32] { @partitioning.cells[slots.start..slots.end] }
+
+fn Layout.values_in(self, slots: Span) -> Span {
+  Span { start: @offsets[slots.start], end: @offsets[slots.end] }
+}
+
+fn Layout.record_at(self, slot: Size) -> Span { @values_in(Span { start: slot, end: slot + 1 }) }

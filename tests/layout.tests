@@ -1,0 +1,103 @@
+import cellpack { Entry, Fluids, Layout, Mesh, Span }
+import random
+import ../black_oil
+import ./model { positions, random_world }
+
+test "records take only the room that their fluids need" {
+  fluids: List<Fluids> = [:water, :rock, :oil_water, :oil_gas, :water]
+  layout = Layout.new(Mesh.box(5, 1, 1), [0, 0, 0, 1, 1], 2, black_oil.schema(), fluids)
+  expect layout.size() == 12
+  expect layout.record(1) == Span { start: 1, end: 1 }
+  expect layout.record(2) == Span { start: 1, end: 4 }
+  expect layout.record_in(0, 3) == Span { start: 4, end: 6 } and layout.record_in(0, 4) is none
+  expect layout.offset(2, black_oil.dissolved_gas) == 3
+  expect layout.offset_in(1, 2, black_oil.dissolved_gas) == 11
+  expect layout.offset(2, black_oil.gas_saturation) is none
+  expect layout.offset(1, black_oil.pressure) is none
+}
+
+test "a model with no cells, or only rock, has an empty vector" {
+  expect Layout.new(Mesh.new(0), [], 0, black_oil.schema(), []).size() == 0
+  expect Layout.new(Mesh.box(2, 1, 1), [0, 1], 2, black_oil.schema(), [:rock, :rock]).size() == 0
+}
+
+test "every cell needs its fluids" {
+  expect Layout.new(Mesh.new(2), [0, 0], 1, black_oil.schema(), [:oil]) fails :wrong_fluids_count(
+    1,
+    2,
+  )
+}
+
+test "the sections fill the vector with the model's cells, in its order" (seed: u32) {
+  var rng = random.new(seed)
+  world = random_world(edit rng)
+  layout = world.layout()
+  var start = 0
+  for partition in 0..world.partition_count {
+    cells = world.cells(partition)
+    expect layout.interior_cells(partition) == cells.interior
+    expect layout.boundary_cells(partition) == cells.boundary
+    expect layout.copied_cells(partition) == cells.copies
+
+    section = layout.section(partition)
+    spans = [section.interior, section.boundary, section.copies]
+    for at, group in [cells.interior, cells.boundary, cells.copies] {
+      end = start + world.entries_of(partition, group).size
+      expect spans[at] == Span { start, end }
+      start = end
+    }
+  }
+
+  expect layout.size() == start
+}
+
+test "every lookup agrees with the model" (seed: u32) {
+  var rng = random.new(seed)
+  world = random_world(edit rng)
+  layout = world.layout()
+  entries = world.entries()
+  expect List.filled_by(layout.size(), at => layout.entry_at(at)) == entries
+
+  expected = positions(entries)
+  for cell, owner in world.owners {
+    expect layout.owner(cell) == owner
+    for unknown in 0..world.unknown_count {
+      expect layout.offset(cell, unknown) == expected.get(Entry { partition: owner, cell, unknown })
+      for partition in 0..world.partition_count {
+        expect layout.offset_in(partition, cell, unknown)
+          == expected.get(Entry { partition, cell, unknown })
+      }
+    }
+  }
+}
+
+test "a sum over what each partition owns counts every unknown once" (seed: u32) {
+  var rng = random.new(seed)
+  world = random_world(edit rng)
+  layout = world.layout()
+  var counts = Map<(Int, Int), Int>()
+  for partition in 0..world.partition_count {
+    owned = layout.section(partition).owned()
+    for at in owned.start..owned.end {
+      entry = layout.entry_at(at)
+      counts.increment((entry.cell, entry.unknown))
+    }
+  }
+
+  for cell, fluids in world.fluids {
+    for unknown in 0..world.unknown_count {
+      is_active = fluids != :rock and world.needs.has((fluids, unknown))
+      expect counts.get((cell, unknown)) == if is_active { 1 } else { none }
+    }
+  }
+}
+
+test "both ends of every connection can be read by the owner of either" (seed: u32) {
+  var rng = random.new(seed)
+  world = random_world(edit rng)
+  layout = world.layout()
+  for (a, b) in world.connections {
+    expect layout.record_in(world.owners[a], b)?.size() == layout.record(b).size()
+    expect layout.record_in(world.owners[b], a)?.size() == layout.record(a).size()
+  }
+}
