@@ -21,4 +21,8 @@ pub type Entry = layout.Entry
 pub type Section = ranges.Section
 pub type Span = ranges.Span
 
+// How they move.
+pub type Exchange = ranges.Exchange
+pub type Run = ranges.Run
+
 pub type Problem = problem.Problem

@@ -2,7 +2,7 @@ import ./fluids { Fluids }
 import ./mesh { Mesh }
 import ./partitioning { Partitioning }
 import ./problem { Problem }
-import ./ranges { Section, Span }
+import ./ranges { Exchange, Run, Section, Span, add_run }
 import ./schema { Schema }
 
 // Says where each value is in the vector, which the caller keeps. Asking about a cell, a partition
@@ -11,6 +11,7 @@ pub type Layout {
   pub readonly schema: Schema,
   pub readonly fluids: List<Fluids>,  // What each cell holds.
   partitioning: Frozen<Partitioning>,
+  routes: Frozen<List<Exchange>>,  // The exchanges, counted in slots.
   offsets: List<Size>,  // Where each slot's record starts, and then where the last one ends.
 }
 
@@ -33,7 +34,8 @@ pub fn Layout.new(
     offsets[slot + 1] = offsets[slot] + schema.width(fluids[cell])
   }
 
-  Layout { schema, fluids, partitioning: Frozen.of(partitioning), offsets }
+  routes = Frozen.of(partitioning.routes())
+  Layout { schema, fluids, partitioning: Frozen.of(partitioning), routes, offsets }
 }
 
 // The number of values in the vector, counting copies.
@@ -106,6 +108,30 @@ pub fn Layout.boundary_cells(self, partition: Int) -> [u32] {
 
 pub fn Layout.copied_cells(self, partition: Int) -> [u32] { @cells_in(@slots_of(partition).copies) }
 
+// The ranges that neighbors have to exchange, in order of receiver and then of sender. Two
+// partitions that touch always have an exchange each way, even if there's nothing in it just now.
+pub fn Layout.exchanges(self) -> List<Exchange> {
+  @routes.value.map(route => {
+    var runs = List<Run>()
+    for slots in route.runs { add_run(edit runs, @values_along(slots)) }
+    Exchange { sender: route.sender, receiver: route.receiver, runs, into: @values_in(route.into) }
+  })
+}
+
+// Carries out every exchange, for a caller that has the whole vector in one memory.
+pub fn Layout.refresh_copies<T: Plain>(self, edit values: [T]) fails Problem {
+  claim never allocates
+
+  if values.size != @size() { fail :wrong_vector_size(values.size, @size()) }
+
+  for route in @routes.value {
+    for slots in route.runs {
+      run = @values_along(slots)
+      values.copy_items(run.from, run.to, run.size)
+    }
+  }
+}
+
 fn Layout.slots_of(self, partition: Int) -> Section {
   require 0 <= partition < @partition_count()
 
@@ -116,6 +142,11 @@ fn Layout.cells_in(self, slots: Span) -> [u32] { @partitioning.cells[slots.start
 
 fn Layout.values_in(self, slots: Span) -> Span {
   Span { start: @offsets[slots.start], end: @offsets[slots.end] }
+}
+
+fn Layout.values_along(self, slots: Run) -> Run {
+  source = @values_in(Span { start: slots.from, end: slots.from + slots.size })
+  Run { from: source.start, to: @offsets[slots.to], size: source.size() }
 }
 
 fn Layout.record_at(self, slot: Size) -> Span { @values_in(Span { start: slot, end: slot + 1 }) }

@@ -3,7 +3,7 @@
 
 import ./mesh { Mesh }
 import ./problem { Problem }
-import ./ranges { Section, Span }
+import ./ranges { Exchange, Run, Section, Span, add_run }
 
 internal type Partitioning {
   internal readonly sections: List<Section>,  // Each partition's slots.
@@ -67,6 +67,30 @@ internal fn Partitioning.slot_in(self, partition: Int, cell: Int) -> u32? {
   home = @home_slots[cell]
   if @sections[partition].owned().has(home) { home } else { @copy_slots[partition].get(u32(cell)) }
 }
+
+// What each partition receives from each of its neighbors, counted in slots.
+internal fn Partitioning.routes(self) -> List<Exchange> {
+  var routes = List<Exchange>()
+  for receiver, section in @sections {
+    var slot = section.copies.start
+    while slot < section.copies.end {
+      start = slot
+      sender = @partition_at(@source_of(start))
+      var runs = List<Run>()
+      while slot < section.copies.end and @sections[sender].boundary.has(@source_of(slot)) {
+        add_run(edit runs, Run { from: @source_of(slot), to: slot, size: 1 })
+        slot += 1
+      }
+
+      routes.push(Exchange { sender, receiver, runs, into: Span { start, end: slot } })
+    }
+  }
+
+  routes
+}
+
+// The slot that a copy is made from.
+fn Partitioning.source_of(self, slot: Int) -> u32 { @home_slots[@cells[slot]] }
 
 // Each pair of a cell and another partition that touches it, sorted and without repeats.
 type Crossings { cells: List<u32>, receivers: List<u32> }

@@ -6,6 +6,7 @@ pub type Problem =
   // A wrong size holds the size that was given, and then the size that was needed.
   | wrong_owner_count(Size, Size)
   | wrong_fluids_count(Size, Size)
+  | wrong_vector_size(Size, Size)
 
 pub Problem is Shown {
   fn text(self) -> Text {
@@ -15,6 +16,7 @@ pub Problem is Shown {
       :no_such_owner(cell) => "cell {cell} is owned by a partition that doesn't exist"
       :wrong_owner_count(given, needed) => "there are {given} owners for {needed} cells"
       :wrong_fluids_count(given, needed) => "there are fluids for {given} cells, and not {needed}"
+      :wrong_vector_size(given, needed) => "the vector has {given} values, and not {needed}"
     }
   }
 }

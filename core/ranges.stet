@@ -13,3 +13,23 @@ pub data Section { interior: Span, boundary: Span, copies: Span }
 pub fn Section.owned(self) -> Span { Span { start: @interior.start, end: @boundary.end } }
 
 pub fn Section.whole(self) -> Span { Span { start: @interior.start, end: @copies.end } }
+
+// A range of `size` values that starts at `from`, and the matching range that starts at `to`.
+pub data Run { from: Size, to: Size, size: Size }
+
+// Keeps runs as long as they can be, by joining this one to the last if it carries on from there.
+internal fn add_run(edit runs: List<Run>, run: Run) {
+  if run.size == 0 { return }
+
+  if edit runs.last() is some(last)
+      and last.from + last.size == run.from
+      and last.to + last.size == run.to {
+    last.size += run.size
+  } else {
+    runs.push(run)
+  }
+}
+
+// All that one partition sends to one neighbor. Each run goes from the sender's boundary to the
+// receiver's copies. In order, they fill `into`, so a message can be received straight into it.
+pub data Exchange { sender: Int, receiver: Int, runs: List<Run>, into: Span }

@@ -1,7 +1,7 @@
 // A slow and plain version of the package, written from the spec's words. Only `layout` calls the
 // real one, and it's only there to set up what the model is compared with.
 
-import cellpack { Entry, Fluids, Layout, Mesh, Schema }
+import cellpack { Entry, Fluids, Layout, Mesh, Run, Schema }
 import random
 
 pub data World {
@@ -110,4 +110,19 @@ pub fn World.entries(self) -> List<Entry> {
 
 pub fn positions(entries: [Entry]) -> Map<Entry, Int> {
   Map.of_pairs(List.filled_by(entries.size, at => (entries[at], at)))
+}
+
+// Gathers pairs of positions into the longest runs that they make.
+pub fn runs_of(pairs: [(Int, Int)]) -> List<Run> {
+  all = Set.of(pairs)
+  var runs = List<Run>()
+  for (from, to) in pairs {
+    if all.has((from - 1, to - 1)) { continue }
+
+    var size = 1
+    while all.has((from + size, to + size)) { size += 1 }
+    runs.push(Run { from, to, size })
+  }
+
+  runs
 }
