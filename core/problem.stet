@@ -7,6 +7,7 @@ pub type Problem =
   | wrong_owner_count(Size, Size)
   | wrong_fluids_count(Size, Size)
   | wrong_vector_size(Size, Size)
+  | wrong_default_count(Size, Size)
 
 pub Problem is Shown {
   fn text(self) -> Text {
@@ -17,6 +18,7 @@ pub Problem is Shown {
       :wrong_owner_count(given, needed) => "there are {given} owners for {needed} cells"
       :wrong_fluids_count(given, needed) => "there are fluids for {given} cells, and not {needed}"
       :wrong_vector_size(given, needed) => "the vector has {given} values, and not {needed}"
+      :wrong_default_count(given, needed) => "there are {given} defaults for {needed} unknowns"
     }
   }
 }

@@ -1,0 +1,79 @@
+import ./problem { Problem }
+import ./ranges { Run, add_run }
+
+// A position in the new vector whose unknown has just appeared.
+pub data Fill { at: Size, cell: u32, unknown: u32 }
+
+// Turns a vector of `old_size` values into one of `new_size`. Each position in the new vector is in
+// exactly one run or one fill, and both lists are in rising order.
+pub type Remap {
+  pub readonly runs: List<Run> = [],
+  pub readonly fills: List<Fill> = [],
+  pub readonly old_size: Size = 0,
+  pub readonly new_size: Size = 0,
+  unknown_count: Size,
+}
+
+// A remap starts empty, and is written from left to right by `keep`, `discard` and `add`.
+internal fn Remap.new(unknown_count: Size) -> Remap { Remap { unknown_count } }
+
+internal fn Remap.keep(edit self, size: Size) {
+  add_run(edit @runs, Run { from: @old_size, to: @new_size, size })
+  @old_size += size
+  @new_size += size
+}
+
+internal fn Remap.discard(edit self, size: Size) { @old_size += size }
+
+internal fn Remap.add(edit self, cell: u32, unknown: u32) {
+  require unknown < @unknown_count
+
+  @fills.push(Fill { at: @new_size, cell, unknown })
+  @new_size += 1
+}
+
+// Remaps a vector in place, without touching the runs that stay where they are. `defaults` has a
+// value for each of the schema's unknowns.
+pub fn Remap.apply<T: Plain>(self, edit values: List<T>, defaults: [T]) fails Problem {
+  @check_sizes(values.size, defaults.size)
+
+  // A vector only grows if it has a fill, so there is a default to pad it with for the moment.
+  if @new_size > @old_size { values.grow_to(@new_size, defaults[0]) }
+
+  // Values keep their order, so a run that moves down can only land on earlier runs that move down,
+  // and one that moves up on later runs that move up. Those are always moved first.
+  for run in @runs {
+    if run.to < run.from { values.copy_items(run.from, run.to, run.size) }
+  }
+
+  for run in reverse @runs {
+    if run.to > run.from { values.copy_items(run.from, run.to, run.size) }
+  }
+
+  values.truncate(@new_size)
+  @write_defaults(edit values, defaults)
+}
+
+// Like `apply`, but writes to a second vector, of `new_size` values, and leaves the first alone.
+pub fn Remap.apply_into<T: Plain>(self, source: [T], edit target: [T], defaults: [T])
+    fails Problem {
+  claim never allocates
+
+  @check_sizes(source.size, defaults.size)
+  if target.size != @new_size { fail :wrong_vector_size(target.size, @new_size) }
+
+  for run in @runs {
+    target[run.to..run.to + run.size].copy_from(source[run.from..run.from + run.size])
+  }
+
+  @write_defaults(edit target, defaults)
+}
+
+fn Remap.check_sizes(self, value_count: Size, default_count: Size) fails Problem {
+  if value_count != @old_size { fail :wrong_vector_size(value_count, @old_size) }
+  if default_count != @unknown_count { fail :wrong_default_count(default_count, @unknown_count) }
+}
+
+fn Remap.write_defaults<T: Plain>(self, edit values: [T], defaults: [T]) {
+  for fill in @fills { values[fill.at] = defaults[fill.unknown] }
+}
