@@ -8,6 +8,7 @@ import ./core/layout
 import ./core/mesh
 import ./core/problem
 import ./core/ranges
+import ./core/remap
 import ./core/schema
 
 // What the caller says about the model.
@@ -22,6 +23,8 @@ pub type Section = ranges.Section
 pub type Span = ranges.Span
 
 // How they move.
+pub type Remap = remap.Remap
+pub type Fill = remap.Fill
 pub type Exchange = ranges.Exchange
 pub type Run = ranges.Run
 

@@ -3,6 +3,7 @@ import ./mesh { Mesh }
 import ./partitioning { Partitioning }
 import ./problem { Problem }
 import ./ranges { Exchange, Run, Section, Span, add_run }
+import ./remap { Remap }
 import ./schema { Schema }
 
 // Says where each value is in the vector, which the caller keeps. Asking about a cell, a partition
@@ -36,6 +37,40 @@ pub fn Layout.new(
 
   routes = Frozen.of(partitioning.routes())
   Layout { schema, fluids, partitioning: Frozen.of(partitioning), routes, offsets }
+}
+
+// Changes the layout to suit new fluids, and returns the remap that brings a vector along. The
+// remap covers copies too, so one that was up to date still is.
+pub fn Layout.update(edit self, fluids: [Fluids]) -> Remap fails Problem {
+  claim fails == (fluids.size != old @fluids.size)
+  claim if fails { identical(self, old self) }
+
+  if fluids.size != @fluids.size { fail :wrong_fluids_count(fluids.size, @fluids.size) }
+
+  var remap = Remap.new(@schema.unknown_count)
+  for slot, cell in @partitioning.cells {
+    remap_record(edit remap, @schema, cell, @fluids[cell], fluids[cell])
+    @offsets[slot + 1] = remap.new_size
+  }
+
+  @fluids.copy_from(fluids)
+  remap
+}
+
+// Adds one record to a remap, by merging the unknowns that it had with those that it needs.
+fn remap_record(edit remap: Remap, schema: Schema, cell: u32, before: Fluids, after: Fluids) {
+  var done = 0
+  for unknown in schema.unknowns(after) {
+    if schema.position(before, unknown) is some(position) {
+      remap.discard(position - done)
+      remap.keep(1)
+      done = position + 1
+    } else {
+      remap.add(cell, unknown)
+    }
+  }
+
+  remap.discard(schema.width(before) - done)
 }
 
 // The number of values in the vector, counting copies.

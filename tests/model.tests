@@ -49,6 +49,14 @@ pub fn random_world(edit rng: random.Rng) -> World {
   World { partition_count, owners, connections, unknown_count, needs, fluids }
 }
 
+// Changes the fluids in no cells, a few cells or nearly all of them.
+pub fn World.stir(edit self, edit rng: random.Rng) {
+  percent = [0, 1, 10, 100][rng.below(4)]
+  for edit fluids in @fluids {
+    if rng.below(100) < percent { fluids = Fluids.all[rng.below(8)] }
+  }
+}
+
 pub fn World.layout(self) -> Layout {
   var mesh = Mesh.new(@owners.size)
   for (a, b) in @connections { mesh.connect(a, b) }
