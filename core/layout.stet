@@ -1,3 +1,5 @@
+import bitset { BitSet }
+import masks
 import ./fluids { Fluids }
 import ./mesh { Mesh }
 import ./partitioning { Partitioning }
@@ -47,14 +49,51 @@ pub fn Layout.update(edit self, fluids: [Fluids]) -> Remap fails Problem {
 
   if fluids.size != @fluids.size { fail :wrong_fluids_count(fluids.size, @fluids.size) }
 
-  var remap = Remap.new(@schema.unknown_count)
-  for slot, cell in @partitioning.cells {
+  var remap = Remap.new(@schema.unknown_count), done = 0
+  for slot in @changed_slots(fluids).iter() {
+    remap.keep(@offsets[slot] - remap.old_size)
+    shift(edit @offsets[done..slot + 1], remap.new_size - remap.old_size)
+    cell = @partitioning.cells[slot]
     remap_record(edit remap, @schema, cell, @fluids[cell], fluids[cell])
-    @offsets[slot + 1] = remap.new_size
+    done = slot + 1
   }
 
+  remap.keep(@size() - remap.old_size)
+  shift(edit @offsets[done..], remap.new_size - remap.old_size)
   @fluids.copy_from(fluids)
   remap
+}
+
+simd fn shift(edit offsets: [Size], distance: Int) {
+  for edit offset in offsets { offset += distance }
+}
+
+// The slots of the cells whose fluids differ from these, and of their copies.
+simd fn Layout.changed_slots(self, fluids: [Fluids]) -> BitSet {
+  require fluids.size == @fluids.size
+
+  var slots = BitSet.new(), start: Size = 0
+  while start + 64 <= fluids.size {
+    var changed = masks.bitmask_x64(lane => fluids[start + lane] != @fluids[start + lane])
+    while changed != 0 {
+      slots.add(@partitioning.home_slots[start + masks.first_set_bit(changed)])
+      changed = masks.clear_first_set_bit(changed)
+    }
+
+    start += 64
+  }
+
+  for cell in start..fluids.size {
+    if fluids[cell] != @fluids[cell] { slots.add(@partitioning.home_slots[cell]) }
+  }
+
+  for section in @partitioning.sections {
+    for at, cell in @cells_in(section.copies) {
+      if fluids[cell] != @fluids[cell] { slots.add(section.copies.start + at) }
+    }
+  }
+
+  slots
 }
 
 // Adds one record to a remap, by merging the unknowns that it had with those that it needs.
