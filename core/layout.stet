@@ -2,6 +2,7 @@ import bitset { BitSet }
 import masks
 import ./fluids { Fluids }
 import ./mesh { Mesh }
+import ./offsets { Offsets }
 import ./partitioning { Partitioning }
 import ./problem { Problem }
 import ./ranges { Exchange, Run, Section, Span, add_run }
@@ -15,7 +16,7 @@ pub type Layout {
   pub readonly fluids: List<Fluids>,  // What each cell holds.
   partitioning: Frozen<Partitioning>,
   routes: Frozen<List<Exchange>>,  // The exchanges, counted in slots.
-  offsets: List<Size>,  // Where each slot's record starts, and then where the last one ends.
+  offsets: Offsets,  // Where each slot's record starts, and then where the last one ends.
 }
 
 // What one position in the vector holds. It's a copy unless the partition owns the cell.
@@ -32,13 +33,19 @@ pub fn Layout.new(
   if fluids.size != mesh.cell_count { fail :wrong_fluids_count(fluids.size, mesh.cell_count) }
 
   partitioning = Partitioning.new(mesh, owners, partition_count)
-  var offsets = List<Size>.filled(partitioning.cells.size + 1, 0)
+  var offsets = List.filled(partitioning.cells.size + 1, 0)
   for slot, cell in partitioning.cells {
     offsets[slot + 1] = offsets[slot] + schema.width(fluids[cell])
   }
 
   routes = Frozen.of(partitioning.routes())
-  Layout { schema, fluids, partitioning: Frozen.of(partitioning), routes, offsets }
+  Layout {
+    schema,
+    fluids,
+    partitioning: Frozen.of(partitioning),
+    routes,
+    offsets: Offsets.new(offsets),
+  }
 }
 
 // Changes the layout to suit new fluids, and returns the remap that brings a vector along. The
@@ -51,21 +58,17 @@ pub fn Layout.update(edit self, fluids: [Fluids]) -> Remap fails Problem {
 
   var remap = Remap.new(@schema.unknown_count), done = 0
   for slot in @changed_slots(fluids).iter() {
-    remap.keep(@offsets[slot] - remap.old_size)
-    shift(edit @offsets[done..slot + 1], remap.new_size - remap.old_size)
+    remap.keep(@offsets.at(slot) - remap.old_size)
+    @offsets.shift(done, slot + 1, remap.new_size - remap.old_size)
     cell = @partitioning.cells[slot]
     remap_record(edit remap, @schema, cell, @fluids[cell], fluids[cell])
     done = slot + 1
   }
 
   remap.keep(@size() - remap.old_size)
-  shift(edit @offsets[done..], remap.new_size - remap.old_size)
+  @offsets.shift(done, @offsets.size(), remap.new_size - remap.old_size)
   @fluids.copy_from(fluids)
   remap
-}
-
-simd fn shift(edit offsets: [Size], distance: Int) {
-  for edit offset in offsets { offset += distance }
 }
 
 // The slots of the cells whose fluids differ from these, and of their copies.
@@ -113,7 +116,7 @@ fn remap_record(edit remap: Remap, schema: Schema, cell: u32, before: Fluids, af
 }
 
 // The number of values in the vector, counting copies.
-pub fn Layout.size(self) -> Size { @offsets[@partitioning.cells.size] }
+pub fn Layout.size(self) -> Size { @offsets.at(@partitioning.cells.size) }
 
 pub fn Layout.cell_count(self) -> Size { @fluids.size }
 
@@ -155,9 +158,9 @@ pub fn Layout.offset_in(self, partition: Int, cell: Int, unknown: Int) -> Int? {
 pub fn Layout.entry_at(self, offset: Int) -> Entry {
   require 0 <= offset < @size()
 
-  slot = @offsets.partition_point(start => start <= offset) - 1
+  slot = @offsets.last_up_to(offset)
   cell = @partitioning.cells[slot]
-  unknown = @schema.unknowns(@fluids[cell])[offset - @offsets[slot]]
+  unknown = @schema.unknowns(@fluids[cell])[offset - @offsets.at(slot)]
   Entry { partition: @partitioning.partition_at(slot), cell, unknown }
 }
 
@@ -215,12 +218,12 @@ fn Layout.slots_of(self, partition: Int) -> Section {
 fn Layout.cells_in(self, slots: Span) -> [u32] { @partitioning.cells[slots.start..slots.end] }
 
 fn Layout.values_in(self, slots: Span) -> Span {
-  Span { start: @offsets[slots.start], end: @offsets[slots.end] }
+  Span { start: @offsets.at(slots.start), end: @offsets.at(slots.end) }
 }
 
 fn Layout.values_along(self, slots: Run) -> Run {
   source = @values_in(Span { start: slots.from, end: slots.from + slots.size })
-  Run { from: source.start, to: @offsets[slots.to], size: source.size() }
+  Run { from: source.start, to: @offsets.at(slots.to), size: source.size() }
 }
 
 fn Layout.record_at(self, slot: Size) -> Span { @values_in(Span { start: slot, end: slot + 1 }) }
