@@ -16,13 +16,23 @@ internal fn Offsets.size(self) -> Size { @own_parts.size }
 
 internal fn Offsets.at(self, index: Int) -> Int {
   require 0 <= index < @size()
+  claim result == @exact(index)
 
   @own_parts[index] + @block_parts[index / block_size]
+}
+
+// The same sum, in arithmetic that can't overflow.
+spec fn Offsets.exact(self, index: Int) -> Int {
+  (@own_parts.get(index) else 0) + (@block_parts.get(index / block_size) else 0)
 }
 
 // Adds `distance` to the offsets from `start` up to `end`.
 internal simd fn Offsets.shift(edit self, start: Size, end: Size, distance: Int) {
   require start <= end <= @size()
+  claim @size() == (old self).size()
+  claim every index in 0..@size() {
+    @exact(index) == (old self).exact(index) + if start <= index < end { distance } else { 0 }
+  }
 
   blocks_start = min(start.round_up(block_size), end)
   blocks_end = max(end - end % block_size, blocks_start)

@@ -13,6 +13,24 @@ pub type Remap {
   pub readonly new_size: Size = 0,
   unknown_count: Size,
 }
+  claim every run in @runs {
+    run.size > 0 and run.from + run.size <= @old_size and run.to + run.size <= @new_size
+  }
+  claim every fill in @fills { fill.at < @new_size and fill.unknown < @unknown_count }
+  // No position is read or written twice.
+  claim every j, later in @runs {
+    every i in 0..j {
+      @runs[i].from + @runs[i].size <= later.from and @runs[i].to + @runs[i].size <= later.to
+    }
+  }
+  claim every j, later in @fills {
+    every i in 0..j { @fills[i].at < later.at }
+  }
+  claim every run in @runs {
+    every fill in @fills { not run.to <= fill.at < run.to + run.size }
+  }
+  // So by counting, none in the new vector is left out.
+  claim @runs.sum(run => run.size) + @fills.size == @new_size
 
 // A remap starts empty, and is written from left to right by `keep`, `discard` and `add`.
 internal fn Remap.new(unknown_count: Size) -> Remap { Remap { unknown_count } }
@@ -35,6 +53,15 @@ internal fn Remap.add(edit self, cell: u32, unknown: u32) {
 // Remaps a vector in place, without touching the runs that stay where they are. `defaults` has a
 // value for each of the schema's unknowns.
 pub fn Remap.apply<T: Plain>(self, edit values: List<T>, defaults: [T]) fails Problem {
+  claim succeeds == (old values.size == @old_size and defaults.size == @unknown_count)
+  claim if succeeds {
+    values.size == @new_size
+      and @has_survivors(old values, values)
+      and @has_defaults(values, defaults)
+  } else {
+    identical(values, old values)
+  }
+
   @check_sizes(values.size, defaults.size)
 
   // A vector only grows if it has a fill, so there is a default to pad it with for the moment.
@@ -42,11 +69,19 @@ pub fn Remap.apply<T: Plain>(self, edit values: List<T>, defaults: [T]) fails Pr
 
   // Values keep their order, so a run that moves down can only land on earlier runs that move down,
   // and one that moves up on later runs that move up. Those are always moved first.
-  for run in @runs {
+  for at, run in @runs {
+    invariant every i, each in @runs {
+      holds_run(values, if i < at { min(each.from, each.to) } else { each.from }, old values, each)
+    }
+
     if run.to < run.from { values.copy_items(run.from, run.to, run.size) }
   }
 
-  for run in reverse @runs {
+  for at, run in reverse @runs {
+    invariant every i, each in @runs {
+      holds_run(values, if i < at { min(each.from, each.to) } else { each.to }, old values, each)
+    }
+
     if run.to > run.from { values.copy_items(run.from, run.to, run.size) }
   }
 
@@ -57,12 +92,22 @@ pub fn Remap.apply<T: Plain>(self, edit values: List<T>, defaults: [T]) fails Pr
 // Like `apply`, but writes to a second vector, of `new_size` values, and leaves the first alone.
 pub fn Remap.apply_into<T: Plain>(self, source: [T], edit target: [T], defaults: [T])
     fails Problem {
+  claim succeeds
+    == (source.size == @old_size and target.size == @new_size and defaults.size == @unknown_count)
+  claim if succeeds {
+    @has_survivors(source, target) and @has_defaults(target, defaults)
+  } else {
+    identical(target, old target)
+  }
+
   claim never allocates
 
   @check_sizes(source.size, defaults.size)
   if target.size != @new_size { fail :wrong_vector_size(target.size, @new_size) }
 
-  for run in @runs {
+  for at, run in @runs {
+    invariant every i in 0..at { holds_run(target, @runs[i].to, source, @runs[i]) }
+
     target[run.to..run.to + run.size].copy_from(source[run.from..run.from + run.size])
   }
 
@@ -75,5 +120,31 @@ fn Remap.check_sizes(self, value_count: Size, default_count: Size) fails Problem
 }
 
 fn Remap.write_defaults<T: Plain>(self, edit values: [T], defaults: [T]) {
+  require values.size == @new_size, defaults.size == @unknown_count
+  claim @has_defaults(values, defaults)
+  claim every run in @runs {
+    every at in run.to..run.to + run.size { identical(values[at], (old values)[at]) }
+  }
+
   for fill in @fills { values[fill.at] = defaults[fill.unknown] }
+}
+
+spec fn Remap.has_survivors<T: Exact>(self, before: [T], after: [T]) -> Bool {
+  every run in @runs { holds_run(after, run.to, before, run) }
+}
+
+spec fn Remap.has_defaults<T: Exact>(self, values: [T], defaults: [T]) -> Bool {
+  every fill in @fills {
+    fill.at < values.size
+      and fill.unknown < defaults.size
+      and identical(values[fill.at], defaults[fill.unknown])
+  }
+}
+
+// Whether the values that a run had in `before` are now at `start`.
+spec fn holds_run<T: Exact>(values: [T], start: Int, before: [T], run: Run) -> Bool {
+  0 <= start
+    and start + run.size <= values.size
+    and run.from + run.size <= before.size
+    and every at in start..start + run.size { identical(values[at], before[at - start + run.from]) }
 }
