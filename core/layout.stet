@@ -30,6 +30,8 @@ pub fn Layout.new(
   take schema: Schema,
   fluids: [Fluids],
 ) -> Layout fails Problem {
+  claim if succeeds { result.is_packed() }
+
   if fluids.size != mesh.cell_count { fail :wrong_fluids_count(fluids.size, mesh.cell_count) }
 
   partitioning = Partitioning.new(mesh, owners, partition_count)
@@ -53,6 +55,7 @@ pub fn Layout.new(
 pub fn Layout.update(edit self, fluids: [Fluids]) -> Remap fails Problem {
   claim fails == (fluids.size != old @fluids.size)
   claim if fails { identical(self, old self) }
+  tested claim if (old self).is_packed() { @is_packed() }
 
   if fluids.size != @fluids.size { fail :wrong_fluids_count(fluids.size, @fluids.size) }
 
@@ -227,3 +230,13 @@ fn Layout.values_along(self, slots: Run) -> Run {
 }
 
 fn Layout.record_at(self, slot: Size) -> Span { @values_in(Span { start: slot, end: slot + 1 }) }
+
+// The vector has no gaps: each record starts where the last one ends, and is just wide enough.
+spec fn Layout.is_packed(self) -> Bool {
+  if @offsets.size() != @partitioning.cells.size + 1 or @offsets.exact(0) != 0 { return false }
+
+  every slot, cell in @partitioning.cells {
+    cell < @fluids.size
+      and @offsets.exact(slot + 1) - @offsets.exact(slot) == @schema.width(@fluids[cell])
+  }
+}

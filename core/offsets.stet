@@ -22,7 +22,7 @@ internal fn Offsets.at(self, index: Int) -> Int {
 }
 
 // The same sum, in arithmetic that can't overflow.
-spec fn Offsets.exact(self, index: Int) -> Int {
+internal spec fn Offsets.exact(self, index: Int) -> Int {
   (@own_parts.get(index) else 0) + (@block_parts.get(index / block_size) else 0)
 }
 

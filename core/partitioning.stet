@@ -17,6 +17,10 @@ type BoundaryCell { cell: u32, owner: u32, receivers: [u32] }
 
 internal fn Partitioning.new(mesh: Mesh, owners: [u32], partition_count: u32) -> Partitioning
     fails Problem {
+  tested claim if succeeds {
+    result.has_owners(owners) and result.has_exact_copies(mesh, owners)
+  }
+
   if owners.size != mesh.cell_count { fail :wrong_owner_count(owners.size, mesh.cell_count) }
   if owners.find_where(owner => owner >= partition_count) is some(cell) {
     fail :no_such_owner(cell)
@@ -144,4 +148,28 @@ fn plan_sections(owners: [u32], boundary: [BoundaryCell], partition_count: u32) 
   }
 
   sections
+}
+
+spec fn Partitioning.times_in(self, slots: Span, cell: Int) -> Int {
+  @cells[slots.start..slots.end].count(each => each == cell)
+}
+
+// Each cell is owned once by its owner, and by nobody else.
+spec fn Partitioning.has_owners(self, owners: [u32]) -> Bool {
+  every partition, section in @sections {
+    every cell, owner in owners { @times_in(section.owned(), cell) == Int(owner == partition) }
+  }
+}
+
+// A partition has one copy of each outside cell that touches its own, and no other copies.
+spec fn Partitioning.has_exact_copies(self, mesh: Mesh, owners: [u32]) -> Bool {
+  every partition, section in @sections {
+    every cell, owner in owners {
+      touches = any (a, b) in mesh.connections {
+        (a == cell and owners[b] == partition) or (b == cell and owners[a] == partition)
+      }
+
+      @times_in(section.copies, cell) == Int(touches and owner != partition)
+    }
+  }
 }

@@ -10,6 +10,8 @@ type Shape { unknowns: List<u32> = [], positions: List<u32?> = [] }
 
 // Asks `needs` about each unknown for each mix of fluids. It's never asked about rock.
 pub fn Schema.new(unknown_count: u32, needs: fn(Fluids, Int) -> Bool) -> Schema {
+  claim result.width(:rock) == 0
+
   shapes = Fluids.all.map(fluids => {
     var shape = Shape {}
     for unknown in 0..unknown_count {
