@@ -76,25 +76,19 @@ internal fn Partitioning.slot_in(self, partition: Int, cell: Int) -> u32? {
 internal fn Partitioning.routes(self) -> List<Exchange> {
   var routes = List<Exchange>()
   for receiver, section in @sections {
-    var slot = section.copies.start
-    while slot < section.copies.end {
-      start = slot
-      sender = @partition_at(@source_of(start))
+    sources = @cells[section.copies.start..section.copies.end].map(cell => @home_slots[cell])
+    var start = section.copies.start
+    for sent in sources.chunks_by(slot => @partition_at(slot)) {
       var runs = List<Run>()
-      while slot < section.copies.end and @sections[sender].boundary.has(@source_of(slot)) {
-        add_run(edit runs, Run { from: @source_of(slot), to: slot, size: 1 })
-        slot += 1
-      }
-
-      routes.push(Exchange { sender, receiver, runs, into: Span { start, end: slot } })
+      for at, from in sent { add_run(edit runs, Run { from, to: start + at, size: 1 }) }
+      into = Span { start, end: start + sent.size }
+      routes.push(Exchange { sender: @partition_at(sent[0]), receiver, runs, into })
+      start = into.end
     }
   }
 
   routes
 }
-
-// The slot that a copy is made from.
-fn Partitioning.source_of(self, slot: Int) -> u32 { @home_slots[@cells[slot]] }
 
 // Each pair of a cell and another partition that touches it, sorted and without repeats.
 type Crossings { cells: List<u32>, receivers: List<u32> }
