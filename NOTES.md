@@ -17,3 +17,14 @@
 5. After a remap, every value that survives has the same bits, and every new one is my default.
 6. After an exchange, every copy equals its owner's record, and no owned value has changed.
 7. A call that's refused changes nothing.
+
+## Other rules
+- Sections are in order of partition, and a partition may own nothing.
+- Interior cells are in order of their numbers. Boundary cells are ordered by the list of partitions
+  that copy them, and then by number. Copies are in the same order as the records that they copy.
+- A value survives if its cell needs the same unknown before and after an update. An unknown that
+  vanishes and later comes back gets the default.
+- An update may turn any cell into rock, or rock into any other cell. The mesh, the owners and the
+  schema are fixed for the life of a layout.
+- Touching goes both ways. A repeated connection, or one from a cell to itself, has no effect.
+- Two partitions that touch have an exchange each way, even while it has no values to carry.

@@ -44,6 +44,13 @@ test "an update with the wrong number of cells changes nothing" {
   expect layout.fluids == [:oil, :oil] and layout.size() == 4
 }
 
+test "a layout that was kept for a retry isn't disturbed by an update" {
+  var layout = row([:water, :oil])
+  kept = copy layout
+  _ = layout.update([:oil_water, :oil])
+  expect layout.offset(1, black_oil.pressure) == 3 and kept.offset(1, black_oil.pressure) == 1
+}
+
 test "a series of updates agrees with the model, and uses the fewest runs" (seed: u32) {
   var rng = random.new(seed), world = random_world(edit rng), layout = world.layout()
   var values = List.filled_by(layout.size(), at => at)
