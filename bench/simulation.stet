@@ -5,6 +5,7 @@
 import cellpack { Layout }
 import ../black_oil
 import ./field { Field }
+import ./times { Times }
 
 const step_count = 50
 const refreshes_per_step = 20
@@ -30,7 +31,7 @@ data Totals {
 }
 
 fn run(side: Size) -> Totals {
-  var times = Times {}, totals = Totals {}
+  var times = Times.new(), totals = Totals {}
   var model = times.measure("(the field)", () => Field.new(side))
   var layout = lay_out(model, edit times)
   var state = List.filled_by(layout.size(), at => F64(at % 1000))
@@ -116,19 +117,4 @@ fn sum_neighbors(model: Field, layout: Layout, values: [F64]) -> F64 {
   }
 
   sum
-}
-
-type Times { seconds: Map<Text, F64> = Map() }
-
-fn Times.measure<R, E>(edit self, name: Str, work: fn() -> R fails E) -> R fails E {
-  start = Clock.monotonic()
-  answer = work()
-  @seconds.get_or_insert(name, 0.0) += (Clock.monotonic() - start).float_seconds()
-  answer
-}
-
-fn Times.print(self) {
-  for name, seconds in @seconds {
-    Console.print("{name.pad_end(16)}{(seconds * 1000.0).to_fixed(2).pad_start(9)} ms")
-  }
 }
