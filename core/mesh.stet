@@ -1,8 +1,13 @@
+import parallel
+import ./batches { Batches }
 import ./problem { Problem }
+import ./ranges { Span }
+
+const cells_per_batch = 1 << 16
 
 // Says which cells touch. Cells are numbered from 0, and their numbers are stored in 32 bits.
 pub type Mesh { pub readonly cell_count: u32, pub readonly connections: List<(u32, u32)> }
-  claim every (a, b) in @connections { a < @cell_count and b < @cell_count }
+  tested claim every (a, b) in @connections { a < @cell_count and b < @cell_count }
 
 // A mesh in which no cells touch yet.
 pub fn Mesh.new(cell_count: Size) -> Mesh fails Problem {
@@ -17,20 +22,53 @@ pub fn Mesh.box(nx: Size, ny: Size, nz: Size) -> Mesh fails Problem {
 
   layer = nx.checked_mul(ny) else fail :too_many_cells
   cell_count = u32.of(i128(layer) * nz) else fail :too_many_cells
-  var mesh = Mesh.new(cell_count)
-  mesh.connections.reserve_exact(3 * Int(cell_count))
-  for z in 0..nz {
-    for y in 0..ny {
-      for x in 0..nx {
-        cell = x + nx * y + layer * z
-        if x + 1 < nx { mesh.connect(cell, cell + 1) }
-        if y + 1 < ny { mesh.connect(cell, cell + nx) }
-        if z + 1 < nz { mesh.connect(cell, cell + layer) }
+
+  // What's left of three connections for each cell stays as room for the caller's own.
+  var connections = List.filled(3 * Int(cell_count), (u32(0), u32(0)))
+  shape = Shape { nx: u32(nx), ny: u32(ny), nz: u32(nz) }
+  rows = Batches.new(ny * nz, cells_per_batch.ceil_div(nx))
+  bounds = List.filled_by(rows.count() + 1, batch => shape.connections_before(rows.start(batch)))
+  parallel.parts(edit connections, bounds, (batch, edit part) => {
+    shape.write_connections(rows.span(batch), edit part)
+  })
+
+  connections.truncate(bounds[rows.count()])
+  Mesh { cell_count, connections }
+}
+
+// A box's size. A *row* is the nx cells that share a y and a z, and is number y + ny * z.
+type Shape { nx: u32, ny: u32, nz: u32 }
+
+fn Shape.connections_before(self, row: Int) -> Int {
+  rows_with_next_y = row - row / @ny
+  rows_with_next_z = min(row, Int(@ny) * (@nz - 1))
+  row * (@nx - 1) + (rows_with_next_y + rows_with_next_z) * @nx
+}
+
+// Connects each cell of these rows to the next one along x, along y and along z.
+fn Shape.write_connections(self, rows: Span, edit connections: [(u32, u32)]) {
+  layer = @nx * @ny
+  var at = 0
+  for row in rows.start..rows.end {
+    (has_next_y, has_next_z) = (row % @ny + 1 < @ny, row / @ny + 1 < @nz)
+    for x in 0..@nx {
+      cell = u32(row * @nx + x)
+      if x + 1 < @nx {
+        connections[at] = (cell, cell + 1)
+        at += 1
+      }
+
+      if has_next_y {
+        connections[at] = (cell, cell + @nx)
+        at += 1
+      }
+
+      if has_next_z {
+        connections[at] = (cell, cell + layer)
+        at += 1
       }
     }
   }
-
-  mesh
 }
 
 // Records that two cells touch each other, as across a face or a fault. It's harmless to say so

@@ -28,3 +28,19 @@ test "a mesh whose cells can't be numbered is refused" {
   expect Mesh.box(1 << 40, 1 << 40, 1 << 40) fails :too_many_cells
   expect Mesh.box(1 << 40, 1 << 40, 0).cell_count == 0
 }
+
+fn plain_box(nx: Size, ny: Size, nz: Size) -> Mesh {
+  var mesh = Mesh.new(nx * ny * nz)
+  for cell in 0..nx * ny * nz {
+    if cell % nx + 1 < nx { mesh.connect(cell, cell + 1) }
+    if cell / nx % ny + 1 < ny { mesh.connect(cell, cell + nx) }
+    if cell / nx / ny + 1 < nz { mesh.connect(cell, cell + nx * ny) }
+  }
+
+  mesh
+}
+
+test "a box of several batches has the plain one's connections, in its order" {
+  (nx, ny, nz) = each((47, 53, 31), (70_000, 1, 2), (1, 70_000, 1), (1, 2, 35_000))
+  expect Mesh.box(nx, ny, nz).connections == plain_box(nx, ny, nz).connections
+}
