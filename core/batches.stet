@@ -1,3 +1,4 @@
+import parallel
 import ./ranges { Span }
 
 // The numbers below `total`, cut into batches for the cores to share. Only the last may be short.
@@ -12,4 +13,9 @@ internal fn Batches.start(self, batch: Size) -> Size { min(batch * @size, @total
 
 internal fn Batches.span(self, batch: Size) -> Span {
   Span { start: @start(batch), end: @start(batch + 1) }
+}
+
+// Works on the batches in parallel, and returns their results in order.
+internal fn Batches.map<R>(self, work: pure fn(Span) -> R) -> List<R> {
+  parallel.filled_by(@count(), batch => work(@span(batch)))
 }

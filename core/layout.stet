@@ -3,7 +3,7 @@ import masks
 import ./fluids { Fluids }
 import ./mesh { Mesh }
 import ./offsets { Offsets }
-import ./partitioning { Partitioning }
+import ./partitioning { Link, Partitioning }
 import ./problem { Problem }
 import ./ranges { Exchange, Run, Section, Span, add_run }
 import ./remap { Remap }
@@ -15,7 +15,6 @@ pub type Layout {
   pub readonly schema: Schema,
   pub readonly fluids: List<Fluids>,  // What each cell holds.
   partitioning: Frozen<Partitioning>,
-  routes: Frozen<List<Exchange>>,  // The exchanges, counted in slots.
   offsets: Offsets,  // Where each slot's record starts, and then where the last one ends.
 }
 
@@ -40,14 +39,7 @@ pub fn Layout.new(
     offsets[slot + 1] = offsets[slot] + schema.width(fluids[cell])
   }
 
-  routes = Frozen.of(partitioning.routes())
-  Layout {
-    schema,
-    fluids,
-    partitioning: Frozen.of(partitioning),
-    routes,
-    offsets: Offsets.new(offsets),
-  }
+  Layout { schema, fluids, partitioning: Frozen.of(partitioning), offsets: Offsets.new(offsets) }
 }
 
 // Changes the layout to suit new fluids, and returns the remap that brings a vector along. The
@@ -191,11 +183,19 @@ pub fn Layout.copied_cells(self, partition: Int) -> [u32] { @cells_in(@slots_of(
 // The ranges that neighbors have to exchange, in order of receiver and then of sender. Two
 // partitions that touch always have an exchange each way, even if there's nothing in it just now.
 pub fn Layout.exchanges(self) -> List<Exchange> {
-  @routes.value.map(route => {
-    var runs = List<Run>()
-    for slots in route.runs { add_run(edit runs, @values_along(slots)) }
-    Exchange { sender: route.sender, receiver: route.receiver, runs, into: @values_in(route.into) }
-  })
+  var exchanges = List<Exchange>()
+  for receiver in 0..@partition_count() {
+    span = @partitioning.links_into(receiver)
+    for links in @partitioning.links[span.start..span.end].chunks_by(link => link.sender) {
+      var runs = List<Run>()
+      for link in links { add_run(edit runs, @values_along(link)) }
+      start = @offsets.at(links[0].to)
+      into = Span { start, end: start + runs.sum(run => run.size) }
+      exchanges.push(Exchange { sender: links[0].sender, receiver, runs, into })
+    }
+  }
+
+  exchanges
 }
 
 // Carries out every exchange, for a caller that has the whole vector in one memory.
@@ -204,11 +204,9 @@ pub fn Layout.refresh_copies<T: Plain>(self, edit values: [T]) fails Problem {
 
   if values.size != @size() { fail :wrong_vector_size(values.size, @size()) }
 
-  for route in @routes.value {
-    for slots in route.runs {
-      run = @values_along(slots)
-      values.copy_items(run.from, run.to, run.size)
-    }
+  for link in @partitioning.links {
+    run = @values_along(link)
+    values.copy_items(run.from, run.to, run.size)
   }
 }
 
@@ -224,7 +222,7 @@ fn Layout.values_in(self, slots: Span) -> Span {
   Span { start: @offsets.at(slots.start), end: @offsets.at(slots.end) }
 }
 
-fn Layout.values_along(self, slots: Run) -> Run {
+fn Layout.values_along(self, slots: Link) -> Run {
   source = @values_in(Span { start: slots.from, end: slots.from + slots.size })
   Run { from: source.start, to: @offsets.at(slots.to), size: source.size() }
 }

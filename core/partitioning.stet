@@ -1,19 +1,22 @@
 // Puts the records in order. Each cell, and each copy of one, gets a *slot*, which is the place of
 // its record in that order. Slots don't depend on the fluids, so they're worked out only once.
 
+import parallel
+import ./boundary { Boundary, find_boundaries }
 import ./mesh { Mesh }
 import ./problem { Problem }
-import ./ranges { Exchange, Run, Section, Span, add_run }
+import ./ranges { Section, Span }
 
 internal type Partitioning {
   internal readonly sections: List<Section>,  // Each partition's slots.
   internal readonly cells: List<u32>,  // The cell in each slot.
   internal readonly home_slots: List<u32>,  // Each cell's slot in its owner's section.
-  copy_slots: List<Map<u32, u32>>,  // For each partition, the slot of each cell that it copies.
+  internal readonly links: List<Link>,  // In order of `to`, and for one receiver also of `from`.
+  link_bounds: List<Size>,  // Where each receiver's links start, and then where the last one's end.
 }
 
-// A cell that other partitions copy. They're listed in rising order.
-type BoundaryCell { cell: u32, owner: u32, receivers: [u32] }
+// The `size` slots that start at `to` are copies of the sender's that start at `from`.
+internal data Link { sender: u32, from: u32, to: u32, size: u32 }
 
 internal fn Partitioning.new(mesh: Mesh, owners: [u32], partition_count: u32) -> Partitioning
     fails Problem {
@@ -22,43 +25,34 @@ internal fn Partitioning.new(mesh: Mesh, owners: [u32], partition_count: u32) ->
   }
 
   if owners.size != mesh.cell_count { fail :wrong_owner_count(owners.size, mesh.cell_count) }
-  if owners.find_where(owner => owner >= partition_count) is some(cell) {
+  if parallel.find_where(owners, owner => owner >= partition_count) is some(cell) {
     fail :no_such_owner(cell)
   }
 
-  crossings = find_crossings(mesh, owners)
-  boundary = crossings.boundary_cells(owners)
-  slot_count = u32.of(owners.size + crossings.cells.size) else fail :too_many_cells
-  sections = plan_sections(owners, boundary, partition_count)
+  boundaries = find_boundaries(mesh, owners, partition_count)
+  copy_count = boundaries.sum(each => each.sends.sum(send => Int(send.size)))
+  slot_count = u32.of(owners.size + copy_count) else fail :too_many_cells
+  sections = plan_sections(owners, boundaries)
+  (links, link_bounds) = plan_links(sections, boundaries)
 
   var cells = List.filled(slot_count, u32(0)), home_slots = List.filled(owners.size, u32(0))
-  var copy_slots = List.filled(partition_count, Map<u32, u32>())
   var is_boundary = List.filled(owners.size, false)
-  var next_boundary = sections.map(section => u32(section.boundary.start))
-  var next_copy = sections.map(section => u32(section.copies.start))
-  for each in boundary {
-    is_boundary[each.cell] = true
-    home_slots[each.cell] = place(edit cells, edit next_boundary[each.owner], each.cell)
-    for receiver in each.receivers {
-      copy_slots[receiver][each.cell] = place(edit cells, edit next_copy[receiver], each.cell)
+  for owner, each in boundaries {
+    for at, cell in each.cells {
+      slot = sections[owner].boundary.start + at
+      (cells[slot], home_slots[cell], is_boundary[cell]) = (cell, u32(slot), true)
     }
   }
 
   var next_interior = sections.map(section => u32(section.interior.start))
   for cell, owner in owners {
-    if not is_boundary[cell] {
-      home_slots[cell] = place(edit cells, edit next_interior[owner], u32(cell))
-    }
+    if is_boundary[cell] { continue }
+    (cells[next_interior[owner]], home_slots[cell]) = (u32(cell), next_interior[owner])
+    next_interior[owner] += 1
   }
 
-  Partitioning { sections, cells, home_slots, copy_slots }
-}
-
-// Puts a cell in the next free slot of some span, and returns that slot.
-fn place(edit cells: [u32], edit next: u32, cell: u32) -> u32 {
-  cells[next] = cell
-  next += 1
-  next - 1
+  for link in links { cells.copy_items(link.from, link.to, link.size) }
+  Partitioning { sections, cells, home_slots, links, link_bounds }
 }
 
 // The partition whose section has this slot.
@@ -69,68 +63,36 @@ internal fn Partitioning.partition_at(self, slot: Int) -> Int {
 // The slot in which a partition has a cell or a copy of it, if it has either.
 internal fn Partitioning.slot_in(self, partition: Int, cell: Int) -> u32? {
   home = @home_slots[cell]
-  if @sections[partition].owned().has(home) { home } else { @copy_slots[partition].get(u32(cell)) }
+  if @sections[partition].owned().has(home) { return home }
+
+  link = @links[try @link_that_brings(partition, home)]
+  link.to + (home - link.from)
 }
 
-// What each partition receives from each of its neighbors, counted in slots.
-internal fn Partitioning.routes(self) -> List<Exchange> {
-  var routes = List<Exchange>()
-  for receiver, section in @sections {
-    sources = @cells[section.copies.start..section.copies.end].map(cell => @home_slots[cell])
-    var start = section.copies.start
-    for sent in sources.chunks_by(slot => @partition_at(slot)) {
-      var runs = List<Run>()
-      for at, from in sent { add_run(edit runs, Run { from, to: start + at, size: 1 }) }
-      into = Span { start, end: start + sent.size }
-      routes.push(Exchange { sender: @partition_at(sent[0]), receiver, runs, into })
-      start = into.end
-    }
-  }
-
-  routes
+// Which of the links fill a partition's copies.
+internal fn Partitioning.links_into(self, receiver: Int) -> Span {
+  Span { start: @link_bounds[receiver], end: @link_bounds[receiver + 1] }
 }
 
-// Each pair of a cell and another partition that touches it, sorted and without repeats.
-type Crossings { cells: List<u32>, receivers: List<u32> }
-
-fn find_crossings(mesh: Mesh, owners: [u32]) -> Crossings {
-  var pairs = List<(u32, u32)>()
-  for (a, b) in mesh.connections {
-    if owners[a] != owners[b] { pairs.extend([(a, owners[b]), (b, owners[a])]) }
-  }
-
-  pairs.sort()
-  pairs.dedup()
-  Crossings { cells: pairs.map(pair => pair.0), receivers: pairs.map(pair => pair.1) }
+// Which link gives a partition its copy of a slot, if it has a copy.
+internal fn Partitioning.link_that_brings(self, receiver: Int, slot: Int) -> Int? {
+  span = @links_into(receiver)
+  at = span.start
+    + @links[span.start..span.end].partition_point(link => link.from + link.size <= slot)
+  if at < span.end and @links[at].from <= slot { at } else { none }
 }
 
-// Lists the boundary cells in the order of their slots. Cells that go to the same partitions are
-// kept together, so that each exchange needs only a few long ranges.
-fn Crossings.boundary_cells(self, owners: [u32]) -> List<BoundaryCell> {
-  var boundary = List<BoundaryCell>(), start = 0
-  for at, cell in @cells {
-    if @cells.get(at + 1) == cell { continue }
-    boundary.push(BoundaryCell { cell, owner: owners[cell], receivers: @receivers[start..at + 1] })
-    start = at + 1
-  }
-
-  boundary.sort_by(each => (each.owner, each.receivers))
-  boundary
-}
-
-fn plan_sections(owners: [u32], boundary: [BoundaryCell], partition_count: u32) -> List<Section> {
-  zeros = List.filled(partition_count, 0)
-  var owned = copy zeros, shared = copy zeros, copied = copy zeros
+fn plan_sections(owners: [u32], boundaries: [Boundary]) -> List<Section> {
+  var owned = List.filled(boundaries.size, 0), copied = copy owned
   for owner in owners { owned[owner] += 1 }
-  for each in boundary {
-    shared[each.owner] += 1
-    for receiver in each.receivers { copied[receiver] += 1 }
+  for each in boundaries {
+    for send in each.sends { copied[send.receiver] += send.size }
   }
 
   var sections = List<Section>(), start = 0
-  for partition in 0..partition_count {
+  for partition, each in boundaries {
     owned_end = start + owned[partition]
-    interior_end = owned_end - shared[partition]
+    interior_end = owned_end - each.cells.size
     end = owned_end + copied[partition]
     sections.push(Section {
       interior: Span { start, end: interior_end },
@@ -142,6 +104,29 @@ fn plan_sections(owners: [u32], boundary: [BoundaryCell], partition_count: u32) 
   }
 
   sections
+}
+
+// Sorts the sends by receiver, and returns them as links, with the bounds of each receiver's.
+fn plan_links(sections: [Section], boundaries: [Boundary]) -> (List<Link>, List<Size>) {
+  var bounds = List<Size>.filled(sections.size + 1, 0)
+  for each in boundaries {
+    for send in each.sends { bounds[Int(send.receiver) + 1] += 1 }
+  }
+
+  for receiver in 0..sections.size { bounds[receiver + 1] += bounds[receiver] }
+  var links = List.filled(bounds[sections.size], Link { sender: 0, from: 0, to: 0, size: 0 })
+  var next_link = copy bounds, next_slot = sections.map(section => u32(section.copies.start))
+  for sender, each in boundaries {
+    for send in each.sends {
+      from = u32(sections[sender].boundary.start + send.start)
+      to = next_slot[send.receiver]
+      links[next_link[send.receiver]] = Link { sender: u32(sender), from, to, size: send.size }
+      next_link[send.receiver] += 1
+      next_slot[send.receiver] += send.size
+    }
+  }
+
+  (links, bounds)
 }
 
 spec fn Partitioning.times_in(self, slots: Span, cell: Int) -> Int {
