@@ -10,6 +10,8 @@ pub table Fluids | has_oil: Bool | has_gas: Bool | has_water: Bool {
   oil_gas_water  | true          | true          | true
 }
 
+internal const mix_count = 8
+
 pub fn Fluids.present(oil: Bool, gas: Bool, water: Bool) -> Fluids {
   claim result.has_oil == oil and result.has_gas == gas and result.has_water == water
 

@@ -3,11 +3,12 @@ import masks
 import ./fluids { Fluids }
 import ./mesh { Mesh }
 import ./offsets { Offsets }
-import ./partitioning { Link, Partitioning }
+import ./partitioning { Partitioning }
 import ./problem { Problem }
 import ./ranges { Exchange, Run, Section, Span, add_run }
 import ./remap { Remap }
 import ./schema { Schema }
+import ./shifts { Resize, Shifts }
 
 // Says where each value is in the vector, which the caller keeps. Asking about a cell, a partition
 // or an unknown that doesn't exist is the caller's mistake, and panics as a bad index does.
@@ -15,7 +16,7 @@ pub type Layout {
   pub readonly schema: Schema,
   pub readonly fluids: List<Fluids>,  // What each cell holds.
   partitioning: Frozen<Partitioning>,
-  offsets: Offsets,  // Where each slot's record starts, and then where the last one ends.
+  offsets: Offsets,
 }
 
 // What one position in the vector holds. It's a copy unless the partition owns the cell.
@@ -29,17 +30,18 @@ pub fn Layout.new(
   take schema: Schema,
   fluids: [Fluids],
 ) -> Layout fails Problem {
-  claim if succeeds { result.is_packed() }
+  tested claim if succeeds { result.is_packed() }
 
   if fluids.size != mesh.cell_count { fail :wrong_fluids_count(fluids.size, mesh.cell_count) }
 
   partitioning = Partitioning.new(mesh, owners, partition_count)
-  var offsets = List.filled(partitioning.cells.size + 1, 0)
+  var starts = List<Size>.filled(partitioning.cells.size + 1, 0)
   for slot, cell in partitioning.cells {
-    offsets[slot + 1] = offsets[slot] + schema.width(fluids[cell])
+    starts[slot + 1] = starts[slot] + schema.width(fluids[cell])
   }
 
-  Layout { schema, fluids, partitioning: Frozen.of(partitioning), offsets: Offsets.new(offsets) }
+  offsets = Offsets.new(partitioning, slot => starts[slot])
+  Layout { schema, fluids, partitioning: Frozen.of(partitioning), offsets }
 }
 
 // Changes the layout to suit new fluids, and returns the remap that brings a vector along. The
@@ -51,17 +53,17 @@ pub fn Layout.update(edit self, fluids: [Fluids]) -> Remap fails Problem {
 
   if fluids.size != @fluids.size { fail :wrong_fluids_count(fluids.size, @fluids.size) }
 
-  var remap = Remap.new(@schema.unknown_count), done = 0
+  var remap = Remap.new(@schema.unknown_count), resizes = List<Resize>()
   for slot in @changed_slots(fluids).iter() {
-    remap.keep(@offsets.at(slot) - remap.old_size)
-    @offsets.shift(done, slot + 1, remap.new_size - remap.old_size)
+    remap.keep(@start_of(slot) - remap.old_size)
     cell = @partitioning.cells[slot]
     remap_record(edit remap, @schema, cell, @fluids[cell], fluids[cell])
-    done = slot + 1
+    growth = @schema.width(fluids[cell]) - @schema.width(@fluids[cell])
+    if growth != 0 { resizes.push(Resize { slot: u32(slot), growth }) }
   }
 
   remap.keep(@size() - remap.old_size)
-  @offsets.shift(done, @offsets.size(), remap.new_size - remap.old_size)
+  @offsets.shift(@partitioning.value, Shifts.new(@partitioning.cells.size, resizes))
   @fluids.copy_from(fluids)
   remap
 }
@@ -111,11 +113,11 @@ fn remap_record(edit remap: Remap, schema: Schema, cell: u32, before: Fluids, af
 }
 
 // The number of values in the vector, counting copies.
-pub fn Layout.size(self) -> Size { @offsets.at(@partitioning.cells.size) }
+pub fn Layout.size(self) -> Size { @offsets.size }
 
 pub fn Layout.cell_count(self) -> Size { @fluids.size }
 
-pub fn Layout.partition_count(self) -> Size { @partitioning.sections.size }
+pub fn Layout.partition_count(self) -> Size { @offsets.sections.size }
 
 pub fn Layout.owner(self, cell: Int) -> Int {
   require 0 <= cell < @cell_count()
@@ -127,46 +129,68 @@ pub fn Layout.owner(self, cell: Int) -> Int {
 pub fn Layout.record(self, cell: Int) -> Span {
   require 0 <= cell < @cell_count()
 
-  @record_at(@partitioning.home_slots[cell])
+  start = @offsets.starts[cell]
+  Span { start, end: start + @schema.width(@fluids[cell]) }
 }
 
 // Where a partition keeps a cell's values, or none if it neither owns nor copies that cell.
 pub fn Layout.record_in(self, partition: Int, cell: Int) -> Span? {
   require 0 <= partition < @partition_count(), 0 <= cell < @cell_count()
 
-  @record_at(try @partitioning.slot_in(partition, cell))
+  record = @record(cell)
+  owned = @offsets.sections[partition].owned()
+  if owned.start < record.end and record.start < owned.end { return record }
+
+  // An empty record can be at the edge of several spans, so only its slot says which it's in.
+  home = @partitioning.home_slots[cell]
+  if @partitioning.sections[partition].owned().has(home) { return record }
+
+  run = @offsets.link_runs[try @partitioning.link_that_brings(partition, home)]
+  Span { start: run.to + (record.start - run.from), end: run.to + (record.end - run.from) }
 }
 
 // Where a cell's owner keeps one of its unknowns, or none if the cell doesn't need that one now.
-pub fn Layout.offset(self, cell: Int, unknown: Int) -> Int? {
-  @record(cell).start + try @schema.position(@fluids[cell], unknown)
+pub inline fn Layout.offset(self, cell: Int, unknown: Int) -> Int? {
+  require 0 <= cell < @cell_count()
+
+  @schema.offset_from(@offsets.starts[cell], @fluids[cell], unknown)
 }
 
 // Like `offset`, but within one partition's section, so it finds that partition's copies too.
-pub fn Layout.offset_in(self, partition: Int, cell: Int, unknown: Int) -> Int? {
-  record = @record_in(partition, cell)
-  position = try @schema.position(@fluids[cell], unknown)
-  (try record).start + position
+pub inline fn Layout.offset_in(self, partition: Int, cell: Int, unknown: Int) -> Int? {
+  require 0 <= partition < @partition_count()
+
+  offset = try @offset(cell, unknown)
+  section = @offsets.sections[partition]
+  if section.interior.start <= offset < section.boundary.end { return offset }
+
+  @offsets.of_copy(@partitioning.value, partition, offset)
 }
 
 // The reverse of `offset_in`, as for naming the cell that has the worst residual.
 pub fn Layout.entry_at(self, offset: Int) -> Entry {
   require 0 <= offset < @size()
 
-  slot = @offsets.last_up_to(offset)
-  cell = @partitioning.cells[slot]
-  unknown = @schema.unknowns(@fluids[cell])[offset - @offsets.at(slot)]
-  Entry { partition: @partitioning.partition_at(slot), cell, unknown }
+  partition = @offsets.sections.partition_point(section => section.copies.end <= offset)
+  var slots = @partitioning.sections[partition].owned(), original = offset
+  if @offsets.sections[partition].copies.has(offset) {
+    at = @offsets.link_runs.partition_point(run => run.to <= offset) - 1
+    (link, run) = (@partitioning.links[at], @offsets.link_runs[at])
+    slots = Span { start: link.from, end: link.from + link.size }
+    original = run.from + (offset - run.to)
+  }
+
+  cells = @cells_in(slots)
+  cell = cells[cells.partition_point(each => @offsets.starts[each] <= original) - 1]
+  unknown = @schema.unknowns(@fluids[cell])[original - @offsets.starts[cell]]
+  Entry { partition, cell, unknown }
 }
 
 // Where a partition's values are in the vector.
 pub fn Layout.section(self, partition: Int) -> Section {
-  slots = @slots_of(partition)
-  Section {
-    interior: @values_in(slots.interior),
-    boundary: @values_in(slots.boundary),
-    copies: @values_in(slots.copies),
-  }
+  require 0 <= partition < @partition_count()
+
+  @offsets.sections[partition]
 }
 
 // These three list the cells of a section's spans, rock included, in the order of their records.
@@ -185,13 +209,21 @@ pub fn Layout.copied_cells(self, partition: Int) -> [u32] { @cells_in(@slots_of(
 pub fn Layout.exchanges(self) -> List<Exchange> {
   var exchanges = List<Exchange>()
   for receiver in 0..@partition_count() {
-    span = @partitioning.links_into(receiver)
-    for links in @partitioning.links[span.start..span.end].chunks_by(link => link.sender) {
-      var runs = List<Run>()
-      for link in links { add_run(edit runs, @values_along(link)) }
-      start = @offsets.at(links[0].to)
-      into = Span { start, end: start + runs.sum(run => run.size) }
-      exchanges.push(Exchange { sender: links[0].sender, receiver, runs, into })
+    links = @partitioning.links_into(receiver)
+    for at in links.start..links.end {
+      (sender, run) = (@partitioning.links[at].sender, @offsets.link_runs[at])
+      if at == links.start or sender != @partitioning.links[at - 1].sender {
+        exchanges.push(Exchange {
+          sender,
+          receiver,
+          runs: [],
+          into: Span { start: run.to, end: run.to },
+        })
+      }
+
+      edit exchange = exchanges[exchanges.size - 1]
+      add_run(edit exchange.runs, run)
+      exchange.into.end += run.size
     }
   }
 
@@ -204,10 +236,7 @@ pub fn Layout.refresh_copies<T: Plain>(self, edit values: [T]) fails Problem {
 
   if values.size != @size() { fail :wrong_vector_size(values.size, @size()) }
 
-  for link in @partitioning.links {
-    run = @values_along(link)
-    values.copy_items(run.from, run.to, run.size)
-  }
+  for run in @offsets.link_runs { values.copy_items(run.from, run.to, run.size) }
 }
 
 fn Layout.slots_of(self, partition: Int) -> Section {
@@ -218,23 +247,23 @@ fn Layout.slots_of(self, partition: Int) -> Section {
 
 fn Layout.cells_in(self, slots: Span) -> [u32] { @partitioning.cells[slots.start..slots.end] }
 
-fn Layout.values_in(self, slots: Span) -> Span {
-  Span { start: @offsets.at(slots.start), end: @offsets.at(slots.end) }
-}
+// Where a slot's record starts. For the slot after the last, that's where the vector ends.
+fn Layout.start_of(self, slot: Int) -> Int {
+  if slot == @partitioning.cells.size { return @size() }
 
-fn Layout.values_along(self, slots: Link) -> Run {
-  source = @values_in(Span { start: slots.from, end: slots.from + slots.size })
-  Run { from: source.start, to: @offsets.at(slots.to), size: source.size() }
+  start = @offsets.starts[@partitioning.cells[slot]]
+  at = @partitioning.links.partition_point(link => link.to + link.size <= slot)
+  is_copy = @partitioning.links.get(at) is some(link) and link.to <= slot
+  if is_copy {
+    start + @offsets.link_runs[at].to - @offsets.link_runs[at].from
+  } else {
+    start
+  }
 }
-
-fn Layout.record_at(self, slot: Size) -> Span { @values_in(Span { start: slot, end: slot + 1 }) }
 
 // The vector has no gaps: each record starts where the last one ends, and is just wide enough.
 spec fn Layout.is_packed(self) -> Bool {
-  if @offsets.size() != @partitioning.cells.size + 1 or @offsets.exact(0) != 0 { return false }
-
-  every slot, cell in @partitioning.cells {
-    cell < @fluids.size
-      and @offsets.exact(slot + 1) - @offsets.exact(slot) == @schema.width(@fluids[cell])
+  @start_of(0) == 0 and every slot, cell in @partitioning.cells {
+    cell < @fluids.size and @start_of(slot + 1) - @start_of(slot) == @schema.width(@fluids[cell])
   }
 }

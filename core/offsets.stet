@@ -1,61 +1,72 @@
-// A list of offsets in which a long stretch can be shifted cheaply. When one record changes size,
-// every later one moves, and rewriting each offset would cost as much as moving the values does.
+// Says where the records are in the vector. Offsets are kept by cell and not by slot, because
+// looking them up is most of a simulation's work, and this way that takes one read.
 
-const block_size = 64
+import arrays
+import hint
+import parallel
+import ./partitioning { Link, Partitioning }
+import ./ranges { Run, Section, Span }
+import ./shifts { Shifts }
 
-// An offset is the sum of its own part and its block's part.
-internal type Offsets { own_parts: List<Int>, block_parts: List<Int> }
-  claim @block_parts.size == @own_parts.size / block_size + 1
+const items_per_batch = 1 << 14
 
-internal fn Offsets.new(take offsets: List<Int>) -> Offsets {
-  block_parts = List.filled(offsets.size / block_size + 1, 0)
-  Offsets { own_parts: offsets, block_parts }
+internal type Offsets {
+  // Where each cell's owner keeps its record. A vector can outgrow 32 bits, and choosing between
+  // two widths made lookups 15 to 30% slower.
+  internal readonly starts: List<Size>,
+  internal readonly sections: List<Section>,  // The values in each partition's slots.
+  internal readonly link_runs: List<Run>,     // The values in each link's slots.
+  internal readonly size: Size,
 }
 
-internal fn Offsets.size(self) -> Size { @own_parts.size }
-
-internal fn Offsets.at(self, index: Int) -> Int {
-  require 0 <= index < @size()
-  claim result == @exact(index)
-
-  @own_parts[index] + @block_parts[index / block_size]
+// `start_of` says where each slot's record starts, and then where the last one ends.
+internal fn Offsets.new(partitioning: Partitioning, start_of: pure fn(u32) -> Size) -> Offsets {
+  Offsets {
+    starts: parallel.map(partitioning.home_slots, slot => start_of(slot)),
+    sections: partitioning.sections.map(slots => {
+      Section.between(arrays.map(slots.bounds(), slot => start_of(u32(slot))))
+    }),
+    link_runs: parallel.map(partitioning.links, link => {
+      from = start_of(link.from)
+      Run { from, to: start_of(link.to), size: start_of(link.from + link.size) - from }
+    }),
+    size: start_of(u32(partitioning.cells.size)),
+  }
 }
 
-// The same sum, in arithmetic that can't overflow.
-internal spec fn Offsets.exact(self, index: Int) -> Int {
-  (@own_parts.get(index) else 0) + (@block_parts.get(index / block_size) else 0)
+// Where a partition keeps its copy of the owned value at `offset`, if it has one.
+internal fn Offsets.of_copy(self, partitioning: Partitioning, partition: Int, offset: Int) -> Int? {
+  hint.no_inline()  // This keeps the common lookup, of an owned value, short.
+  links = partitioning.links_into(partition)
+  runs = @link_runs[links.start..links.end]
+  run = try runs.get(runs.partition_point(run => run.from <= offset) - 1)
+  if offset < run.from + run.size { run.to + (offset - run.from) } else { none }
 }
 
-// Adds `distance` to the offsets from `start` up to `end`.
-internal simd fn Offsets.shift(edit self, start: Size, end: Size, distance: Int) {
-  require start <= end <= @size()
-  claim @size() == (old self).size()
-  claim every index in 0..@size() {
-    @exact(index) == (old self).exact(index) + if start <= index < end { distance } else { 0 }
+internal fn Offsets.shift(edit self, partitioning: Partitioning, shifts: Shifts) {
+  homes = partitioning.home_slots
+  @starts.parallel_chunks(items_per_batch, (first, edit starts) => {
+    for at, edit start in starts { start += shifts.at(homes[first + at]) }
+  })
+
+  @link_runs.parallel_chunks(items_per_batch, (first, edit runs) => {
+    shift_runs(edit runs, partitioning.links[first..first + runs.size], shifts)
+  })
+
+  for partition, edit section in @sections {
+    var bounds = section.bounds()
+    for at, slot in partitioning.sections[partition].bounds() { bounds[at] += shifts.at(u32(slot)) }
+    section = Section.between(bounds)
   }
 
-  blocks_start = min(start.round_up(block_size), end)
-  blocks_end = max(end - end % block_size, blocks_start)
-  add_to_each(edit @own_parts[start..blocks_start], distance)
-  add_to_each(edit @block_parts[blocks_start / block_size..blocks_end / block_size], distance)
-  add_to_each(edit @own_parts[blocks_end..end], distance)
+  @size += shifts.at(u32(partitioning.cells.size))
 }
 
-inline fn add_to_each(edit parts: [Int], distance: Int) {
-  for edit part in parts { part += distance }
-}
-
-// The index of the last offset that's at most `limit`. The offsets have to be in order.
-internal fn Offsets.last_up_to(self, limit: Int) -> Int {
-  require @size() > 0 and @at(0) <= limit
-
-  var low = 0, high = @size()
-  while high - low > 1 {
-    decreases high - low
-
-    middle = (low + high) / 2
-    if @at(middle) <= limit { low = middle } else { high = middle }
+simd fn shift_runs(edit runs: [Run], links: [Link], shifts: Shifts) {
+  for at, link in links {
+    edit run = runs[at]
+    run.from += shifts.at(link.from)
+    run.to += shifts.at(link.to)
+    run.size += shifts.at(link.from + link.size) - shifts.at(link.from)
   }
-
-  low
 }

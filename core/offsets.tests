@@ -1,16 +1,23 @@
-type Index = Int where 0 <= it <= 4 * block_size
+import ./mesh { Mesh }
+import ./shifts { Resize }
 
-test "shifts agree with a plain list" (shifts: List<(Index, Index, i8)>) {
-  var plain = List.filled_by(4 * block_size, index => 3 * index), offsets = Offsets.new(plain)
-  for (a, b, distance) in shifts {
-    offsets.shift(min(a, b), max(a, b), distance)
-    for index in min(a, b)..max(a, b) { plain[index] += distance }
+const cell_count = 250
+
+test "shifts agree with a plain list" (growths: Map<u8, i8>) {
+  owners = List.filled_by(cell_count, cell => u32(cell / 70 % 2))
+  partitioning = Partitioning.new(Mesh.box(cell_count, 1, 1), owners, 2)
+  expect partitioning.cells.size == 256
+
+  var plain = List.filled_by(257, slot => 128 * slot)
+  var offsets = Offsets.new(partitioning, slot => plain[slot])
+  resizes = growths.map((slot, growth) => Resize { slot, growth }).sorted_by(each => each.slot)
+  offsets.shift(partitioning, Shifts.new(256, resizes))
+  for resize in resizes {
+    for slot in resize.slot + 1..plain.size { plain[slot] += resize.growth }
   }
 
-  expect List.filled_by(offsets.size(), index => offsets.at(index)) == plain
-}
-
-test "a search passes over empty records" {
-  offsets = Offsets.new([0, 0, 2, 2, 2, 3])
-  expect List.filled_by(4, limit => offsets.last_up_to(limit)) == [1, 1, 4, 5]
+  expect offsets == Offsets.new(partitioning, slot => plain[slot])
+  for cell in 0..cell_count {
+    expect offsets.starts[cell] == plain[partitioning.home_slots[cell]]
+  }
 }

@@ -60,15 +60,6 @@ internal fn Partitioning.partition_at(self, slot: Int) -> Int {
   @sections.partition_point(section => section.copies.end <= slot)
 }
 
-// The slot in which a partition has a cell or a copy of it, if it has either.
-internal fn Partitioning.slot_in(self, partition: Int, cell: Int) -> u32? {
-  home = @home_slots[cell]
-  if @sections[partition].owned().has(home) { return home }
-
-  link = @links[try @link_that_brings(partition, home)]
-  link.to + (home - link.from)
-}
-
 // Which of the links fill a partition's copies.
 internal fn Partitioning.links_into(self, receiver: Int) -> Span {
   Span { start: @link_bounds[receiver], end: @link_bounds[receiver + 1] }

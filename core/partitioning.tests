@@ -8,8 +8,9 @@ test "each partition has its interior, then its boundary, and then its copies" {
     copies: Span { start: 7, end: 8 },
   }
 
-  expect partitioning.slot_in(0, 3) == 2 and partitioning.slot_in(1, 3) == 7
-  expect partitioning.slot_in(1, 4) is none
+  expect partitioning.links
+    == [Link { sender: 1, from: 6, to: 3, size: 1 }, Link { sender: 0, from: 2, to: 7, size: 1 }]
+  expect partitioning.link_that_brings(1, 2) == 1 and partitioning.link_that_brings(1, 0) is none
 }
 
 test "repeated connections make one copy, and a cell that touches itself makes none" {

@@ -14,6 +14,19 @@ pub fn Section.owned(self) -> Span { Span { start: @interior.start, end: @bounda
 
 pub fn Section.whole(self) -> Span { Span { start: @interior.start, end: @copies.end } }
 
+// Where a section's three spans start, and then where the last one ends.
+internal fn Section.bounds(self) -> [Size; 4] {
+  [@interior.start, @boundary.start, @copies.start, @copies.end]
+}
+
+internal fn Section.between(bounds: [Size; 4]) -> Section {
+  Section {
+    interior: Span { start: bounds[0], end: bounds[1] },
+    boundary: Span { start: bounds[1], end: bounds[2] },
+    copies: Span { start: bounds[2], end: bounds[3] },
+  }
+}
+
 // A range of `size` values that starts at `from`, and the matching range that starts at `to`.
 pub data Run { from: Size, to: Size, size: Size }
 

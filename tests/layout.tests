@@ -101,3 +101,9 @@ test "both ends of every connection can be read by the owner of either" (seed: u
     expect layout.record_in(world.owners[b], a)?.size() == layout.record(a).size()
   }
 }
+
+test "a search passes over empty records" {
+  fluids: List<Fluids> = [:rock, :oil, :rock, :rock, :water, :rock]
+  layout = Layout.new(Mesh.new(6), [0; 6], 1, black_oil.schema(), fluids)
+  expect List.filled_by(3, at => layout.entry_at(at).cell) == [1, 1, 4]
+}

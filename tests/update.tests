@@ -1,4 +1,4 @@
-import cellpack { Fill, Fluids, Layout, Mesh, Run }
+import cellpack { Fill, Fluids, Layout, Mesh, Run, Schema }
 import random
 import ../black_oil
 import ./model { positions, random_world, runs_of }
@@ -97,4 +97,18 @@ test "copies that were up to date still are after a remap" (seed: u32) {
   var refreshed = copy values
   layout.refresh_copies(edit refreshed)
   expect refreshed == values
+}
+
+test "a vector may grow past 2^32 values" {
+  count = 66_000
+  schema = Schema.new(u32(count), (fluids, unknown) => fluids.has_oil or unknown < 65_075)
+  var fluids = List.filled(count, Fluids.water)
+  var layout = Layout.new(Mesh.new(count), fluids.map(_ => u32(0)), 1, schema, fluids)
+  expect layout.size() < 1 << 32
+
+  fluids[..100].fill(:oil)
+  size = 100 * count + (count - 100) * 65_075
+  expect layout.update(fluids).new_size == size
+  expect layout.offset(count - 1, 0) == size - 65_075 and size - 65_075 > 1 << 32
+  expect layout.entry_at(size - 1).cell == count - 1
 }
