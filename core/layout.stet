@@ -76,7 +76,7 @@ simd fn Layout.changed_slots(self, fluids: [Fluids]) -> BitSet {
   while start + 64 <= fluids.size {
     var changed = masks.bitmask_x64(lane => fluids[start + lane] != @fluids[start + lane])
     while changed != 0 {
-      slots.add(@partitioning.home_slots[start + masks.first_set_bit(changed)])
+      slots.add(@partitioning.home_slot(u32(start + masks.first_set_bit(changed))))
       changed = masks.clear_first_set_bit(changed)
     }
 
@@ -84,7 +84,7 @@ simd fn Layout.changed_slots(self, fluids: [Fluids]) -> BitSet {
   }
 
   for cell in start..fluids.size {
-    if fluids[cell] != @fluids[cell] { slots.add(@partitioning.home_slots[cell]) }
+    if fluids[cell] != @fluids[cell] { slots.add(@partitioning.home_slot(u32(cell))) }
   }
 
   for section in @partitioning.sections {
@@ -122,7 +122,7 @@ pub fn Layout.partition_count(self) -> Size { @offsets.sections.size }
 pub fn Layout.owner(self, cell: Int) -> Int {
   require 0 <= cell < @cell_count()
 
-  @partitioning.partition_at(@partitioning.home_slots[cell])
+  @partitioning.partition_at(@partitioning.home_slot(u32(cell)))
 }
 
 // Where a cell's owner keeps its values. For rock, that's an empty span.
@@ -142,7 +142,7 @@ pub fn Layout.record_in(self, partition: Int, cell: Int) -> Span? {
   if owned.start < record.end and record.start < owned.end { return record }
 
   // An empty record can be at the edge of several spans, so only its slot says which it's in.
-  home = @partitioning.home_slots[cell]
+  home = @partitioning.home_slot(u32(cell))
   if @partitioning.sections[partition].owned().has(home) { return record }
 
   run = @offsets.link_runs[try @partitioning.link_that_brings(partition, home)]

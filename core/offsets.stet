@@ -21,8 +21,17 @@ internal type Offsets {
 
 // `start_of` says where each slot's record starts, and then where the last one ends.
 internal fn Offsets.new(partitioning: Partitioning, start_of: pure fn(u32) -> Size) -> Offsets {
+  var starts = List<Size>.filled(partitioning.cell_count, 0)
+  starts.parallel_chunks(items_per_batch, (first, edit batch) => {
+    partitioning.each_stretch(Span { start: first, end: first + batch.size }, (stretch, slot) => {
+      for at in 0..stretch.size {
+        batch[stretch.first_cell - first + at] = start_of(slot + u32(at))
+      }
+    })
+  })
+
   Offsets {
-    starts: parallel.map(partitioning.home_slots, slot => start_of(slot)),
+    starts,
     sections: partitioning.sections.map(slots => {
       Section.between(arrays.map(slots.bounds(), slot => start_of(u32(slot))))
     }),
@@ -44,9 +53,8 @@ internal fn Offsets.of_copy(self, partitioning: Partitioning, partition: Int, of
 }
 
 internal fn Offsets.shift(edit self, partitioning: Partitioning, shifts: Shifts) {
-  homes = partitioning.home_slots
   @starts.parallel_chunks(items_per_batch, (first, edit starts) => {
-    for at, edit start in starts { start += shifts.at(homes[first + at]) }
+    shift_starts(edit starts, first, partitioning, shifts)
   })
 
   @link_runs.parallel_chunks(items_per_batch, (first, edit runs) => {
@@ -60,6 +68,17 @@ internal fn Offsets.shift(edit self, partitioning: Partitioning, shifts: Shifts)
   }
 
   @size += shifts.at(u32(partitioning.cells.size))
+}
+
+simd fn shift_starts(edit starts: [Size], first: Size, partitioning: Partitioning, shifts: Shifts) {
+  partitioning.each_stretch(Span { start: first, end: first + starts.size }, (stretch, slot) => {
+    edit moving = starts[stretch.first_cell - first..][..stretch.size]
+    if shifts.shared_by(slot, slot + stretch.size - 1) is some(distance) {
+      for edit start in moving { start += distance }
+    } else {
+      for at, edit start in moving { start += shifts.at(slot + u32(at)) }
+    }
+  })
 }
 
 simd fn shift_runs(edit runs: [Run], links: [Link], shifts: Shifts) {

@@ -18,6 +18,6 @@ test "shifts agree with a plain list" (growths: Map<u8, i8>) {
 
   expect offsets == Offsets.new(partitioning, slot => plain[slot])
   for cell in 0..cell_count {
-    expect offsets.starts[cell] == plain[partitioning.home_slots[cell]]
+    expect offsets.starts[cell] == plain[partitioning.home_slot(u32(cell))]
   }
 }

@@ -6,11 +6,14 @@ import ./boundary { Boundary, find_boundaries }
 import ./mesh { Mesh }
 import ./problem { Problem }
 import ./ranges { Section, Span }
+import ./stretches { Stretch, Stretches }
 
 internal type Partitioning {
+  internal readonly cell_count: u32,
   internal readonly sections: List<Section>,  // Each partition's slots.
-  internal readonly cells: List<u32>,  // The cell in each slot.
-  internal readonly home_slots: List<u32>,  // Each cell's slot in its owner's section.
+  internal readonly cells: List<u32>,         // The cell in each slot.
+  stretches: Stretches,
+  first_slots: List<u32>,  // Where each stretch starts in its owner's section.
   internal readonly links: List<Link>,  // In order of `to`, and for one receiver also of `from`.
   link_bounds: List<Size>,  // Where each receiver's links start, and then where the last one's end.
 }
@@ -32,27 +35,38 @@ internal fn Partitioning.new(mesh: Mesh, owners: [u32], partition_count: u32) ->
   boundaries = find_boundaries(mesh, owners, partition_count)
   copy_count = boundaries.sum(each => each.sends.sum(send => Int(send.size)))
   slot_count = u32.of(owners.size + copy_count) else fail :too_many_cells
-  sections = plan_sections(owners, boundaries)
+  stretches = Stretches.new(owners, boundaries)
+  sections = plan_sections(owners, stretches, boundaries)
   (links, link_bounds) = plan_links(sections, boundaries)
+  first_slots = place_stretches(owners, stretches, boundaries, sections)
 
-  var cells = List.filled(slot_count, u32(0)), home_slots = List.filled(owners.size, u32(0))
-  var is_boundary = List.filled(owners.size, false)
-  for owner, each in boundaries {
-    for at, cell in each.cells {
-      slot = sections[owner].boundary.start + at
-      (cells[slot], home_slots[cell], is_boundary[cell]) = (cell, u32(slot), true)
-    }
-  }
-
-  var next_interior = sections.map(section => u32(section.interior.start))
-  for cell, owner in owners {
-    if is_boundary[cell] { continue }
-    (cells[next_interior[owner]], home_slots[cell]) = (u32(cell), next_interior[owner])
-    next_interior[owner] += 1
-  }
+  var cells = List.filled(slot_count, u32(0))
+  stretches.each(Span { start: 0, end: owners.size }, stretch => {
+    slot = first_slots[stretch.number]
+    for at, edit cell in cells[slot..slot + stretch.size] { cell = stretch.first_cell + u32(at) }
+  })
 
   for link in links { cells.copy_items(link.from, link.to, link.size) }
-  Partitioning { sections, cells, home_slots, links, link_bounds }
+  Partitioning {
+    cell_count: mesh.cell_count,
+    sections,
+    cells,
+    stretches,
+    first_slots,
+    links,
+    link_bounds,
+  }
+}
+
+// A cell's slot in its owner's section.
+internal inline fn Partitioning.home_slot(self, cell: u32) -> u32 {
+  first = @stretches.first_cell(cell)
+  @first_slots[@stretches.count_before(first)] + (cell - first)
+}
+
+// Like `Stretches.each`, and also gives the home slot of each stretch's first cell.
+internal inline fn Partitioning.each_stretch(self, cells: Span, visit: fn(Stretch, u32)) {
+  @stretches.each(cells, stretch => visit(stretch, @first_slots[stretch.number]))
 }
 
 // The partition whose section has this slot.
@@ -73,9 +87,12 @@ internal fn Partitioning.link_that_brings(self, receiver: Int, slot: Int) -> Int
   if at < span.end and @links[at].from <= slot { at } else { none }
 }
 
-fn plan_sections(owners: [u32], boundaries: [Boundary]) -> List<Section> {
+fn plan_sections(owners: [u32], stretches: Stretches, boundaries: [Boundary]) -> List<Section> {
   var owned = List.filled(boundaries.size, 0), copied = copy owned
-  for owner in owners { owned[owner] += 1 }
+  stretches.each(Span { start: 0, end: owners.size }, stretch => {
+    owned[owners[stretch.first_cell]] += stretch.size
+  })
+
   for each in boundaries {
     for send in each.sends { copied[send.receiver] += send.size }
   }
@@ -95,6 +112,34 @@ fn plan_sections(owners: [u32], boundaries: [Boundary]) -> List<Section> {
   }
 
   sections
+}
+
+// Finds the slot of each stretch's first cell.
+simd fn place_stretches(
+  owners: [u32],
+  stretches: Stretches,
+  boundaries: [Boundary],
+  sections: [Section],
+) -> List<u32> {
+  unplaced = u32.max_value()
+  var slots = List.filled(stretches.count_before(u32(owners.size)), unplaced)
+  for owner, each in boundaries {
+    // Going backward leaves each stretch with the slot of its first cell.
+    for at, cell in reverse each.cells {
+      slots[stretches.count_before(cell + 1) - 1] = u32(sections[owner].boundary.start + at)
+    }
+  }
+
+  var next_interior = sections.map(section => u32(section.interior.start))
+  stretches.each(Span { start: 0, end: owners.size }, stretch => {
+    if slots[stretch.number] == unplaced {
+      edit next = next_interior[owners[stretch.first_cell]]
+      slots[stretch.number] = next
+      next += stretch.size
+    }
+  })
+
+  slots
 }
 
 // Sorts the sends by receiver, and returns them as links, with the bounds of each receiver's.

@@ -1,7 +1,7 @@
 test "each partition has its interior, then its boundary, and then its copies" {
   partitioning = Partitioning.new(Mesh.box(6, 1, 1), [1, 1, 1, 0, 0, 0], 2)
   expect partitioning.cells == [4, 5, 3, 2, 0, 1, 2, 3]
-  expect partitioning.home_slots == [4, 5, 6, 2, 0, 1]
+  expect List.filled_by(6, cell => partitioning.home_slot(u32(cell))) == [4, 5, 6, 2, 0, 1]
   expect partitioning.sections[1] == Section {
     interior: Span { start: 4, end: 6 },
     boundary: Span { start: 6, end: 7 },
@@ -30,4 +30,16 @@ test "every cell needs one owner that exists" {
   expect Partitioning.new(mesh, [0, 0], 1) fails :wrong_owner_count(2, 3)
   expect Partitioning.new(mesh, [0, 0, 0, 0], 1) fails :wrong_owner_count(4, 3)
   expect Partitioning.new(mesh, [0, 2, 1], 2) fails :no_such_owner(1)
+}
+
+test "each cell is in its home slot, wherever its stretch starts or ends in a word" {
+  (cell_count, period) = (each(1, 63, 64, 65, 128, 129, 66_000), each(1, 63, 64, 1000))
+  var mesh = Mesh.new(cell_count)
+  mesh.connect(0, cell_count - 1)
+  owners = List.filled_by(cell_count, cell => u32(cell / period % 2))
+  partitioning = Partitioning.new(mesh, owners, 2)
+  for cell, owner in owners {
+    slot = partitioning.home_slot(u32(cell))
+    expect partitioning.cells[slot] == cell and partitioning.sections[owner].owned().has(slot)
+  }
 }

@@ -21,3 +21,9 @@ internal fn Shifts.new(slot_count: Size, resizes: [Resize]) -> Shifts {
 
 // How far a slot's record moves. For the slot after the last, that's how much the vector grows.
 internal inline fn Shifts.at(self, slot: u32) -> Int { @distances[@resized.count_below(slot)] }
+
+// How far the records from `first` to `last` move, or none if a resize comes between them.
+internal inline fn Shifts.shared_by(self, first: u32, last: u32) -> Int? {
+  earlier = @resized.count_below(first)
+  if earlier == @resized.count_below(last) { @distances[earlier] } else { none }
+}
