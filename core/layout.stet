@@ -1,5 +1,4 @@
-import bitset { BitSet }
-import masks
+import ./changes { Change }
 import ./fluids { Fluids }
 import ./mesh { Mesh }
 import ./offsets { Offsets }
@@ -8,7 +7,9 @@ import ./problem { Problem }
 import ./ranges { Exchange, Run, Section, Span, add_run }
 import ./remap { Remap }
 import ./schema { Schema }
-import ./shifts { Resize, Shifts }
+import ./shifts { Shifts }
+
+const cells_per_batch = 1 << 15
 
 // Says where each value is in the vector, which the caller keeps. Asking about a cell, a partition
 // or an unknown that doesn't exist is the caller's mistake, and panics as a bad index does.
@@ -53,63 +54,28 @@ pub fn Layout.update(edit self, fluids: [Fluids]) -> Remap fails Problem {
 
   if fluids.size != @fluids.size { fail :wrong_fluids_count(fluids.size, @fluids.size) }
 
-  var remap = Remap.new(@schema.unknown_count), resizes = List<Resize>()
-  for slot in @changed_slots(fluids).iter() {
-    remap.keep(@start_of(slot) - remap.old_size)
-    cell = @partitioning.cells[slot]
-    remap_record(edit remap, @schema, cell, @fluids[cell], fluids[cell])
-    growth = @schema.width(fluids[cell]) - @schema.width(@fluids[cell])
-    if growth != 0 { resizes.push(Resize { slot: u32(slot), growth }) }
+  @change_fluids(fluids, cells_per_batch)
+}
+
+fn Layout.change_fluids(edit self, fluids: [Fluids], batch_size: Size) -> Remap {
+  change = Change {
+    schema: @schema,
+    partitioning: @partitioning.value,
+    offsets: @offsets,
+    before: @fluids,
+    after: fluids,
   }
 
-  remap.keep(@size() - remap.old_size)
-  @offsets.shift(@partitioning.value, Shifts.new(@partitioning.cells.size, resizes))
-  @fluids.copy_from(fluids)
+  (remap, resizes) = change.plan(batch_size)
+  if not resizes.is_empty() {
+    @offsets.shift(@partitioning.value, Shifts.new(@partitioning.cells.size, resizes))
+  }
+
+  @fluids.parallel_chunks(batch_size, (start, edit batch) => {
+    batch.copy_from(fluids[start..start + batch.size])
+  })
+
   remap
-}
-
-// The slots of the cells whose fluids differ from these, and of their copies.
-simd fn Layout.changed_slots(self, fluids: [Fluids]) -> BitSet {
-  require fluids.size == @fluids.size
-
-  var slots = BitSet.new(), start: Size = 0
-  while start + 64 <= fluids.size {
-    var changed = masks.bitmask_x64(lane => fluids[start + lane] != @fluids[start + lane])
-    while changed != 0 {
-      slots.add(@partitioning.home_slot(u32(start + masks.first_set_bit(changed))))
-      changed = masks.clear_first_set_bit(changed)
-    }
-
-    start += 64
-  }
-
-  for cell in start..fluids.size {
-    if fluids[cell] != @fluids[cell] { slots.add(@partitioning.home_slot(u32(cell))) }
-  }
-
-  for section in @partitioning.sections {
-    for at, cell in @cells_in(section.copies) {
-      if fluids[cell] != @fluids[cell] { slots.add(section.copies.start + at) }
-    }
-  }
-
-  slots
-}
-
-// Adds one record to a remap, by merging the unknowns that it had with those that it needs.
-fn remap_record(edit remap: Remap, schema: Schema, cell: u32, before: Fluids, after: Fluids) {
-  var done = 0
-  for unknown in schema.unknowns(after) {
-    if schema.position(before, unknown) is some(position) {
-      remap.discard(position - done)
-      remap.keep(1)
-      done = position + 1
-    } else {
-      remap.add(cell, unknown)
-    }
-  }
-
-  remap.discard(schema.width(before) - done)
 }
 
 // The number of values in the vector, counting copies.
@@ -247,19 +213,7 @@ fn Layout.slots_of(self, partition: Int) -> Section {
 
 fn Layout.cells_in(self, slots: Span) -> [u32] { @partitioning.cells[slots.start..slots.end] }
 
-// Where a slot's record starts. For the slot after the last, that's where the vector ends.
-fn Layout.start_of(self, slot: Int) -> Int {
-  if slot == @partitioning.cells.size { return @size() }
-
-  start = @offsets.starts[@partitioning.cells[slot]]
-  at = @partitioning.links.partition_point(link => link.to + link.size <= slot)
-  is_copy = @partitioning.links.get(at) is some(link) and link.to <= slot
-  if is_copy {
-    start + @offsets.link_runs[at].to - @offsets.link_runs[at].from
-  } else {
-    start
-  }
-}
+spec fn Layout.start_of(self, slot: Int) -> Int { @offsets.of_slot(@partitioning.value, slot) }
 
 // The vector has no gaps: each record starts where the last one ends, and is just wide enough.
 spec fn Layout.is_packed(self) -> Bool {

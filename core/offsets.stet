@@ -43,6 +43,23 @@ internal fn Offsets.new(partitioning: Partitioning, start_of: pure fn(u32) -> Si
   }
 }
 
+// Where a slot's record starts. For the slot after the last, that's where the vector ends.
+internal fn Offsets.of_slot(self, partitioning: Partitioning, slot: Int) -> Int {
+  cell = partitioning.cells.get(slot) else return @size
+  @starts[cell] + @distance_from_home(partitioning, slot, partitioning.first_link_past(slot))
+}
+
+// How far a slot's record is from its owner's, given the slot's `first_link_past`.
+internal fn Offsets.distance_from_home(
+  self,
+  partitioning: Partitioning,
+  slot: Int,
+  link: Int,
+) -> Int {
+  is_copy = partitioning.links.get(link) is some(next) and next.to <= slot
+  if is_copy { @link_runs[link].to - @link_runs[link].from } else { 0 }
+}
+
 // Where a partition keeps its copy of the owned value at `offset`, if it has one.
 internal fn Offsets.of_copy(self, partitioning: Partitioning, partition: Int, offset: Int) -> Int? {
   hint.no_inline()  // This keeps the common lookup, of an owned value, short.

@@ -79,6 +79,12 @@ internal fn Partitioning.links_into(self, receiver: Int) -> Span {
   Span { start: @link_bounds[receiver], end: @link_bounds[receiver + 1] }
 }
 
+// Which link is the first to fill this slot or a later one. If none does, that's the number of
+// links.
+internal fn Partitioning.first_link_past(self, slot: Int) -> Int {
+  @links.partition_point(link => link.to + link.size <= slot)
+}
+
 // Which link gives a partition its copy of a slot, if it has a copy.
 internal fn Partitioning.link_that_brings(self, receiver: Int, slot: Int) -> Int? {
   span = @links_into(receiver)

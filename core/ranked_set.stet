@@ -4,9 +4,9 @@ internal type RankedSet { internal readonly words: List<Word> }
 // Bit k of word w stands for the number 64 * w + k. `before` counts the earlier words' numbers.
 internal data Word { bits: u64, before: u32 }
 
-internal simd fn RankedSet.new(bits: [u64]) -> RankedSet {
-  var words = List.filled(bits.size, Word { bits: 0, before: 0 }), before: u32 = 0
-  for at, each in bits {
+internal simd fn RankedSet.new(masks: [u64]) -> RankedSet {
+  var words = List.filled(masks.size, Word { bits: 0, before: 0 }), before: u32 = 0
+  for at, each in masks {
     words[at] = Word { bits: each, before }
     before += u32(each.count_ones())
   }
@@ -18,8 +18,3 @@ internal inline fn RankedSet.count_below(self, number: u32) -> Int {
   word = @words[number / 64]
   Int(word.before) + (word.bits & ((u64(1) << (number % 64)) - 1)).count_ones()
 }
-
-// Clear bits for the numbers from 0 to `largest`.
-internal fn no_bits(largest: Size) -> List<u64> { List.filled(largest / 64 + 1, u64(0)) }
-
-internal fn set_bit(edit bits: [u64], number: Size) { bits[number / 64] |= u64(1) << (number % 64) }

@@ -50,6 +50,20 @@ internal fn Remap.add(edit self, cell: u32, unknown: u32) {
   @new_size += 1
 }
 
+// Carries on with the remap of the next part of the vector.
+internal fn Remap.append(edit self, next: Remap) {
+  require next.unknown_count == @unknown_count
+
+  for at, run in next.runs {
+    moved = Run { from: @old_size + run.from, to: @new_size + run.to, size: run.size }
+    if at == 0 { add_run(edit @runs, moved) } else { @runs.push(moved) }
+  }
+
+  for fill in next.fills { @fills.push(Fill { ..fill, at: @new_size + fill.at }) }
+  @old_size += next.old_size
+  @new_size += next.new_size
+}
+
 // Remaps a vector in place, without touching the runs that stay where they are. `defaults` has a
 // value for each of the schema's unknowns.
 pub fn Remap.apply<T: Plain>(self, edit values: List<T>, defaults: [T]) fails Problem {

@@ -1,4 +1,5 @@
-import ./ranked_set { RankedSet, no_bits, set_bit }
+import ./bits
+import ./ranked_set { RankedSet }
 
 // Says how far each record moves in an update, which is the growth of all those before it.
 internal type Shifts {
@@ -10,9 +11,9 @@ internal data Resize { slot: u32, growth: Int }
 
 // The resizes have to be in rising order of slot.
 internal fn Shifts.new(slot_count: Size, resizes: [Resize]) -> Shifts {
-  var resized = no_bits(slot_count), distances = List.filled(resizes.size + 1, 0)
+  var resized = bits.none_up_to(slot_count), distances = List.filled(resizes.size + 1, 0)
   for at, resize in resizes {
-    set_bit(edit resized, resize.slot)
+    bits.set(edit resized, resize.slot)
     distances[at + 1] = distances[at] + resize.growth
   }
 

@@ -2,9 +2,10 @@
 // it takes much less time and memory to go by stretches than by cells.
 
 import masks
+import ./bits
 import ./boundary { Boundary }
 import ./ranges { Span }
-import ./ranked_set { RankedSet, no_bits, set_bit }
+import ./ranked_set { RankedSet }
 
 const words_per_batch = 1 << 10
 
@@ -14,15 +15,15 @@ internal type Stretches { firsts: RankedSet }
 internal data Stretch { number: Size, first_cell: u32, size: u32 }
 
 internal fn Stretches.new(owners: [u32], boundaries: [Boundary]) -> Stretches {
-  var firsts = no_bits(owners.size)
+  var firsts = bits.none_up_to(owners.size)
   firsts.parallel_chunks(words_per_batch, (word, edit words) => {
     mark_new_owners(edit words, owners[64 * word..])
   })
 
   for boundary in boundaries {
     for at, cell in boundary.cells {
-      if at == 0 or boundary.cells[at - 1] + 1 != cell { set_bit(edit firsts, cell) }
-      if boundary.cells.get(at + 1) != cell + 1 { set_bit(edit firsts, cell + 1) }
+      if at == 0 or boundary.cells[at - 1] + 1 != cell { bits.set(edit firsts, cell) }
+      if boundary.cells.get(at + 1) != cell + 1 { bits.set(edit firsts, cell + 1) }
     }
   }
 
