@@ -5,11 +5,13 @@ import ./offsets { Offsets }
 import ./partitioning { Partitioning }
 import ./problem { Problem }
 import ./ranges { Exchange, Run, Section, Span, add_run }
+import ./refresh { Schedule }
 import ./remap { Remap }
 import ./schema { Schema }
 import ./shifts { Shifts }
 
 const cells_per_batch = 1 << 15
+const min_copies_to_share = 1 << 14
 
 // Says where each value is in the vector, which the caller keeps. Asking about a cell, a partition
 // or an unknown that doesn't exist is the caller's mistake, and panics as a bad index does.
@@ -17,6 +19,7 @@ pub type Layout {
   pub readonly schema: Schema,
   pub readonly fluids: List<Fluids>,  // What each cell holds.
   partitioning: Frozen<Partitioning>,
+  schedule: Frozen<Schedule>?,  // A small model has none, and is refreshed on one core.
   offsets: Offsets,
 }
 
@@ -42,7 +45,9 @@ pub fn Layout.new(
   }
 
   offsets = Offsets.new(partitioning, slot => starts[slot])
-  Layout { schema, fluids, partitioning: Frozen.of(partitioning), offsets }
+  is_large = partitioning.cells.size - fluids.size >= min_copies_to_share
+  schedule = if is_large { Frozen.of(Schedule.new(partitioning)) } else { none }
+  Layout { schema, fluids, partitioning: Frozen.of(partitioning), schedule, offsets }
 }
 
 // Changes the layout to suit new fluids, and returns the remap that brings a vector along. The
@@ -198,9 +203,17 @@ pub fn Layout.exchanges(self) -> List<Exchange> {
 
 // Carries out every exchange, for a caller that has the whole vector in one memory.
 pub fn Layout.refresh_copies<T: Plain>(self, edit values: [T]) fails Problem {
-  claim never allocates
-
   if values.size != @size() { fail :wrong_vector_size(values.size, @size()) }
+
+  if @schedule is some(schedule) {
+    schedule.refresh(@offsets, edit values)
+  } else {
+    @refresh_on_one_core(edit values)
+  }
+}
+
+fn Layout.refresh_on_one_core<T: Plain>(self, edit values: [T]) {
+  claim never allocates
 
   for run in @offsets.link_runs { values.copy_items(run.from, run.to, run.size) }
 }

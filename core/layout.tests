@@ -22,3 +22,15 @@ test "an update of several rounds of batches is too" (seed: u32) {
   expect batched.change_fluids(fluids, 64) == whole.update(fluids)
   expect batched == whole
 }
+
+test "a refresh in bands is the same as one on a single core" (seed: u32) {
+  var rng = random.new(seed)
+  partition_count = 1 + rng.below(50)
+  owners = List.filled_by(60, _ => u32(rng.below(partition_count)))
+  fluids = owners.map(_ => Fluids.all[rng.below(8)])
+  layout = Layout.new(Mesh.box(5, 4, 3), owners, u32(partition_count), black_oil.schema(), fluids)
+  var plain = List.filled_by(layout.size(), at => at), banded = copy plain
+  layout.refresh_on_one_core(edit plain)
+  Schedule.new(layout.partitioning.value).refresh(layout.offsets, edit banded)
+  expect banded == plain
+}

@@ -1,5 +1,6 @@
 import cellpack { Entry, Exchange, Fluids, Layout, Mesh, Run, Span }
 import random
+import sim
 import ../black_oil
 import ./model { positions, random_world, runs_of }
 
@@ -65,4 +66,16 @@ test "a refresh leaves no stale copy, and spoils no owned value" (seed: u32) {
   world.layout().refresh_copies(edit values)
   expect values
     == world.entries().map(entry => Entry { ..entry, partition: world.owners[entry.cell] })
+}
+
+test "a large refresh gives every copy its owner's value, and needs no buffer" {
+  owners = List.filled_by(20 * 20 * 40, cell => u32(cell / 400))
+  fluids = owners.map(_ => Fluids.oil)
+  layout = Layout.new(Mesh.box(20, 20, 40), owners, 40, black_oil.schema(), fluids)
+  var values = List.filled_by(layout.size(), at => at)
+  expect sim.bytes_allocated(() => layout.refresh_copies(edit values)) < 1000
+  for at, value in values {
+    entry = layout.entry_at(at)
+    expect layout.offset(entry.cell, entry.unknown) == value
+  }
 }
