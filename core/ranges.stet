@@ -30,6 +30,14 @@ internal fn Section.between(bounds: [Size; 4]) -> Section {
 // A range of `size` values that starts at `from`, and the matching range that starts at `to`.
 pub data Run { from: Size, to: Size, size: Size }
 
+internal fn Run.moves_up(self) -> Bool { @to > @from }
+
+// The piece of a run that lands in a span, which it has to reach.
+internal fn Run.landing_in(self, span: Span) -> Run {
+  to = max(@to, span.start)
+  Run { from: @from + (to - @to), to, size: min(@to + @size, span.end) - to }
+}
+
 // Keeps runs as long as they can be, by joining this one to the last if it carries on from there.
 internal fn add_run(edit runs: List<Run>, run: Run) {
   if run.size == 0 { return }

@@ -1,5 +1,12 @@
+part moves
+
+import parallel
+import ./batches { Batches }
 import ./problem { Problem }
-import ./ranges { Run, add_run }
+import ./ranges { Run, Span, add_run }
+
+// A shorter vector is remapped on one core.
+const min_values_to_share = 1 << 17
 
 // A position in the new vector whose unknown has just appeared.
 pub data Fill { at: Size, cell: u32, unknown: u32 }
@@ -68,15 +75,24 @@ internal fn Remap.append(edit self, next: Remap) {
 // value for each of the schema's unknowns.
 pub fn Remap.apply<T: Plain>(self, edit values: List<T>, defaults: [T]) fails Problem {
   claim succeeds == (old values.size == @old_size and defaults.size == @unknown_count)
-  claim if succeeds {
-    values.size == @new_size
-      and @has_survivors(old values, values)
-      and @has_defaults(values, defaults)
-  } else {
-    identical(values, old values)
+  claim if succeeds { values.size == @new_size } else { identical(values, old values) }
+  claim if succeeds and @new_size < min_values_to_share {
+    @is_applied(old values, values, defaults)
   }
 
+  tested claim if succeeds { @is_applied(old values, values, defaults) }
+
   @check_sizes(values.size, defaults.size)
+  if @new_size >= min_values_to_share and @affordable_shares() is some(shares) {
+    @move_in_shares(edit values, defaults, shares)
+  } else {
+    @move_on_one_core(edit values, defaults)
+  }
+}
+
+fn Remap.move_on_one_core<T: Plain>(self, edit values: List<T>, defaults: [T]) {
+  require values.size == @old_size, defaults.size == @unknown_count
+  claim values.size == @new_size and @is_applied(old values, values, defaults)
 
   // A vector only grows if it has a fill, so there is a default to pad it with for the moment.
   if @new_size > @old_size { values.grow_to(@new_size, defaults[0]) }
@@ -108,16 +124,24 @@ pub fn Remap.apply_into<T: Plain>(self, source: [T], edit target: [T], defaults:
     fails Problem {
   claim succeeds
     == (source.size == @old_size and target.size == @new_size and defaults.size == @unknown_count)
-  claim if succeeds {
-    @has_survivors(source, target) and @has_defaults(target, defaults)
-  } else {
-    identical(target, old target)
-  }
-
-  claim never allocates
+  claim if fails { identical(target, old target) }
+  claim if succeeds and @new_size < min_values_to_share { @is_applied(source, target, defaults) }
+  tested claim if succeeds { @is_applied(source, target, defaults) }
 
   @check_sizes(source.size, defaults.size)
   if target.size != @new_size { fail :wrong_vector_size(target.size, @new_size) }
+
+  if @new_size >= min_values_to_share {
+    @write_in_batches(source, edit target, defaults, values_per_batch)
+  } else {
+    @write_on_one_core(source, edit target, defaults)
+  }
+}
+
+fn Remap.write_on_one_core<T: Plain>(self, source: [T], edit target: [T], defaults: [T]) {
+  require source.size == @old_size, target.size == @new_size, defaults.size == @unknown_count
+  claim @is_applied(source, target, defaults)
+  claim never allocates
 
   for at, run in @runs {
     invariant every i in 0..at { holds_run(target, @runs[i].to, source, @runs[i]) }
@@ -141,6 +165,10 @@ fn Remap.write_defaults<T: Plain>(self, edit values: [T], defaults: [T]) {
   }
 
   for fill in @fills { values[fill.at] = defaults[fill.unknown] }
+}
+
+spec fn Remap.is_applied<T: Exact>(self, before: [T], after: [T], defaults: [T]) -> Bool {
+  @has_survivors(before, after) and @has_defaults(after, defaults)
 }
 
 spec fn Remap.has_survivors<T: Exact>(self, before: [T], after: [T]) -> Bool {

@@ -1,0 +1,139 @@
+// Moves a remap's runs, and writes its defaults, on several cores. Each core writes one part of the
+// new vector.
+
+part of remap
+
+const values_per_batch = 1 << 15
+const share_counts = [16, 8, 4]
+
+fn Remap.write_in_batches<T: Plain>(
+  self,
+  source: [T],
+  edit target: [T],
+  defaults: [T],
+  batch_size: Size,
+) {
+  require source.size == @old_size, target.size == @new_size, defaults.size == @unknown_count
+  require batch_size > 0
+
+  target.parallel_chunks(batch_size, (start, edit batch) => {
+    @copy_survivors(source, edit batch, start)
+    @fill_part(edit batch, start, defaults)
+  })
+}
+
+// Here and below, `part` is the piece of the new vector that begins at `start`.
+fn Remap.copy_survivors<T: Plain>(self, source: [T], edit part: [T], start: Size) {
+  span = Span { start, end: start + part.size }
+  for whole in @runs_into(span) {
+    run = whole.landing_in(span)
+    part[run.to - start..][..run.size].copy_from(source[run.from..][..run.size])
+  }
+}
+
+fn Remap.fill_part<T: Plain>(self, edit part: [T], start: Size, defaults: [T]) {
+  for fill in @fills[@fills.partition_point(fill => fill.at < start)..] {
+    if fill.at - start >= part.size { break }
+    part[fill.at - start] = defaults[fill.unknown]
+  }
+}
+
+// The runs that put at least one value in a span.
+fn Remap.runs_into(self, span: Span) -> [Run] {
+  if span.size() == 0 { return [] }
+
+  later = @runs[@runs.partition_point(run => run.to + run.size <= span.start)..]
+  later[..later.partition_point(run => run.to < span.end)]
+}
+
+// One core's share of a vector that's remapped in place. The survivors that land in its `middle`
+// come from the share itself. Those in its `head` and `tail` come from others, and are set aside
+// first.
+type Share { head: Span, middle: Span, tail: Span, end: Size }
+
+fn Remap.shares(self, count: Size) -> List<Share> {
+  size = max(@old_size, @new_size)
+  batches = Batches.new(size, max(size.ceil_div(count), 1))
+  List.filled_by(batches.count(), batch => {
+    Span { start, end } = batches.span(batch)
+    new_end = @new_size.clamp(start, end)
+    middle = Span {
+      start: @next_landing(start).clamp(start, new_end),
+      end: @next_landing(end).clamp(start, new_end),
+    }
+
+    Share {
+      head: Span { start, end: middle.start },
+      middle,
+      tail: Span { start: middle.end, end: new_end },
+      end,
+    }
+  })
+}
+
+// Where the first survivor at or after an old position lands, or the new end if there's none.
+fn Remap.next_landing(self, from: Int) -> Int {
+  run = @runs.get(@runs.partition_point(run => run.from + run.size <= from)) else return @new_size
+  run.to + max(from - run.from, 0)
+}
+
+// The further that values move, the more of them are set aside. This picks as many shares as it can
+// while that's at most one share's worth, or none if there would be too few.
+fn Remap.affordable_shares(self) -> List<Share>? {
+  for count in share_counts {
+    shares = @shares(count)
+    if shares.sum(share => share.head.size() + share.tail.size()) <= @new_size / count {
+      return shares
+    }
+  }
+
+  none
+}
+
+fn Remap.move_in_shares<T: Plain>(self, edit values: List<T>, defaults: [T], shares: [Share]) {
+  require values.size == @old_size, defaults.size == @unknown_count
+
+  if @new_size > @old_size { values.grow_to(@new_size, defaults[0]) }
+
+  aside =
+    parallel.map(shares, share => (@set_aside(values, share.head), @set_aside(values, share.tail)))
+  bounds = [0] + shares.map(share => Int(share.end))
+  parallel.parts(edit values, bounds, (at, edit part) => {
+    (share, start) = (shares[at], bounds[at])
+    (head, tail) = aside[at]
+    @move_within(edit part, start, share.middle)
+    part[..head.size].copy_from(head)
+    part[share.tail.start - start..][..tail.size].copy_from(tail)
+    @fill_part(edit part, start, defaults)
+  })
+
+  values.truncate(@new_size)
+}
+
+// What a span of the new vector will hold, apart from its defaults.
+fn Remap.set_aside<T: Plain>(self, values: [T], span: Span) -> List<T> {
+  var part = List.filled(span.size(), values[0])
+  @copy_survivors(values, edit part, span.start)
+  part
+}
+
+// Values keep their order, so a run that moves up can only land on the runs just after it that move
+// up too. Each streak of those is moved from its far end, and every other run as it comes.
+fn Remap.move_within<T: Plain>(self, edit part: [T], start: Size, span: Span) {
+  runs = @runs_into(span)
+  var first = 0
+  while first < runs.size {
+    decreases runs.size - first
+
+    var end = first + 1
+    if runs[first].to != runs[first].from {
+      while end < runs.size and runs[end - 1].moves_up() and runs[end].moves_up() { end += 1 }
+      for whole in reverse runs[first..end] {
+        run = whole.landing_in(span)
+        part.copy_items(run.from - start, run.to - start, run.size)
+      }
+    }
+
+    first = end
+  }
+}
