@@ -87,15 +87,28 @@ internal fn Offsets.shift(edit self, partitioning: Partitioning, shifts: Shifts)
   @size += shifts.at(u32(partitioning.cells.size))
 }
 
+// Stretches vary in size, so a loop over each one's cells would keep being mispredicted. Each
+// writes its distance to a fixed number of lanes instead, and the next one overwrites those that
+// were extra.
 simd fn shift_starts(edit starts: [Size], first: Size, partitioning: Partitioning, shifts: Shifts) {
-  partitioning.each_stretch(Span { start: first, end: first + starts.size }, (stretch, slot) => {
-    edit moving = starts[stretch.first_cell - first..][..stretch.size]
-    if shifts.shared_by(slot, slot + stretch.size - 1) is some(distance) {
-      for edit start in moving { start += distance }
-    } else {
-      for at, edit start in moving { start += shifts.at(slot + u32(at)) }
-    }
-  })
+  var distances = [0; 128]
+  for done in 0..starts.size by 64 {
+    edit row = starts[done..min(done + 64, starts.size)]
+    cells = Span { start: first + done, end: first + done + row.size }
+    partitioning.each_stretch(cells, (stretch, slot) => {
+      edit lanes = distances[stretch.first_cell % 64..][..64]
+      if shifts.shared_by(slot, slot + stretch.size - 1) is some(distance) {
+        for lane in 0..32 { lanes[lane] = distance }
+        if stretch.size > 32 {
+          for lane in 32..64 { lanes[lane] = distance }
+        }
+      } else {
+        for lane in 0..stretch.size { lanes[lane] = shifts.at(slot + u32(lane)) }
+      }
+    })
+
+    for lane, edit start in row { start += distances[lane] }
+  }
 }
 
 simd fn shift_runs(edit runs: [Run], links: [Link], shifts: Shifts) {
