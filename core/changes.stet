@@ -34,6 +34,7 @@ internal fn Change.plan(self, batch_size: Size) -> (Remap, List<Resize>) {
   if batches.count() == 1 { return @plan_batch(changed, batches.span(0)) }
 
   var remap = Remap.new(@schema.unknown_count), resizes = List<Resize>()
+  remap.reserve(2 * changed.sum(word => word.count_ones()))  // Few changes need more than two.
   for first in 0..batches.count() by batches_per_round {
     count = min(batches_per_round, batches.count() - first)
     for (piece, resized) in parallel.filled_by(
@@ -98,7 +99,9 @@ inline fn differences(before: [Fluids], after: [Fluids]) -> u64 {
 fn Change.plan_batch(self, changed: [u64], slots: Span) -> (Remap, List<Resize>) {
   var remap = Remap.new(@schema.unknown_count), resizes = List<Resize>()
   origin = @offsets.of_slot(@partitioning, slots.start)
-  for record in @gather(changed, slots) {
+  records = @gather(changed, slots)
+  remap.reserve(records.size + 1)
+  for record in records {
     remap.keep(record.start - origin - remap.old_size)
     remap_record(edit remap, @schema, record)
     growth = @schema.width(record.after) - @schema.width(record.before)

@@ -42,6 +42,12 @@ pub type Remap {
 // A remap starts empty, and is written from left to right by `keep`, `discard` and `add`.
 internal fn Remap.new(unknown_count: Size) -> Remap { Remap { unknown_count } }
 
+// Makes room for this many more runs, and as many fills.
+internal fn Remap.reserve(edit self, count: Size) {
+  @runs.reserve_exact(count)
+  @fills.reserve_exact(count)
+}
+
 internal fn Remap.keep(edit self, size: Size) {
   add_run(edit @runs, Run { from: @old_size, to: @new_size, size })
   @old_size += size
