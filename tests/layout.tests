@@ -107,3 +107,39 @@ test "a search passes over empty records" {
   layout = Layout.new(Mesh.new(6), [0; 6], 1, black_oil.schema(), fluids)
   expect List.filled_by(3, at => layout.entry_at(at).cell) == [1, 1, 4]
 }
+
+test "each value is found again where scattered owners leave a partition hundreds of ranges" {
+  var rng = random.new(1)
+  owners = List.filled_by(12 * 12 * 12, _ => u32(rng.below(10)))
+  fluids = owners.map(_ => Fluids.all[rng.below(8)])
+  layout = Layout.new(Mesh.box(12, 12, 12), owners, 10, black_oil.schema(), fluids)
+  expected = positions(List.filled_by(layout.size(), at => layout.entry_at(at)))
+  for partition in 0..10 {
+    for cell in 0..owners.size {
+      expect layout.offset_in(partition, cell, 0)
+        == expected.get(Entry { partition, cell, unknown: 0 })
+    }
+  }
+}
+
+test "a partition has a record for just its own cells and its copies, even if it's empty" (
+  seed: u32,
+) {
+  var rng = random.new(seed), world = random_world(edit rng), layout = world.layout()
+  world.stir(edit rng)
+  _ = layout.update(world.fluids)
+  var start = 0
+  for partition in 0..world.partition_count {
+    cells = world.cells(partition)
+    var expected = Map<Int, Span>()
+    for cell in cells.interior + cells.boundary + cells.copies {
+      end = start + world.entries_of(partition, [cell]).size
+      expected[cell] = Span { start, end }
+      start = end
+    }
+
+    for cell in 0..world.owners.size {
+      expect layout.record_in(partition, cell) == expected.get(cell)
+    }
+  }
+}
