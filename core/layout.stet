@@ -10,7 +10,7 @@ import ./remap { Remap }
 import ./schema { Schema }
 import ./shifts { Shifts }
 
-const cells_per_batch = 1 << 15
+const unknowns_per_batch = 1 << 18
 const min_copies_to_share = 1 << 14
 
 // Says where each value is in the vector, which the caller keeps. Asking about a cell, a partition
@@ -59,6 +59,7 @@ pub fn Layout.update(edit self, fluids: [Fluids]) -> Remap fails Problem {
 
   if fluids.size != @fluids.size { fail :wrong_fluids_count(fluids.size, @fluids.size) }
 
+  cells_per_batch = unknowns_per_batch.ceil_div(max(@schema.unknown_count, 8)).round_up(64)
   @change_fluids(fluids, cells_per_batch)
 }
 
