@@ -25,17 +25,11 @@ pub type Remap {
   }
   claim every fill in @fills { fill.at < @new_size and fill.unknown < @unknown_count }
   // No position is read or written twice.
-  claim every j, later in @runs {
-    every i in 0..j {
-      @runs[i].from + @runs[i].size <= later.from and @runs[i].to + @runs[i].size <= later.to
-    }
-  }
+  claim are_in_order(@runs)
   claim every j, later in @fills {
     every i in 0..j { @fills[i].at < later.at }
   }
-  claim every run in @runs {
-    every fill in @fills { not run.to <= fill.at < run.to + run.size }
-  }
+  claim are_apart(@runs, @fills, 0)
   // So by counting, none in the new vector is left out.
   claim @runs.sum(run => run.size) + @fills.size == @new_size
 
@@ -68,11 +62,40 @@ internal fn Remap.append(edit self, next: Remap) {
   require next.unknown_count == @unknown_count
 
   for at, run in next.runs {
+    invariant @runs.sum(each => each.size)
+      == (old @runs).sum(each => each.size) + next.runs[..at].sum(each => each.size)
+    invariant every each in @runs {
+      each.size > 0
+        and each.from + each.size
+          <= @old_size + if at < next.runs.size { next.runs[at].from } else { next.old_size }
+        and each.to + each.size
+          <= @new_size + if at < next.runs.size { next.runs[at].to } else { next.new_size }
+    }
+
+    invariant are_in_order(@runs)
+    invariant are_apart(@runs, @fills, 0) and are_apart(@runs, next.fills, @new_size)
+
     moved = Run { from: @old_size + run.from, to: @new_size + run.to, size: run.size }
     if at == 0 { add_run(edit @runs, moved) } else { @runs.push(moved) }
   }
 
-  for fill in next.fills { @fills.push(Fill { ..fill, at: @new_size + fill.at }) }
+  for at, fill in next.fills {
+    invariant @fills.size == old @fills.size + at
+    invariant every each in @fills {
+      each.unknown < @unknown_count
+        and each.at
+          < @new_size + if at < next.fills.size { next.fills[at].at } else { next.new_size }
+    }
+
+    invariant every j, later in @fills {
+      every i in 0..j { @fills[i].at < later.at }
+    }
+
+    invariant are_apart(@runs, @fills, 0)
+
+    @fills.push(Fill { ..fill, at: @new_size + fill.at })
+  }
+
   @old_size += next.old_size
   @new_size += next.new_size
 }
@@ -171,6 +194,21 @@ fn Remap.write_defaults<T: Plain>(self, edit values: [T], defaults: [T]) {
   }
 
   for fill in @fills { values[fill.at] = defaults[fill.unknown] }
+}
+
+spec fn are_in_order(runs: [Run]) -> Bool {
+  every j, later in runs {
+    every i in 0..j {
+      runs[i].from + runs[i].size <= later.from and runs[i].to + runs[i].size <= later.to
+    }
+  }
+}
+
+// No run lands on one of these fills, whose positions count from `start`.
+spec fn are_apart(runs: [Run], fills: [Fill], start: Int) -> Bool {
+  every run in runs {
+    every fill in fills { not run.to <= start + fill.at < run.to + run.size }
+  }
 }
 
 spec fn Remap.is_applied<T: Exact>(self, before: [T], after: [T], defaults: [T]) -> Bool {
