@@ -7,7 +7,7 @@ const cells_per_batch = 1 << 16
 
 // Says which cells touch. Cells are numbered from 0, and their numbers are stored in 32 bits.
 pub type Mesh { pub readonly cell_count: u32, pub readonly connections: List<(u32, u32)> }
-  tested claim every (a, b) in @connections { a < @cell_count and b < @cell_count }
+  claim every (a, b) in @connections { a < @cell_count and b < @cell_count }
 
 // A mesh in which no cells touch yet.
 pub fn Mesh.new(cell_count: Size) -> Mesh fails Problem {
@@ -29,6 +29,8 @@ pub fn Mesh.box(nx: Size, ny: Size, nz: Size) -> Mesh fails Problem {
   rows = Batches.new(ny * nz, cells_per_batch.ceil_div(nx))
   bounds = List.filled_by(rows.count() + 1, batch => shape.connections_before(rows.start(batch)))
   parallel.parts(edit connections, bounds, (batch, edit part) => {
+    invariant are_within(connections, cell_count)
+
     shape.write_connections(rows.span(batch), edit part)
   })
 
@@ -47,11 +49,25 @@ fn Shape.connections_before(self, row: Int) -> Int {
 
 // Connects each cell of these rows to the next one along x, along y and along z.
 fn Shape.write_connections(self, rows: Span, edit connections: [(u32, u32)]) {
+  require rows.end <= Int(@ny) * @nz
+  spec cell_count = @nx * @ny * @nz
+
+  claim if are_within(old connections, cell_count) { are_within(connections, cell_count) }
+
   layer = @nx * @ny
   var at = 0
   for row in rows.start..rows.end {
+    invariant if are_within(old connections, cell_count) { are_within(connections, cell_count) }
+
     (has_next_y, has_next_z) = (row % @ny + 1 < @ny, row / @ny + 1 < @nz)
+    prove (row + 1) * @nx <= cell_count
+    prove if has_next_y { row + 2 <= @ny * @nz }
+    prove if has_next_y { (row + 2) * @nx <= cell_count }
+    prove if has_next_z { row + 1 + @ny <= @ny * @nz }
+    prove if has_next_z { (row + 1 + @ny) * @nx <= cell_count }
     for x in 0..@nx {
+      invariant if are_within(old connections, cell_count) { are_within(connections, cell_count) }
+
       cell = u32(row * @nx + x)
       if x + 1 < @nx {
         connections[at] = (cell, cell + 1)
@@ -80,4 +96,8 @@ pub fn Mesh.connect(edit self, a: Int, b: Int) fails Problem {
   if not 0 <= a < @cell_count { fail :no_such_cell(a) }
   if not 0 <= b < @cell_count { fail :no_such_cell(b) }
   @connections.push((u32(a), u32(b)))
+}
+
+spec fn are_within(connections: [(u32, u32)], cell_count: Int) -> Bool {
+  every (a, b) in connections { a < cell_count and b < cell_count }
 }
