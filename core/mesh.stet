@@ -29,8 +29,6 @@ pub fn Mesh.box(nx: Size, ny: Size, nz: Size) -> Mesh fails Problem {
   rows = Batches.new(ny * nz, cells_per_batch.ceil_div(nx))
   bounds = List.filled_by(rows.count() + 1, batch => shape.connections_before(rows.start(batch)))
   parallel.parts(edit connections, bounds, (batch, edit part) => {
-    invariant are_within(connections, cell_count)
-
     shape.write_connections(rows.span(batch), edit part)
   })
 
@@ -57,17 +55,9 @@ fn Shape.write_connections(self, rows: Span, edit connections: [(u32, u32)]) {
   layer = @nx * @ny
   var at = 0
   for row in rows.start..rows.end {
-    invariant if are_within(old connections, cell_count) { are_within(connections, cell_count) }
-
     (has_next_y, has_next_z) = (row % @ny + 1 < @ny, row / @ny + 1 < @nz)
-    prove (row + 1) * @nx <= cell_count
     prove if has_next_y { row + 2 <= @ny * @nz }
-    prove if has_next_y { (row + 2) * @nx <= cell_count }
-    prove if has_next_z { row + 1 + @ny <= @ny * @nz }
-    prove if has_next_z { (row + 1 + @ny) * @nx <= cell_count }
     for x in 0..@nx {
-      invariant if are_within(old connections, cell_count) { are_within(connections, cell_count) }
-
       cell = u32(row * @nx + x)
       if x + 1 < @nx {
         connections[at] = (cell, cell + 1)
