@@ -1,8 +1,6 @@
 // Says where the records are in the vector. Offsets are kept by cell and not by slot, because
 // looking them up is most of a simulation's work, and this way that takes one read.
 
-import arrays
-import hint
 import parallel
 import ./partitioning { Link, Partitioning }
 import ./ranges { Run, Section, Span }
@@ -33,7 +31,9 @@ internal fn Offsets.new(partitioning: Partitioning, start_of: pure fn(u32) -> Si
   Offsets {
     starts,
     sections: partitioning.sections.map(slots => {
-      Section.between(arrays.map(slots.bounds(), slot => start_of(u32(slot))))
+      var bounds = slots.bounds()
+      for edit bound in bounds { bound = start_of(u32(bound)) }
+      Section.between(bounds)
     }),
     link_runs: parallel.map(partitioning.links, link => {
       from = start_of(link.from)
@@ -62,7 +62,6 @@ internal fn Offsets.distance_from_home(
 
 // Where a partition keeps its copy of the owned value at `offset`, if it has one.
 internal fn Offsets.of_copy(self, partitioning: Partitioning, partition: Int, offset: Int) -> Int? {
-  hint.no_inline()  // This keeps the common lookup, of an owned value, short.
   links = partitioning.links_into(partition)
   runs = @link_runs[links.start..links.end]
   run = try runs.get(runs.partition_point(run => run.from <= offset) - 1)
