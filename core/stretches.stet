@@ -59,7 +59,7 @@ internal inline fn Stretches.each(self, cells: Span, visit: fn(Stretch)) {
     word = @firsts.words[start / 64]
     lane_count = min(cells.end - start, 64)
     var later = word.bits, number: Size = word.before, lane = 0
-    while lane < lane_count {
+    while later != 0 and lane < lane_count {
       later = masks.clear_first_set_bit(later)
       end = min(masks.first_set_bit(later), lane_count)
       visit(Stretch { number, first_cell: u32(start + lane), size: u32(end - lane) })
