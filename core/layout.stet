@@ -146,14 +146,16 @@ pub fn Layout.entry_at(self, offset: Int) -> Entry {
   partition = @offsets.sections.partition_point(section => section.copies.end <= offset)
   var slots = @partitioning.sections[partition].owned(), original = offset
   if @offsets.sections[partition].copies.has(offset) {
-    at = @offsets.link_runs.partition_point(run => run.to <= offset) - 1
-    (link, run) = (@partitioning.links[at], @offsets.link_runs[at])
-    slots = Span { start: link.from, end: link.from + link.size }
-    original = run.from + (offset - run.to)
+    link = @partitioning.links_into(partition)
+        .find_holder(offset, each => @offsets.link_runs[each].target())
+      else panic("links fill the copies")
+    run = @offsets.link_runs[link]
+    (slots, original) = (@partitioning.links[link].source(), run.from + (offset - run.to))
   }
 
-  cells = @cells_in(slots)
-  cell = cells[cells.partition_point(each => @offsets.starts[each] <= original) - 1]
+  slot = slots.find_holder(original, each => @record(@partitioning.cells[each]))
+    else panic("the vector has no gaps")
+  cell = @partitioning.cells[slot]
   unknown = @schema.unknowns(@fluids[cell])[original - @offsets.starts[cell]]
   Entry { partition, cell, unknown }
 }

@@ -63,9 +63,8 @@ internal fn Offsets.distance_from_home(
 // Where a partition keeps its copy of the owned value at `offset`, if it has one.
 internal fn Offsets.of_copy(self, partitioning: Partitioning, partition: Int, offset: Int) -> Int? {
   links = partitioning.links_into(partition)
-  runs = @link_runs[links.start..links.end]
-  run = try runs.get(runs.partition_point(run => run.from <= offset) - 1)
-  if offset < run.from + run.size { run.to + (offset - run.from) } else { none }
+  run = @link_runs[try links.find_holder(offset, link => @link_runs[link].source())]
+  run.to + (offset - run.from)
 }
 
 internal fn Offsets.shift(edit self, partitioning: Partitioning, shifts: Shifts) {

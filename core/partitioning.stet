@@ -21,6 +21,8 @@ internal type Partitioning {
 // The `size` slots that start at `to` are copies of the sender's that start at `from`.
 internal data Link { sender: u32, from: u32, to: u32, size: u32 }
 
+internal fn Link.source(self) -> Span { Span { start: @from, end: @from + @size } }
+
 internal fn Partitioning.new(mesh: Mesh, owners: [u32], partition_count: u32) -> Partitioning
     fails Problem {
   tested claim if succeeds {
@@ -87,10 +89,7 @@ internal fn Partitioning.first_link_past(self, slot: Int) -> Int {
 
 // Which link gives a partition its copy of a slot, if it has a copy.
 internal fn Partitioning.link_that_brings(self, receiver: Int, slot: Int) -> Int? {
-  span = @links_into(receiver)
-  at = span.start
-    + @links[span.start..span.end].partition_point(link => link.from + link.size <= slot)
-  if at < span.end and @links[at].from <= slot { at } else { none }
+  @links_into(receiver).find_holder(slot, link => @links[link].source())
 }
 
 fn plan_sections(owners: [u32], stretches: Stretches, boundaries: [Boundary]) -> List<Section> {

@@ -5,6 +5,28 @@ pub fn Span.size(self) -> Size { @end - @start }
 
 pub fn Span.has(self, at: Int) -> Bool { @start <= at < @end }
 
+// Each of these indexes has a span, in rising order. This finds the one whose span has a position.
+// Where reads miss the cache it's up to twice as fast as `partition_point`, whose reads each wait
+// for the last.
+internal fn Span.find_holder(self, position: Int, span_of: fn(Int) -> Span) -> Int? {
+  var low = @start, high = @end
+  while low < high {
+    decreases high - low
+
+    middle = (low + high) / 2
+    span = span_of(middle)
+    if position < span.start {
+      high = middle
+    } else if position >= span.end {
+      low = middle + 1
+    } else {
+      return middle
+    }
+  }
+
+  none
+}
+
 // One partition's share of a vector. Its boundary cells are those that touch an outside cell, and
 // its copies are of those outside cells.
 pub data Section { interior: Span, boundary: Span, copies: Span }
@@ -29,6 +51,10 @@ internal fn Section.between(bounds: [Size; 4]) -> Section {
 
 // A range of `size` values that starts at `from`, and the matching range that starts at `to`.
 pub data Run { from: Size, to: Size, size: Size }
+
+internal fn Run.source(self) -> Span { Span { start: @from, end: @from + @size } }
+
+internal fn Run.target(self) -> Span { Span { start: @to, end: @to + @size } }
 
 internal fn Run.moves_up(self) -> Bool { @to > @from }
 
