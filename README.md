@@ -55,26 +55,36 @@ After an update, apply its remap once to each vector that you keep, and ask agai
 Lists of the wrong size, and connections or owners that don't exist, fail with a `Problem` and change nothing. Looking up a cell, a partition or an unknown that doesn't exist panics, as a bad index does. Cells and their copies together have to number fewer than 2^32.
 
 ## Speed
-These times are for 10 million cells and 22 million values in 64 partitions, on one core of a Xeon, with changes scattered at random. `Layout.new` takes about 0.2 s, and `refresh_copies` 2 ms.
+These times are for a black-oil simulation of 10 million cells and about 20 million values in 256 partitions, on four cores of an EPYC. In most steps 1 cell in 200 changes, and in every tenth 1 in 5. Its 50 steps take 5.8 s, or 9.5 s on one core. It peaks at 940 MB, of which about 150 MB is the layout.
 
-| Cells given new fluids | `update` | `apply` |
-|-|-:|-:|
-| 1 in 10,000 | 6 ms | 18 ms |
-| 1 in 100 | 33 ms | 17 ms |
-| All | 320 ms | 105 ms |
+| Call | Mean time |
+|-|-:|
+| `Mesh.box` | 7 ms |
+| `Layout.new` | 94 ms |
+| `update` | 14 ms |
+| `apply` | 4 ms |
+| `apply_into` | 5 ms |
+| `exchanges` | 0.06 ms |
+| `refresh_copies` | 0.6 ms |
+| `offset` for all of a cell's unknowns, and reading them | 5 ns |
+| `offset_in` for a neighbor's pressure, and reading it | 3 ns |
 
-To time it yourself, build the benchmark with `stet build bench/main.stet -o tmp/bench`, and run `tmp/bench 216`.
+On a large model, `Mesh.box`, `Layout.new`, `update`, `apply`, `apply_into` and `refresh_copies` use several cores, and give the same answers on any number. Set `STET_CORES` to limit that, as when each core already has a process of its own. Sharing the work may allocate a little, and `apply` may set aside up to a quarter of the vector if values move far. `refresh_copies` is fastest if partitions that touch have numbers that are close together.
+
+To time it yourself, run `stet build bench/simulation.stet -o tmp/simulation` and then `tmp/simulation 500`. bench/unusual.stet times tiny and odd models, and bench/main.stet one whose changes are scattered at random.
 
 ## What's proved
-- A new layout has no gaps: each record starts where the last one ends, and is as wide as the schema says.
+- A mesh connects only cells that it has.
 - A remap's runs and fills cover each position of the new vector exactly once.
-- `apply` and `apply_into` deliver each run's values unchanged, and give each fill your default. They refuse just the calls that have a wrong size, and then write nothing.
+- If the new vector has fewer than 131,072 values, `apply` and `apply_into` deliver each run's values unchanged, and give each fill your default. For a longer one, which several cores share, that's only tested.
+- At any length, they refuse just the calls that have a wrong size, and then write nothing.
 - `update` refuses just a list of fluids of the wrong size, and then changes nothing.
 
 The proofs cover calls that return, and indexes and sums are checked at run time. They're checked for vectors of F64, where Stet counts all NaNs as one value. If you need to tell NaNs apart, keep a vector of u64.
 
 ## What's only tested
-These are compared with a plain model (tests/model.tests) on random meshes, partitions and schemas. Remapped values are also checked on a million cells.
+These are compared with a plain model (tests/model.tests) on random meshes, partitions and schemas. Work that's cut up for several cores is compared with the same work done whole. Remapped values are also checked on a million cells, and the simulation's totals on 10 million.
+- A new layout has no gaps: each record starts where the last one ends, and is as wide as the schema says.
 - Each active unknown has one owner, rock has none, and the lookups find the right positions.
 - Interior cells come before boundary cells and copies, and the copies are of exactly the outside cells that touch.
 - `update` picks the right runs and fills, makes the runs as long as they can be, and leaves no gaps.
