@@ -15,8 +15,12 @@ fn Remap.write_in_batches<T: Plain>(
 ) {
   require source.size == @old_size, target.size == @new_size, defaults.size == @unknown_count
   require batch_size > 0
+  claim @is_applied(source, target, defaults)
 
   target.parallel_chunks(batch_size, (start, edit batch) => {
+    invariant @has_survivors_in(source, target, 0, 0, min(start, target.size))
+    invariant @has_defaults_in(target, 0, min(start, target.size), defaults)
+
     @copy_survivors(source, edit batch, start)
     @fill_part(edit batch, start, defaults)
   })
@@ -24,26 +28,57 @@ fn Remap.write_in_batches<T: Plain>(
 
 // Here and below, `part` is the piece of the new vector that begins at `start`.
 fn Remap.copy_survivors<T: Plain>(self, source: [T], edit part: [T], start: Size) {
+  proved require source.size >= @old_size
+  claim @has_survivors_in(source, part, start, start, start + part.size)
+  claim never allocates
+
   span = Span { start, end: start + part.size }
-  for whole in @runs_into(span) {
+  reaching = @runs_into(span)
+  for at, whole in @runs[reaching.start..reaching.end] {
+    invariant every i in 0..reaching.start + at {
+      has_landed(@runs[i], source, part, start, span.start, span.end)
+    }
+
     run = whole.landing_in(span)
     part[run.to - start..][..run.size].copy_from(source[run.from..][..run.size])
   }
 }
 
 fn Remap.fill_part<T: Plain>(self, edit part: [T], start: Size, defaults: [T]) {
-  for fill in @fills[@fills.partition_point(fill => fill.at < start)..] {
+  proved require defaults.size == @unknown_count
+  claim @has_defaults_in(part, start, start + part.size, defaults)
+  claim every run in @runs {
+    every at in 0..part.size {
+      if run.to <= start + at < run.to + run.size { identical(part[at], (old part)[at]) }
+    }
+  }
+
+  claim never allocates
+
+  first = @fills.partition_point(fill => fill.at < start)
+  prove every i, fill in @fills { (i < first) == (fill.at < start) }
+  for done, fill in @fills[first..] {
+    invariant every i in first..first + done {
+      @fills[i].at - start < part.size
+        and identical(part[@fills[i].at - start], defaults[@fills[i].unknown])
+    }
+
     if fill.at - start >= part.size { break }
     part[fill.at - start] = defaults[fill.unknown]
   }
 }
 
-// The runs that put at least one value in a span.
-fn Remap.runs_into(self, span: Span) -> [Run] {
-  if span.size() == 0 { return [] }
+// Which of the runs put at least one value in a span.
+fn Remap.runs_into(self, span: Span) -> Span {
+  claim result.end <= @runs.size
+  claim every i, run in @runs {
+    (result.start <= i < result.end) == (max(run.to, span.start) < min(run.to + run.size, span.end))
+  }
 
-  later = @runs[@runs.partition_point(run => run.to + run.size <= span.start)..]
-  later[..later.partition_point(run => run.to < span.end)]
+  if span.size() == 0 { return Span { start: 0, end: 0 } }
+
+  start = @runs.partition_point(run => run.to + run.size <= span.start)
+  Span { start, end: start + @runs[start..].partition_point(run => run.to < span.end) }
 }
 
 // One core's share of a vector that's remapped in place. The survivors that land in its `middle`
@@ -120,7 +155,8 @@ fn Remap.set_aside<T: Plain>(self, values: [T], span: Span) -> List<T> {
 // Values keep their order, so a run that moves up can only land on the runs just after it that move
 // up too. Each streak of those is moved from its far end, and every other run as it comes.
 fn Remap.move_within<T: Plain>(self, edit part: [T], start: Size, span: Span) {
-  runs = @runs_into(span)
+  reaching = @runs_into(span)
+  runs = @runs[reaching.start..reaching.end]
   var first = 0
   while first < runs.size {
     decreases runs.size - first
@@ -135,5 +171,49 @@ fn Remap.move_within<T: Plain>(self, edit part: [T], start: Size, span: Span) {
     }
 
     first = end
+  }
+}
+
+// Whether `part` has those of a run's values whose new positions are from `low` up to `high`.
+spec fn has_landed<T: Exact>(
+  run: Run,
+  before: [T],
+  part: [T],
+  start: Int,
+  low: Int,
+  high: Int,
+) -> Bool {
+  every at in 0..part.size {
+    if max(run.to, low) <= start + at < min(run.to + run.size, high) {
+      start + at - run.to + run.from < before.size
+        and identical(part[at], before[start + at - run.to + run.from])
+    }
+  }
+}
+
+spec fn Remap.has_survivors_in<T: Exact>(
+  self,
+  before: [T],
+  part: [T],
+  start: Int,
+  low: Int,
+  high: Int,
+) -> Bool {
+  every run in @runs { has_landed(run, before, part, start, low, high) }
+}
+
+spec fn Remap.has_defaults_in<T: Exact>(
+  self,
+  part: [T],
+  start: Int,
+  end: Int,
+  defaults: [T],
+) -> Bool {
+  every fill in @fills {
+    if start <= fill.at < end {
+      fill.at - start < part.size
+        and fill.unknown < defaults.size
+        and identical(part[fill.at - start], defaults[fill.unknown])
+    }
   }
 }

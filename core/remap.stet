@@ -154,8 +154,7 @@ pub fn Remap.apply_into<T: Plain>(self, source: [T], edit target: [T], defaults:
   claim succeeds
     == (source.size == @old_size and target.size == @new_size and defaults.size == @unknown_count)
   claim if fails { identical(target, old target) }
-  claim if succeeds and @new_size < min_values_to_share { @is_applied(source, target, defaults) }
-  tested claim if succeeds { @is_applied(source, target, defaults) }
+  claim if succeeds { @is_applied(source, target, defaults) }
 
   @check_sizes(source.size, defaults.size)
   if target.size != @new_size { fail :wrong_vector_size(target.size, @new_size) }
