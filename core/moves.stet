@@ -87,27 +87,37 @@ fn Remap.runs_into(self, span: Span) -> Span {
 type Share { head: Span, middle: Span, tail: Span, end: Size }
 
 fn Remap.shares(self, count: Size) -> List<Share> {
+  claim @is_shared_by(result)
+
   size = max(@old_size, @new_size)
   batches = Batches.new(size, max(size.ceil_div(count), 1))
-  List.filled_by(batches.count(), batch => {
-    Span { start, end } = batches.span(batch)
-    new_end = @new_size.clamp(start, end)
-    middle = Span {
-      start: @next_landing(start).clamp(start, new_end),
-      end: @next_landing(end).clamp(start, new_end),
-    }
+  List.filled_by(batches.count(), batch => @share_of(batches.span(batch)))
+}
 
-    Share {
-      head: Span { start, end: middle.start },
-      middle,
-      tail: Span { start: middle.end, end: new_end },
-      end,
-    }
-  })
+fn Remap.share_of(self, span: Span) -> Share {
+  claim result.head.start == span.start and result.end == span.end and @is_share(result)
+
+  Span { start, end } = span
+  new_end = @new_size.clamp(start, end)
+  middle = Span {
+    start: @next_landing(start).clamp(start, new_end),
+    end: @next_landing(end).clamp(start, new_end),
+  }
+
+  Share {
+    head: Span { start, end: middle.start },
+    middle,
+    tail: Span { start: middle.end, end: new_end },
+    end,
+  }
 }
 
 // Where the first survivor at or after an old position lands, or the new end if there's none.
 fn Remap.next_landing(self, from: Int) -> Int {
+  claim every run in @runs {
+    (result - run.to).clamp(0, run.size) == (from - run.from).clamp(0, run.size)
+  }
+
   run = @runs.get(@runs.partition_point(run => run.from + run.size <= from)) else return @new_size
   run.to + max(from - run.from, 0)
 }
@@ -115,6 +125,8 @@ fn Remap.next_landing(self, from: Int) -> Int {
 // The further that values move, the more of them are set aside. This picks as many shares as it can
 // while that's at most one share's worth, or none if there would be too few.
 fn Remap.affordable_shares(self) -> List<Share>? {
+  claim if result is some(shares) { @is_shared_by(shares) }
+
   for count in share_counts {
     shares = @shares(count)
     if shares.sum(share => share.head.size() + share.tail.size()) <= @new_size / count {
@@ -127,26 +139,60 @@ fn Remap.affordable_shares(self) -> List<Share>? {
 
 fn Remap.move_in_shares<T: Plain>(self, edit values: List<T>, defaults: [T], shares: [Share]) {
   require values.size == @old_size, defaults.size == @unknown_count
+  proved require @is_shared_by(shares)
+  claim values.size == @new_size and @is_applied(old values, values, defaults)
 
   if @new_size > @old_size { values.grow_to(@new_size, defaults[0]) }
+  before: ProofOnly<List<T>> = proof_only(values)
 
   aside =
     parallel.map(shares, share => (@set_aside(values, share.head), @set_aside(values, share.tail)))
   bounds = [0] + shares.map(share => Int(share.end))
+  prove every at, share in shares {
+    bounds[at] == share.head.start and bounds[at + 1] == share.end
+  }
+
+  prove every at, share in shares {
+    @is_set_aside(before, aside[at].0, share.head)
+      and @is_set_aside(before, aside[at].1, share.tail)
+  }
+
   parallel.parts(edit values, bounds, (at, edit part) => {
-    (share, start) = (shares[at], bounds[at])
-    (head, tail) = aside[at]
-    @move_within(edit part, start, share.middle)
-    part[..head.size].copy_from(head)
-    part[share.tail.start - start..][..tail.size].copy_from(tail)
-    @fill_part(edit part, start, defaults)
+    invariant values.size == before.size
+    invariant every i in bounds[at]..values.size { identical(values[i], before[i]) }
+    invariant @has_survivors_in(before, values, 0, 0, bounds[at])
+    invariant @has_defaults_in(values, 0, bounds[at], defaults)
+
+    @move_share(edit part, shares[at], aside[at].0, aside[at].1, before)
+    @fill_part(edit part, bounds[at], defaults)
   })
 
   values.truncate(@new_size)
 }
 
+fn Remap.move_share<T: Plain>(
+  self,
+  edit part: [T],
+  share: Share,
+  head: [T],
+  tail: [T],
+  before: ProofOnly<List<T>>,
+) {
+  proved require @is_share(share) and part.size == share.end - share.head.start
+  proved require is_piece(part, before, share.head.start)
+  proved require @is_set_aside(before, head, share.head) and @is_set_aside(before, tail, share.tail)
+  claim @has_survivors_in(before, part, share.head.start, share.head.start, share.end)
+
+  @move_within(edit part, share.head.start, share.middle, before)
+  part[..head.size].copy_from(head)
+  part[share.tail.start - share.head.start..][..tail.size].copy_from(tail)
+}
+
 // What a span of the new vector will hold, apart from its defaults.
 fn Remap.set_aside<T: Plain>(self, values: [T], span: Span) -> List<T> {
+  proved require values.size >= @old_size
+  claim @is_set_aside(values, result, span)
+
   var part = List.filled(span.size(), values[0])
   @copy_survivors(values, edit part, span.start)
   part
@@ -154,18 +200,53 @@ fn Remap.set_aside<T: Plain>(self, values: [T], span: Span) -> List<T> {
 
 // Values keep their order, so a run that moves up can only land on the runs just after it that move
 // up too. Each streak of those is moved from its far end, and every other run as it comes.
-fn Remap.move_within<T: Plain>(self, edit part: [T], start: Size, span: Span) {
+fn Remap.move_within<T: Plain>(
+  self,
+  edit part: [T],
+  start: Size,
+  span: Span,
+  before: ProofOnly<List<T>>,
+) {
+  proved require is_piece(part, before, start) and @comes_from(span, start, start + part.size)
+  proved require start <= span.start and span.end <= start + part.size
+  claim @has_survivors_in(before, part, start, span.start, span.end)
+
   reaching = @runs_into(span)
-  runs = @runs[reaching.start..reaching.end]
-  var first = 0
-  while first < runs.size {
-    decreases runs.size - first
+  var first = reaching.start
+  while first < reaching.end {
+    decreases reaching.end - first
+    invariant reaching.start <= first <= reaching.end
+    invariant every i in 0..first {
+      has_landed(@runs[i], before, part, start, span.start, span.end)
+    }
+
+    invariant every i in first..reaching.end { is_waiting(@runs[i], before, part, start) }
 
     var end = first + 1
-    if runs[first].to != runs[first].from {
-      while end < runs.size and runs[end - 1].moves_up() and runs[end].moves_up() { end += 1 }
-      for whole in reverse runs[first..end] {
-        run = whole.landing_in(span)
+    if @runs[first].to != @runs[first].from {
+      while end < reaching.end and @runs[end - 1].moves_up() and @runs[end].moves_up() {
+        invariant first < end <= reaching.end
+        invariant end == first + 1 or every i in first..end { @runs[i].moves_up() }
+
+        end += 1
+      }
+
+      prove every i in first..end {
+        every j in end..reaching.end { @runs[i].to + @runs[i].size <= @runs[j].from }
+      }
+
+      for at in reverse first..end {
+        invariant every i in 0..end {
+          if i < first or i >= at {
+            has_landed(@runs[i], before, part, start, span.start, span.end)
+          }
+        }
+
+        invariant every i in first..reaching.end {
+          if i < at or i >= end { is_waiting(@runs[i], before, part, start) }
+        }
+
+        run = @runs[at].landing_in(span)
         part.copy_items(run.from - start, run.to - start, run.size)
       }
     }
@@ -215,5 +296,50 @@ spec fn Remap.has_defaults_in<T: Exact>(
         and fill.unknown < defaults.size
         and identical(part[fill.at - start], defaults[fill.unknown])
     }
+  }
+}
+
+spec fn Remap.is_set_aside<T: Exact>(self, before: [T], part: [T], span: Span) -> Bool {
+  part.size == span.size() and @has_survivors_in(before, part, span.start, span.start, span.end)
+}
+
+spec fn is_piece<T: Exact>(part: [T], whole: [T], start: Int) -> Bool {
+  0 <= start
+    and start + part.size <= whole.size
+    and every at, value in part { identical(value, whole[start + at]) }
+}
+
+// Whether those of a run's values that began in `part` are all still there.
+spec fn is_waiting<T: Exact>(run: Run, before: [T], part: [T], start: Int) -> Bool {
+  every at, value in part {
+    if run.from <= start + at < run.from + run.size {
+      start + at < before.size and identical(value, before[start + at])
+    }
+  }
+}
+
+// Whether all the survivors that land in a span had positions from `low` up to `high`.
+spec fn Remap.comes_from(self, span: Span, low: Int, high: Int) -> Bool {
+  every run in @runs {
+    (first, end) = (max(run.to, span.start), min(run.to + run.size, span.end))
+    if first < end {
+      low <= first - run.to + run.from and end - run.to + run.from <= high
+    }
+  }
+}
+
+spec fn Remap.is_share(self, share: Share) -> Bool {
+  share.head.end == share.middle.start
+    and share.middle.end == share.tail.start
+    and min(share.end, @new_size) <= share.tail.end <= share.end
+    and @comes_from(share.middle, share.head.start, share.end)
+}
+
+// The shares follow one another, and cover the vector at both of its sizes.
+spec fn Remap.is_shared_by(self, shares: [Share]) -> Bool {
+  (shares.last()?.end else 0) == max(@old_size, @new_size) and every at, share in shares {
+    @is_share(share)
+      and share.end <= max(@old_size, @new_size)
+      and share.head.start == if at == 0 { 0 } else { shares[at - 1].end }
   }
 }

@@ -105,11 +105,7 @@ internal fn Remap.append(edit self, next: Remap) {
 pub fn Remap.apply<T: Plain>(self, edit values: List<T>, defaults: [T]) fails Problem {
   claim succeeds == (old values.size == @old_size and defaults.size == @unknown_count)
   claim if succeeds { values.size == @new_size } else { identical(values, old values) }
-  claim if succeeds and @new_size < min_values_to_share {
-    @is_applied(old values, values, defaults)
-  }
-
-  tested claim if succeeds { @is_applied(old values, values, defaults) }
+  claim if succeeds { @is_applied(old values, values, defaults) }
 
   @check_sizes(values.size, defaults.size)
   if @new_size >= min_values_to_share and @affordable_shares() is some(shares) {
