@@ -38,6 +38,15 @@ test "odd floats survive with the same bits" {
   expect values.map(value => value.bits()) == [u64(1) << 63] + odd.map(value => value.bits())
 }
 
+test "NaNs that are kept as u64 survive with their own payloads" {
+  nans: List<u64> = [0x7ff8_0000_0000_0001, 0x7ff0_0000_0000_0002, 0xffff_ffff_ffff_ffff]
+  var layout = row([:rock, :water, :water]), values = copy nans[1..], target = [u64(0); 3]
+  remap = layout.update([:water, :water, :water])
+  remap.apply_into(values, edit target, [nans[0]; 5])
+  remap.apply(edit values, [nans[0]; 5])
+  expect values == nans and target == nans
+}
+
 test "an update with the wrong number of cells changes nothing" {
   var layout = row([:oil, :oil])
   expect layout.update([:water]) fails :wrong_fluids_count(1, 2)
