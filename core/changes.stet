@@ -74,10 +74,10 @@ simd fn Change.changed_homes(self, cells: Span) -> List<(u32, u64)> {
     changed = differences(@before[start..end], @after[start..end])
     if changed == 0 { continue }
 
-    @partitioning.each_stretch(Span { start, end }, (stretch, slot) => {
+    for stretch in @partitioning.stretches.within(Span { start, end }) {
       own = bits.lowest(changed >> (stretch.first_cell % 64), stretch.size)
-      if own != 0 { found.push((slot, own)) }
-    })
+      if own != 0 { found.push((@partitioning.first_slots[stretch.number], own)) }
+    }
   }
 
   found

@@ -21,11 +21,12 @@ internal type Offsets {
 internal fn Offsets.new(partitioning: Partitioning, start_of: pure fn(u32) -> Size) -> Offsets {
   var starts = List<Size>.filled(partitioning.cell_count, 0)
   starts.parallel_chunks(items_per_batch, (first, edit batch) => {
-    partitioning.each_stretch(Span { start: first, end: first + batch.size }, (stretch, slot) => {
+    for stretch in partitioning.stretches.within(Span { start: first, end: first + batch.size }) {
+      slot = partitioning.first_slots[stretch.number]
       for at in 0..stretch.size {
         batch[stretch.first_cell - first + at] = start_of(slot + u32(at))
       }
-    })
+    }
   })
 
   Offsets {
@@ -93,7 +94,8 @@ simd fn shift_starts(edit starts: [Size], first: Size, partitioning: Partitionin
   for done in 0..starts.size by 64 {
     edit row = starts[done..min(done + 64, starts.size)]
     cells = Span { start: first + done, end: first + done + row.size }
-    partitioning.each_stretch(cells, (stretch, slot) => {
+    for stretch in partitioning.stretches.within(cells) {
+      slot = partitioning.first_slots[stretch.number]
       edit lanes = distances[stretch.first_cell % 64..][..64]
       if shifts.shared_by(slot, slot + stretch.size - 1) is some(distance) {
         for lane in 0..32 { lanes[lane] = distance }
@@ -103,7 +105,7 @@ simd fn shift_starts(edit starts: [Size], first: Size, partitioning: Partitionin
       } else {
         for lane in 0..stretch.size { lanes[lane] = shifts.at(slot + u32(lane)) }
       }
-    })
+    }
 
     for lane, edit start in row { start += distances[lane] }
   }

@@ -6,14 +6,14 @@ import ./boundary { Boundary, find_boundaries }
 import ./mesh { Mesh }
 import ./problem { Problem }
 import ./ranges { Section, Span }
-import ./stretches { Stretch, Stretches }
+import ./stretches { Stretches }
 
 internal type Partitioning {
   internal readonly cell_count: u32,
   internal readonly sections: List<Section>,  // Each partition's slots.
   internal readonly cells: List<u32>,         // The cell in each slot.
-  stretches: Stretches,
-  first_slots: List<u32>,  // Where each stretch starts in its owner's section.
+  internal readonly stretches: Stretches,
+  internal readonly first_slots: List<u32>,  // Where each stretch starts in its owner's section.
   internal readonly links: List<Link>,  // In order of `to`, and for one receiver also of `from`.
   link_bounds: List<Size>,  // Where each receiver's links start, and then where the last one's end.
 }
@@ -43,10 +43,10 @@ internal fn Partitioning.new(mesh: Mesh, owners: [u32], partition_count: u32) ->
   first_slots = place_stretches(owners, stretches, boundaries, sections)
 
   var cells = List.filled(slot_count, u32(0))
-  stretches.each(Span { start: 0, end: owners.size }, stretch => {
+  for stretch in stretches.within(Span { start: 0, end: owners.size }) {
     slot = first_slots[stretch.number]
     for at, edit cell in cells[slot..slot + stretch.size] { cell = stretch.first_cell + u32(at) }
-  })
+  }
 
   for link in links { cells.copy_items(link.from, link.to, link.size) }
   Partitioning {
@@ -64,11 +64,6 @@ internal fn Partitioning.new(mesh: Mesh, owners: [u32], partition_count: u32) ->
 internal inline fn Partitioning.home_slot(self, cell: u32) -> u32 {
   first = @stretches.first_cell(cell)
   @first_slots[@stretches.count_before(first)] + (cell - first)
-}
-
-// Like `Stretches.each`, and also gives the home slot of each stretch's first cell.
-internal inline fn Partitioning.each_stretch(self, cells: Span, visit: fn(Stretch, u32)) {
-  @stretches.each(cells, stretch => visit(stretch, @first_slots[stretch.number]))
 }
 
 // The partition whose section has this slot.
@@ -94,9 +89,9 @@ internal fn Partitioning.link_that_brings(self, receiver: Int, slot: Int) -> Int
 
 fn plan_sections(owners: [u32], stretches: Stretches, boundaries: [Boundary]) -> List<Section> {
   var owned = List.filled(boundaries.size, 0), copied = copy owned
-  stretches.each(Span { start: 0, end: owners.size }, stretch => {
+  for stretch in stretches.within(Span { start: 0, end: owners.size }) {
     owned[owners[stretch.first_cell]] += stretch.size
-  })
+  }
 
   for each in boundaries {
     for send in each.sends { copied[send.receiver] += send.size }
@@ -136,13 +131,13 @@ simd fn place_stretches(
   }
 
   var next_interior = sections.map(section => u32(section.interior.start))
-  stretches.each(Span { start: 0, end: owners.size }, stretch => {
+  for stretch in stretches.within(Span { start: 0, end: owners.size }) {
     if slots[stretch.number] == unplaced {
       edit next = next_interior[owners[stretch.first_cell]]
       slots[stretch.number] = next
       next += stretch.size
     }
-  })
+  }
 
   slots
 }

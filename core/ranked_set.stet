@@ -60,7 +60,7 @@ proof fn one_more_lane(mask: u64, lane: Int) {
     == if lane == 63 { mask.count_ones() } else { ones_below(mask, lane + 1) }
 }
 
-proof fn rank_by_words(set: RankedSet, number: Int) {
+internal proof fn rank_by_words(set: RankedSet, number: Int) {
   require 0 <= number < 64 * set.words.size
   claim set.rank(number)
     == set.words[number / 64].before + ones_below(set.words[number / 64].bits, number % 64)
@@ -75,4 +75,11 @@ internal proof fn rank_rises(set: RankedSet, low: Int, high: Int) {
   claim if 0 <= low < high { set.rank(low) + Int(set.has(low)) <= set.rank(high) }
 
   if 0 <= low < high { rank_rises(set, low, high - 1) }
+}
+
+internal proof fn rank_is_level(set: RankedSet, low: Int, high: Int) {
+  require 0 <= low <= high and every number in low..high { not set.has(number) }
+  claim set.rank(low) == set.rank(high)
+
+  if low < high { rank_is_level(set, low, high - 1) }
 }
