@@ -3,6 +3,7 @@
 import parallel
 import sorted/numbers
 import ./batches { Batches }
+import ./groups { group }
 import ./mesh { Mesh }
 
 const connections_per_batch = 1 << 16
@@ -28,22 +29,9 @@ internal fn find_boundaries(mesh: Mesh, owners: [u32], partition_count: u32) -> 
   found = Batches.new(mesh.connections.size, connections_per_batch)
     .map(batch => find_crossings(mesh.connections[batch.start..batch.end], owners))
 
-  // A counting sort brings each owner's crossings together.
-  var bounds = List.filled(Int(partition_count) + 1, 0)
-  for batch in found {
-    for (owner, _) in batch { bounds[Int(owner) + 1] += 1 }
-  }
-
-  for owner in 0..partition_count { bounds[owner + 1] += bounds[owner] }
-  var crossings = List.filled(bounds[partition_count], u64(0)), next = copy bounds
-  for batch in take found {
-    for (owner, each) in batch {
-      crossings[next[owner]] = each
-      next[owner] += 1
-    }
-  }
-
-  parallel.map_parts(edit crossings, bounds, (_, edit own) => Boundary.new(edit own))
+  var by_owner =
+    group(found, partition_count, u64(0), batch => batch[..], each => each.0, (_, each) => each.1)
+  parallel.map_parts(edit by_owner.items, by_owner.bounds, (_, edit own) => Boundary.new(edit own))
 }
 
 // Each crossing comes with its cell's owner.
@@ -82,9 +70,9 @@ fn Boundary.new(edit crossings: [Crossing]) -> Boundary {
 
 fn find_sends(cells: [BoundaryCell]) -> List<Send> {
   var pieces = List<Send>(), start: u32 = 0
-  for group in cells.chunks_by(each => each.receivers) {
-    size = u32(group.size)
-    for receiver in group[0].receivers { pieces.push(Send { receiver, start, size }) }
+  for alike in cells.chunks_by(each => each.receivers) {
+    size = u32(alike.size)
+    for receiver in alike[0].receivers { pieces.push(Send { receiver, start, size }) }
     start += size
   }
 
