@@ -3,8 +3,10 @@
 import parallel
 import sorted/numbers
 import ./batches { Batches }
-import ./groups { group }
-import ./mesh { Mesh }
+import ./groups { Groups, are_bounds, group }
+import ./mesh { Mesh, is_next_to }
+
+import ./ranges { Span }
 
 const connections_per_batch = 1 << 16
 
@@ -19,25 +21,106 @@ internal data Send { receiver: u32, start: u32, size: u32 }
 // A cell in the high half, and another partition that touches it in the low half.
 type Crossing = u64
 
-fn crossing(cell: u32, receiver: u32) -> Crossing { (u64(cell) << 32) | receiver }
+fn crossing(cell: u32, receiver: u32) -> Crossing {
+  claim cell_of(result) == cell and receiver_of(result) == receiver
+
+  (u64(cell) << 32) | receiver
+}
 
 fn cell_of(each: Crossing) -> u32 { u32(each >> 32) }
 
 fn receiver_of(each: Crossing) -> u32 { u32(each & 0xffff_ffff) }
 
 internal fn find_boundaries(mesh: Mesh, owners: [u32], partition_count: u32) -> List<Boundary> {
-  found = Batches.new(mesh.connections.size, connections_per_batch)
-    .map(batch => find_crossings(mesh.connections[batch.start..batch.end], owners))
+  claim result.size == partition_count
+  claim every owner, boundary in result {
+    boundary.is_tidy() and every cell: u32 {
+      every receiver: u32 {
+        boundary.sends_to(cell, receiver)
+          == (owners.get(cell) == owner and is_next_to(mesh.connections, owners, cell, receiver))
+      }
+    }
+  }
 
-  var by_owner =
+  Groups { items, bounds, .. } = take gather_crossings(mesh, owners, partition_count)
+  spec before = items
+  var crossings = items
+  boundaries = parallel.map_parts(edit crossings, bounds, (owner, edit own) => {
+    invariant crossings.size == before.size
+      and every at in bounds[owner]..before.size { crossings[at] == before[at] }
+
+    Boundary.new(edit own)
+  })
+
+  prove every owner, boundary in boundaries {
+    boundary.is_made_of(before[bounds[owner]..bounds[owner + 1]])
+  }
+
+  boundaries
+}
+
+// Brings each owner's crossings together.
+fn gather_crossings(mesh: Mesh, owners: [u32], partition_count: u32) -> Groups<Crossing> {
+  claim are_bounds(result.bounds, partition_count, result.items.size)
+  claim every owner in 0..partition_count {
+    every cell: u32 {
+      every receiver: u32 {
+        has_crossing(result.items[result.bounds[owner]..result.bounds[owner + 1]], cell, receiver)
+          == (owners.get(cell) == owner and is_next_to(mesh.connections, owners, cell, receiver))
+      }
+    }
+  }
+
+  found = Batches.new(mesh.connections.size, connections_per_batch)
+    .map(batch => find_crossings(mesh.connections, batch, owners))
+  prove every batch in found { are_crossings(batch, mesh.connections, owners) }
+  prove every at, (a, b) in mesh.connections {
+    batch = found[at / connections_per_batch]
+    is_found(batch, owners, a, b) and is_found(batch, owners, b, a)
+  }
+
+  groups =
     group(found, partition_count, u64(0), batch => batch[..], each => each.0, (_, each) => each.1)
-  parallel.map_parts(edit by_owner.items, by_owner.bounds, (_, edit own) => Boundary.new(edit own))
+  prove every owner in 0..partition_count {
+    every at in groups.bounds[owner]..groups.bounds[owner + 1] {
+      origin = groups.origins[at]
+      found[origin.batch][origin.at].0 == owner
+        and found[origin.batch][origin.at].1 == groups.items[at]
+    }
+  }
+
+  prove every batch in found {
+    every (owner, each) in batch {
+      owner < partition_count
+        and has_crossing(
+          groups.items[groups.bounds[owner]..groups.bounds[owner + 1]],
+          cell_of(each),
+          receiver_of(each),
+        )
+    }
+  }
+
+  groups
 }
 
 // Each crossing comes with its cell's owner.
-fn find_crossings(connections: [(u32, u32)], owners: [u32]) -> List<(u32, Crossing)> {
+fn find_crossings(connections: [(u32, u32)], batch: Span, owners: [u32]) -> List<(u32, Crossing)> {
+  claim are_crossings(result, connections, owners)
+  claim every at, (a, b) in connections {
+    if batch.has(at) {
+      is_found(result, owners, a, b) and is_found(result, owners, b, a)
+    }
+  }
+
   var found = List<(u32, Crossing)>()
-  for (a, b) in connections {
+  for done, (a, b) in connections[batch.start..batch.end] {
+    invariant are_crossings(found, connections, owners)
+    invariant every at, (c, d) in connections {
+      if batch.start <= at < batch.start + done {
+        is_found(found, owners, c, d) and is_found(found, owners, d, c)
+      }
+    }
+
     if owners[a] != owners[b] {
       found.extend([(owners[a], crossing(a, owners[b])), (owners[b], crossing(b, owners[a]))])
     }
@@ -50,35 +133,129 @@ fn find_crossings(connections: [(u32, u32)], owners: [u32]) -> List<(u32, Crossi
 type BoundaryCell { cell: u32, receivers: [u32] }
 
 fn Boundary.new(edit crossings: [Crossing]) -> Boundary {
+  claim result.is_made_of(old crossings)
+
   numbers.sort_u64s(edit crossings)
   var distinct = copy crossings
   distinct.dedup()
+  prove every cell: u32 {
+    every receiver: u32 {
+      has_crossing(distinct, cell, receiver) == has_crossing(old crossings, cell, receiver)
+    }
+  }
+
   receivers = distinct.map(receiver_of)
+  var cells = find_cells(distinct, receivers)
+
+  // Most cells have one receiver, so the quick first sort leaves little for the second to do.
+  cells.sort_by_int(each => each.receivers[0])
+  prove are_cells_of(cells, distinct)
+  cells.sort_by(each => each.receivers)
+  Boundary.of_cells(cells, proof_only(distinct))
+}
+
+fn Boundary.of_cells(cells: [BoundaryCell], crossings: ProofOnly<List<Crossing>>) -> Boundary {
+  proved require are_cells_of(cells, crossings)
+  claim result.is_made_of(crossings)
+
+  Boundary { cells: cells.map(each => each.cell), sends: find_sends(cells) }
+}
+
+fn find_cells(crossings: [Crossing], receivers: [u32]) -> List<BoundaryCell> {
+  proved require receivers.size == crossings.size
+    and every at, each in crossings { receivers[at] == receiver_of(each) }
+  proved require every j, later in crossings {
+    every i in 0..j { crossings[i] < later }
+  }
+
+  claim are_cells_of(result, crossings)
+
+  prove every j, later in crossings {
+    every i in 0..j {
+      cell_of(crossings[i]) < cell_of(later)
+        or (cell_of(crossings[i]) == cell_of(later) and receivers[i] < receivers[j])
+    }
+  }
 
   var cells = List<BoundaryCell>(), start = 0
-  for at, each in distinct {
-    if at + 1 < distinct.size and cell_of(distinct[at + 1]) == cell_of(each) { continue }
+  for at, each in crossings {
+    invariant 0 <= start <= at
+      and (start == at
+        or (at < crossings.size and cell_of(crossings[start]) == cell_of(crossings[at])))
+    invariant are_cells_of(cells, crossings[..start])
+    invariant start == crossings.size
+      or every earlier in cells { earlier.cell < cell_of(crossings[start]) }
+
+    if at + 1 < crossings.size and cell_of(crossings[at + 1]) == cell_of(each) { continue }
+    prove every i in start..at + 1 { cell_of(crossings[i]) == cell_of(each) }
     cells.push(BoundaryCell { cell: cell_of(each), receivers: receivers[start..at + 1] })
     start = at + 1
   }
 
-  // Most cells have one receiver, so the quick first sort leaves little for the second to do.
-  cells.sort_by_int(each => each.receivers[0])
-  cells.sort_by(each => each.receivers)
-  Boundary { cells: cells.map(each => each.cell), sends: find_sends(cells) }
+  cells
 }
 
 fn find_sends(cells: [BoundaryCell]) -> List<Send> {
+  proved require every each in cells { is_rising(each.receivers) }
+  claim are_sends_of(result, cells, cells.size) and are_in_order(result)
+
+  var pieces = find_pieces(cells)
+  pieces.sort_by_int(piece => piece.receiver)
+  prove are_sends_of(pieces, cells, cells.size) and are_in_order(pieces)
+  join_pieces(pieces)
+}
+
+// A send for each receiver of each row of cells that have the same receivers.
+fn find_pieces(cells: [BoundaryCell]) -> List<Send> {
+  proved require every each in cells { is_rising(each.receivers) }
+  claim are_sends_of(result, cells, cells.size) and rise_for_each_receiver(result)
+
   var pieces = List<Send>(), start: u32 = 0
-  for alike in cells.chunks_by(each => each.receivers) {
-    size = u32(alike.size)
-    for receiver in alike[0].receivers { pieces.push(Send { receiver, start, size }) }
+  for at, each in cells {
+    invariant start <= at and (start == at or at < cells.size)
+    invariant every i in start..at { cells[i].receivers == cells[at].receivers }
+    invariant are_sends_of(pieces, cells, start) and rise_for_each_receiver(pieces)
+
+    if at + 1 < cells.size and cells[at + 1].receivers == each.receivers { continue }
+    size = u32(at + 1 - start)
+    spec before = pieces
+    for done, receiver in each.receivers {
+      invariant pieces.size == before.size + done
+        and every i, piece in before { pieces[i] == piece }
+      invariant every i in before.size..pieces.size {
+        pieces[i] == Send { receiver: each.receivers[i - before.size], start, size }
+      }
+
+      pieces.push(Send { receiver, start, size })
+    }
+
+    prove every i, receiver in each.receivers {
+      pieces[before.size + i] == Send { receiver, start, size }
+    }
+
     start += size
   }
 
-  pieces.sort_by_int(piece => piece.receiver)
+  pieces
+}
+
+fn join_pieces(pieces: [Send]) -> List<Send> {
+  proved require are_in_order(pieces)
+  claim are_in_order(result)
+  claim every receiver: u32 {
+    every at: Size { covers(result, receiver, at) == covers(pieces, receiver, at) }
+  }
+
   var sends = List<Send>()
-  for piece in pieces {
+  for done, piece in pieces {
+    invariant are_in_order(sends)
+    invariant done == pieces.size or every send in sends { send.is_before(pieces[done]) }
+    invariant every receiver: u32 {
+      every at: Size {
+        covers(sends, receiver, at) == covers(pieces[..done], receiver, at)
+      }
+    }
+
     if edit sends.last() is some(last)
         and last.receiver == piece.receiver
         and last.start + last.size == piece.start {
@@ -89,4 +266,109 @@ fn find_sends(cells: [BoundaryCell]) -> List<Send> {
   }
 
   sends
+}
+
+// No cell is there twice, or is sent twice to one receiver, and each is sent somewhere.
+internal spec fn Boundary.is_tidy(self) -> Bool {
+  (every j, later in @cells {
+    every i in 0..j { @cells[i] != later }
+  })
+    and are_in_order(@sends)
+    and (every send in @sends { send.start + send.size <= @cells.size })
+    and every at in 0..@cells.size {
+      any send in @sends { send.start <= at < send.start + send.size }
+    }
+}
+
+internal spec fn Boundary.sends_to(self, cell: Int, receiver: Int) -> Bool {
+  any at, each in @cells { each == cell and covers(@sends, receiver, at) }
+}
+
+internal spec fn covers(sends: [Send], receiver: Int, at: Int) -> Bool {
+  any send in sends {
+    send.receiver == receiver and send.start <= at < send.start + send.size
+  }
+}
+
+spec fn Boundary.is_made_of(self, crossings: [Crossing]) -> Bool {
+  @is_tidy() and every cell: u32 {
+    every receiver: u32 {
+      @sends_to(cell, receiver) == has_crossing(crossings, cell, receiver)
+    }
+  }
+}
+
+spec fn has_crossing(crossings: [Crossing], cell: Int, receiver: Int) -> Bool {
+  any each in crossings { cell_of(each) == cell and receiver_of(each) == receiver }
+}
+
+spec fn are_crossings(found: [(u32, Crossing)], connections: [(u32, u32)], owners: [u32]) -> Bool {
+  every (owner, each) in found {
+    owners.get(cell_of(each)) == owner
+      and is_next_to(connections, owners, cell_of(each), receiver_of(each))
+  }
+}
+
+// If two cells have different owners, the first one's crossing is among those found.
+spec fn is_found(found: [(u32, Crossing)], owners: [u32], cell: u32, other: u32) -> Bool {
+  if cell < owners.size and other < owners.size and owners[cell] != owners[other] {
+    any (owner, each) in found {
+      owner == owners[cell] and cell_of(each) == cell and receiver_of(each) == owners[other]
+    }
+  }
+}
+
+spec fn are_cells_of(cells: [BoundaryCell], crossings: [Crossing]) -> Bool {
+  (every j, later in cells {
+    every i in 0..j { cells[i].cell != later.cell }
+  })
+    and (every each in cells {
+      each.receivers.size > 0
+        and is_rising(each.receivers)
+        and every receiver in each.receivers { has_crossing(crossings, each.cell, receiver) }
+    })
+    and every one in crossings {
+      any each in cells {
+        each.cell == cell_of(one) and each.receivers.has(receiver_of(one))
+      }
+    }
+}
+
+// Whether these send just the first `count` cells, each to just its receivers.
+spec fn are_sends_of(sends: [Send], cells: [BoundaryCell], count: Int) -> Bool {
+  count <= cells.size
+    and (every send in sends {
+      send.size > 0
+        and send.start + send.size <= count
+        and every at in send.start..send.start + send.size {
+          cells[at].receivers.has(send.receiver)
+        }
+    })
+    and every at in 0..count {
+      every receiver in cells[at].receivers { covers(sends, receiver, at) }
+    }
+}
+
+spec fn is_rising(receivers: [u32]) -> Bool {
+  every j, later in receivers {
+    every i in 0..j { receivers[i] < later }
+  }
+}
+
+spec fn Send.is_before(self, later: Send) -> Bool {
+  @receiver < later.receiver or (@receiver == later.receiver and @start + @size <= later.start)
+}
+
+spec fn are_in_order(sends: [Send]) -> Bool {
+  every j, later in sends {
+    later.size > 0 and every i in 0..j { sends[i].is_before(later) }
+  }
+}
+
+spec fn rise_for_each_receiver(sends: [Send]) -> Bool {
+  every j, later in sends {
+    every i in 0..j {
+      sends[i].receiver != later.receiver or sends[i].is_before(later)
+    }
+  }
 }

@@ -91,3 +91,16 @@ pub fn Mesh.connect(edit self, a: Int, b: Int) fails Problem {
 spec fn are_within(connections: [(u32, u32)], cell_count: Int) -> Bool {
   every (a, b) in connections { a < cell_count and b < cell_count }
 }
+
+// Whether a cell is outside a partition, and touches one of that partition's own.
+internal spec fn is_next_to(
+  connections: [(u32, u32)],
+  owners: [u32],
+  cell: Int,
+  partition: Int,
+) -> Bool {
+  0 <= cell < owners.size and owners[cell] != partition and any (a, b) in connections {
+    (a == cell and b < owners.size and owners[b] == partition)
+      or (b == cell and a < owners.size and owners[a] == partition)
+  }
+}
