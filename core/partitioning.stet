@@ -1,12 +1,16 @@
 // Puts the records in order. Each cell, and each copy of one, gets a *slot*, which is the place of
 // its record in that order. Slots don't depend on the fluids, so they're worked out only once.
 
+part homes, links
+
 import parallel
-import ./boundary { Boundary, find_boundaries }
-import ./mesh { Mesh }
+import ./boundary { Boundary, covers, find_boundaries }
+import ./groups { Groups, are_bounds, group, is_in_a_group }
+import ./mesh { Mesh, is_next_to }
+import ./ranked_set { rank_rises }
 import ./problem { Problem }
-import ./ranges { Section, Span }
-import ./stretches { Stretches }
+import ./ranges { Section, Span, are_end_to_end, is_in_a_section }
+import ./stretches { Stretch, Stretches }
 
 internal type Partitioning {
   internal readonly cell_count: u32,
@@ -15,8 +19,26 @@ internal type Partitioning {
   internal readonly stretches: Stretches,
   internal readonly first_slots: List<u32>,  // Where each stretch starts in its owner's section.
   internal readonly links: List<Link>,  // In order of `to`, and for one receiver also of `from`.
-  link_bounds: List<Size>,  // Where each receiver's links start, and then where the last one's end.
+  // Where each receiver's links start, and then where the last one's end.
+  internal readonly link_bounds: List<Int>,
 }
+  claim @cells.size < 1 << 32 and are_end_to_end(@sections, @cells.size)
+  claim every cell in @cells { cell < @cell_count }
+  // Each cell has one home, which some partition owns, and each owned slot is a home.
+  claim every cell in 0..@cell_count {
+    slot = home_of(@stretches, @first_slots, cell)
+    0 <= slot < @cells.size
+      and @cells[slot] == cell
+      and any section in @sections { section.owns(slot) }
+  }
+  claim every section in @sections {
+    every slot in section.interior.start..section.boundary.end {
+      home_of(@stretches, @first_slots, @cells[slot]) == slot
+    }
+  }
+  // The links fill the other slots, with copies of other partitions' boundaries.
+  claim are_links(@links, @link_bounds, @sections)
+  claim every link in @links { link.is_copied_in(@cells) }
 
 // The `size` slots that start at `to` are copies of the sender's that start at `from`.
 internal data Link { sender: u32, from: u32, to: u32, size: u32 }
@@ -25,7 +47,18 @@ internal fn Link.source(self) -> Span { Span { start: @from, end: @from + @size 
 
 internal fn Partitioning.new(mesh: Mesh, owners: [u32], partition_count: u32) -> Partitioning
     fails Problem {
-  tested claim if succeeds {
+  claim if owners.size == mesh.cell_count and owners.all(owner => owner < partition_count) {
+    succeeds or fails :too_many_cells
+  } else {
+    fails
+  }
+
+  claim if succeeds {
+    result.cell_count == owners.size and result.sections.size == partition_count
+  }
+
+  claim if succeeds { result.follows(mesh, owners) }
+  claim if succeeds {
     result.has_owners(owners) and result.has_exact_copies(mesh, owners)
   }
 
@@ -35,21 +68,27 @@ internal fn Partitioning.new(mesh: Mesh, owners: [u32], partition_count: u32) ->
   }
 
   boundaries = find_boundaries(mesh, owners, partition_count)
+  proof boundaries_fit(mesh, owners, boundaries)
   copy_count = boundaries.sum(each => each.sends.sum(send => Int(send.size)))
-  slot_count = u32.of(owners.size + copy_count) else fail :too_many_cells
+  if owners.size + copy_count > u32.max_value() { fail :too_many_cells }
+
   stretches = Stretches.new(owners, boundaries)
-  sections = plan_sections(owners, stretches, boundaries)
-  (links, link_bounds) = plan_links(sections, boundaries)
+  Groups { items: sends, bounds: link_bounds, .. } = take gather_sends(boundaries)
+  sections = plan_sections(owners, stretches, boundaries, sends, link_bounds)
+  links = place_links(sends, link_bounds, sections, proof_only(boundaries))
   first_slots = place_stretches(owners, stretches, boundaries, sections)
 
-  var cells = List.filled(slot_count, u32(0))
-  for stretch in stretches.within(Span { start: 0, end: owners.size }) {
-    slot = first_slots[stretch.number]
-    for at, edit cell in cells[slot..slot + stretch.size] { cell = stretch.first_cell + u32(at) }
-  }
-
-  for link in links { cells.copy_items(link.from, link.to, link.size) }
-  Partitioning {
+  var cells = List.filled(u32(sections.last()?.copies.end else 0), u32(0))
+  proof homes_are_one_to_one(owners, boundaries, sections)
+  fill_homes(edit cells, mesh.cell_count, stretches, first_slots)
+  spec homes = cells
+  proof owned_slots_are_homes(homes, owners, boundaries, sections)
+  fill_copies(edit cells, links, proof_only(link_bounds), proof_only(sections))
+  prove has_own_cells(cells, owners, boundaries, sections)
+  proof all_are_cells(cells, owners.size, links, link_bounds, sections)
+  proof copies_are_sent(cells, links, link_bounds, sections, boundaries)
+  proof spans_follow(cells, mesh, owners, boundaries, sections)
+  partitioning = Partitioning {
     cell_count: mesh.cell_count,
     sections,
     cells,
@@ -58,10 +97,15 @@ internal fn Partitioning.new(mesh: Mesh, owners: [u32], partition_count: u32) ->
     links,
     link_bounds,
   }
+
+  proof counts_follow(partitioning, mesh, owners)
+  partitioning
 }
 
 // A cell's slot in its owner's section.
 internal inline fn Partitioning.home_slot(self, cell: u32) -> u32 {
+  claim result == @home(cell)
+
   first = @stretches.first_cell(cell)
   @first_slots[@stretches.count_before(first)] + (cell - first)
 }
@@ -87,82 +131,99 @@ internal fn Partitioning.link_that_brings(self, receiver: Int, slot: Int) -> Int
   @links_into(receiver).find_holder(slot, link => @links[link].source())
 }
 
-fn plan_sections(owners: [u32], stretches: Stretches, boundaries: [Boundary]) -> List<Section> {
-  var owned = List.filled(boundaries.size, 0), copied = copy owned
-  for stretch in stretches.within(Span { start: 0, end: owners.size }) {
-    owned[owners[stretch.first_cell]] += stretch.size
-  }
-
-  for each in boundaries {
-    for send in each.sends { copied[send.receiver] += send.size }
-  }
-
-  var sections = List<Section>(), start = 0
-  for partition, each in boundaries {
-    owned_end = start + owned[partition]
-    interior_end = owned_end - each.cells.size
-    end = owned_end + copied[partition]
-    sections.push(Section {
-      interior: Span { start, end: interior_end },
-      boundary: Span { start: interior_end, end: owned_end },
-      copies: Span { start: owned_end, end },
-    })
-
-    start = end
-  }
-
-  sections
+internal spec fn Partitioning.home(self, cell: Int) -> Int {
+  home_of(@stretches, @first_slots, cell)
 }
 
-// Finds the slot of each stretch's first cell.
-simd fn place_stretches(
+internal spec fn Partitioning.follows(self, mesh: Mesh, owners: [u32]) -> Bool {
+  every partition, section in @sections {
+    has_right_cells(@cells, section, partition, mesh, owners)
+  }
+}
+
+// A partition's interior cells are those of its own that touch no other partition, and its boundary
+// cells are the rest. Its copies are of the outside cells that touch its own.
+spec fn has_right_cells(
+  cells: [u32],
+  section: Section,
+  partition: Int,
+  mesh: Mesh,
   owners: [u32],
-  stretches: Stretches,
+) -> Bool {
+  every cell, owner in owners {
+    is_touched = any other: u32 { is_next_to(mesh.connections, owners, cell, other) }
+    is_among(cells, section.interior, cell) == (owner == partition and not is_touched)
+      and is_among(cells, section.boundary, cell) == (owner == partition and is_touched)
+      and is_among(cells, section.copies, cell)
+        == is_next_to(mesh.connections, owners, cell, partition)
+  }
+}
+
+spec fn is_among(cells: [u32], slots: Span, cell: Int) -> Bool {
+  any slot, each in cells { slots.has(slot) and each == cell }
+}
+
+spec fn are_boundaries(boundaries: [Boundary], mesh: Mesh, owners: [u32]) -> Bool {
+  owners.size == mesh.cell_count
+    and (every owner in owners { owner < boundaries.size })
+    and every owner, boundary in boundaries {
+      boundary.is_tidy() and every cell: u32 {
+        every receiver: u32 {
+          boundary.sends_to(cell, receiver)
+            == (owners.get(cell) == owner and is_next_to(mesh.connections, owners, cell, receiver))
+        }
+      }
+    }
+}
+
+proof fn boundaries_fit(mesh: Mesh, owners: [u32], boundaries: [Boundary]) {
+  require are_boundaries(boundaries, mesh, owners)
+  claim fit(owners, boundaries) and are_sendable(boundaries)
+
+  prove every boundary in boundaries {
+    every send in boundary.sends {
+      every at in send.start..send.start + send.size {
+        boundary.sends_to(boundary.cells[at], send.receiver)
+      }
+    }
+  }
+
+  prove every boundary in boundaries {
+    every send in boundary.sends { boundary.sends_to(boundary.cells[send.start], send.receiver) }
+  }
+}
+
+proof fn spans_follow(
+  cells: [u32],
+  mesh: Mesh,
+  owners: [u32],
   boundaries: [Boundary],
   sections: [Section],
-) -> List<u32> {
-  unplaced = u32.max_value()
-  var slots = List.filled(stretches.count_before(u32(owners.size)), unplaced)
-  for owner, each in boundaries {
-    // Going backward leaves each stretch with the slot of its first cell.
-    for at, cell in reverse each.cells {
-      slots[stretches.count_before(cell + 1) - 1] = u32(sections[owner].boundary.start + at)
+) {
+  require are_boundaries(boundaries, mesh, owners)
+    and fit(owners, boundaries)
+    and have_room(sections, owners, boundaries)
+  require sections.size < 1 << 32
+  require has_own_cells(cells, owners, boundaries, sections)
+    and has_sent_cells(cells, sections, boundaries)
+  claim every partition, section in sections {
+    has_right_cells(cells, section, partition, mesh, owners)
+  }
+
+  homes_are_one_to_one(owners, boundaries, sections)
+  prove every boundary in boundaries {
+    every send in boundary.sends {
+      every at in send.start..send.start + send.size {
+        boundary.sends_to(boundary.cells[at], send.receiver)
+          and is_next_to(mesh.connections, owners, boundary.cells[at], send.receiver)
+      }
     }
   }
 
-  var next_interior = sections.map(section => u32(section.interior.start))
-  for stretch in stretches.within(Span { start: 0, end: owners.size }) {
-    if slots[stretch.number] == unplaced {
-      edit next = next_interior[owners[stretch.first_cell]]
-      slots[stretch.number] = next
-      next += stretch.size
-    }
+  prove every cell, owner in owners {
+    is_in(boundaries[owner].cells, cell)
+      == any other: u32 { is_next_to(mesh.connections, owners, cell, other) }
   }
-
-  slots
-}
-
-// Sorts the sends by receiver, and returns them as links, with the bounds of each receiver's.
-fn plan_links(sections: [Section], boundaries: [Boundary]) -> (List<Link>, List<Size>) {
-  var bounds = List<Size>.filled(sections.size + 1, 0)
-  for each in boundaries {
-    for send in each.sends { bounds[Int(send.receiver) + 1] += 1 }
-  }
-
-  for receiver in 0..sections.size { bounds[receiver + 1] += bounds[receiver] }
-  var links = List.filled(bounds[sections.size], Link { sender: 0, from: 0, to: 0, size: 0 })
-  var next_link = copy bounds, next_slot = sections.map(section => u32(section.copies.start))
-  for sender, each in boundaries {
-    for send in each.sends {
-      from = u32(sections[sender].boundary.start + send.start)
-      to = next_slot[send.receiver]
-      links[next_link[send.receiver]] = Link { sender: u32(sender), from, to, size: send.size }
-      next_link[send.receiver] += 1
-      next_slot[send.receiver] += send.size
-    }
-  }
-
-  (links, bounds)
 }
 
 spec fn Partitioning.times_in(self, slots: Span, cell: Int) -> Int {
@@ -186,5 +247,104 @@ spec fn Partitioning.has_exact_copies(self, mesh: Mesh, owners: [u32]) -> Bool {
 
       @times_in(section.copies, cell) == Int(touches and owner != partition)
     }
+  }
+}
+
+// A link copies homes, so the slots that it fills aren't homes.
+internal proof fn links_copy_homes(partitioning: Partitioning) {
+  claim every link in partitioning.links {
+    every slot in link.to..link.to + link.size {
+      partitioning.home(partitioning.cells[slot]) == slot - link.to + link.from
+    }
+  }
+}
+
+internal proof fn is_owned_or_linked(partitioning: Partitioning, partition: Int, slot: Int) {
+  require 0 <= partition < partitioning.sections.size and partitioning.sections[partition].has(slot)
+
+  spec home = partitioning.home(partitioning.cells[slot])
+
+  claim if partitioning.sections[partition].owns(slot) {
+    home == slot
+  } else {
+    not partitioning.sections[partition].owns(home)
+      and any at in partitioning.link_bounds[partition]..partitioning.link_bounds[partition + 1] {
+        link = partitioning.links[at]
+        link.to <= slot < link.to + link.size and home == slot - link.to + link.from
+      }
+  }
+
+  copies_have_links(partitioning.links, partitioning.link_bounds, partitioning.sections)
+  links_copy_homes(partitioning)
+  if not partitioning.sections[partition].owns(slot) {
+    link = partitioning.links[
+      link_to(
+        partitioning.links,
+        partitioning.link_bounds[partition],
+        partitioning.link_bounds[partition + 1],
+        slot,
+      )
+    ]
+    prove link.to <= slot < link.to + link.size
+      and link.sender != partition
+      and partitioning.sections[link.sender].owns(home)
+  }
+}
+
+// No section has a cell twice.
+internal proof fn slots_differ(partitioning: Partitioning, partition: Int, a: Int, b: Int) {
+  require 0 <= partition < partitioning.sections.size
+  require partitioning.sections[partition].has(a) and partitioning.sections[partition].has(b)
+  claim a == b or partitioning.cells[a] != partitioning.cells[b]
+
+  is_owned_or_linked(partitioning, partition, a)
+  is_owned_or_linked(partitioning, partition, b)
+}
+
+proof fn count_distinct(cells: [u32], start: Int, end: Int, cell: Int) {
+  require 0 <= start <= end <= cells.size and every j in start..end {
+    every i in start..j { cells[i] != cells[j] }
+  }
+
+  claim cells[start..end].count(each => each == cell)
+    == Int(any slot in start..end { cells[slot] == cell })
+
+  if start < end { count_distinct(cells, start, end - 1, cell) }
+}
+
+proof fn count_in_a_span(partitioning: Partitioning, partition: Int, span: Span, cell: Int) {
+  require 0 <= partition < partitioning.sections.size
+  require partitioning.sections[partition].interior.start <= span.start
+    and span.end <= partitioning.sections[partition].copies.end
+  claim partitioning.times_in(span, cell) == Int(is_among(partitioning.cells, span, cell))
+
+  prove every j in span.start..span.end {
+    every i in span.start..j { partitioning.cells[i] != partitioning.cells[j] }
+  } by {
+    slots_differ(partitioning, partition, i, j)
+  }
+
+  count_distinct(partitioning.cells, span.start, span.end, cell)
+}
+
+proof fn counts_follow(partitioning: Partitioning, mesh: Mesh, owners: [u32]) {
+  require owners.size == mesh.cell_count and partitioning.follows(mesh, owners)
+  claim partitioning.has_owners(owners) and partitioning.has_exact_copies(mesh, owners)
+
+  prove every partition, section in partitioning.sections {
+    every cell, owner in owners {
+      partitioning.times_in(section.owned(), cell) == Int(owner == partition)
+    }
+  } by {
+    count_in_a_span(partitioning, partition, section.owned(), cell)
+  }
+
+  prove every partition, section in partitioning.sections {
+    every cell in 0..owners.size {
+      partitioning.times_in(section.copies, cell)
+        == Int(is_next_to(mesh.connections, owners, cell, partition))
+    }
+  } by {
+    count_in_a_span(partitioning, partition, section.copies, cell)
   }
 }

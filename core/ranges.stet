@@ -49,6 +49,33 @@ internal fn Section.between(bounds: [Size; 4]) -> Section {
   }
 }
 
+internal spec fn Section.owns(self, at: Int) -> Bool { @interior.start <= at < @boundary.end }
+
+internal spec fn Section.has(self, at: Int) -> Bool { @interior.start <= at < @copies.end }
+
+// Whether these sections fill the positions below `size`, in order and with no gaps.
+internal spec fn are_end_to_end(sections: [Section], size: Int) -> Bool {
+  size == end_of_first(sections, sections.size) and every j, section in sections {
+    section.interior.start == end_of_first(sections, j)
+      and section.copies.end <= size
+      and every i in 0..j { sections[i].copies.end <= section.interior.start }
+  }
+}
+
+spec fn end_of_first(sections: [Section], count: Int) -> Int {
+  require 0 <= count <= sections.size
+
+  if count == 0 { 0 } else { sections[count - 1].copies.end }
+}
+
+internal proof fn is_in_a_section(sections: [Section], size: Int, at: Int) {
+  require are_end_to_end(sections, size) and 0 <= at < size
+  claim any section in sections { section.has(at) }
+
+  prove sections.find_where(section => at < section.copies.end) is some(found)
+    and sections[found].has(at)
+}
+
 // A range of `size` values that starts at `from`, and the matching range that starts at `to`.
 pub data Run { from: Size, to: Size, size: Size }
 
