@@ -1,7 +1,8 @@
 import ./changes { Change }
 import ./fluids { Fluids }
 import ./mesh { Mesh }
-import ./offsets { Offsets }
+import ./offsets { Offsets, offset_is_read }
+import ./packing { packed_starts }
 import ./partitioning { Partitioning }
 import ./problem { Problem }
 import ./ranges { Exchange, Run, Section, Span, add_run }
@@ -34,20 +35,30 @@ pub fn Layout.new(
   take schema: Schema,
   fluids: [Fluids],
 ) -> Layout fails Problem {
-  tested claim if succeeds { result.is_packed() }
+  claim if succeeds { result.is_packed() }
 
   if fluids.size != mesh.cell_count { fail :wrong_fluids_count(fluids.size, mesh.cell_count) }
 
   partitioning = Partitioning.new(mesh, owners, partition_count)
-  var starts = List<Size>.filled(partitioning.cells.size + 1, 0)
-  for slot, cell in partitioning.cells {
+  offsets = Offsets.new(partitioning, add_up_widths(schema, partitioning.cells, fluids))
+  is_large = partitioning.cells.size - fluids.size >= min_copies_to_share
+  schedule = if is_large { Frozen.of(Schedule.new(partitioning)) } else { none }
+  layout = Layout { schema, fluids, partitioning: Frozen.of(partitioning), schedule, offsets }
+  proof has_no_gaps(layout)
+  layout
+}
+
+fn add_up_widths(schema: Schema, cells: [u32], fluids: [Fluids]) -> List<Size> {
+  claim result == packed_starts(schema, cells, fluids)
+
+  var starts = List<Size>.filled(cells.size + 1, 0)
+  for slot, cell in cells {
+    invariant every i in 0..=slot { starts[i] == packed_starts(schema, cells, fluids)[i] }
+
     starts[slot + 1] = starts[slot] + schema.width(fluids[cell])
   }
 
-  offsets = Offsets.new(partitioning, slot => starts[slot])
-  is_large = partitioning.cells.size - fluids.size >= min_copies_to_share
-  schedule = if is_large { Frozen.of(Schedule.new(partitioning)) } else { none }
-  Layout { schema, fluids, partitioning: Frozen.of(partitioning), schedule, offsets }
+  starts
 }
 
 // Changes the layout to suit new fluids, and returns the remap that brings a vector along. The
@@ -229,11 +240,23 @@ fn Layout.slots_of(self, partition: Int) -> Section {
 
 fn Layout.cells_in(self, slots: Span) -> [u32] { @partitioning.cells[slots.start..slots.end] }
 
-spec fn Layout.start_of(self, slot: Int) -> Int { @offsets.of_slot(@partitioning.value, slot) }
+spec fn Layout.start_of(self, slot: Size) -> Int { @offsets.start_of(@partitioning.value, slot) }
+
+spec fn Layout.starts(self) -> List<Int> { packed_starts(@schema, @partitioning.cells, @fluids) }
 
 // The vector has no gaps: each record starts where the last one ends, and is just wide enough.
 spec fn Layout.is_packed(self) -> Bool {
   @start_of(0) == 0 and every slot, cell in @partitioning.cells {
     cell < @fluids.size and @start_of(slot + 1) - @start_of(slot) == @schema.width(@fluids[cell])
+  }
+}
+
+proof fn has_no_gaps(layout: Layout) {
+  require layout.fluids.size == layout.partitioning.cell_count
+  require layout.offsets.agree_with(layout.partitioning.value, layout.starts())
+  claim layout.is_packed()
+
+  prove every slot, start in layout.starts() { layout.start_of(slot) == start } by {
+    offset_is_read(layout.offsets, layout.partitioning.value, layout.schema, layout.fluids, slot)
   }
 }

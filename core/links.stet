@@ -112,7 +112,7 @@ fn fill_copies(
   }
 }
 
-spec fn Link.is_copied_in(self, cells: [u32]) -> Bool {
+internal spec fn Link.is_copied_in(self, cells: [u32]) -> Bool {
   @from + @size <= cells.size
     and @to + @size <= cells.size
     and every slot in @to..@to + @size { cells[slot] == cells[slot - @to + @from] }

@@ -2,8 +2,11 @@
 // looking them up is most of a simulation's work, and this way that takes one read.
 
 import parallel
-import ./partitioning { Link, Partitioning }
+import ./fluids { Fluids }
+import ./packing { copies_keep_pace, packed_starts }
+import ./partitioning { Link, Partitioning, is_home_or_copy }
 import ./ranges { Run, Section, Span }
+import ./schema { Schema }
 import ./shifts { Shifts }
 
 const items_per_batch = 1 << 14
@@ -17,35 +20,56 @@ internal type Offsets {
   internal readonly size: Size,
 }
 
-// `start_of` says where each slot's record starts, and then where the last one ends.
-internal fn Offsets.new(partitioning: Partitioning, start_of: pure fn(u32) -> Size) -> Offsets {
+// `by_slot` says where each slot's record starts, and then where the last one ends.
+internal fn Offsets.new(partitioning: Partitioning, by_slot: [Size]) -> Offsets {
+  require by_slot.size == partitioning.cells.size + 1
+  claim result.agree_with(partitioning, by_slot)
+
   var starts = List<Size>.filled(partitioning.cell_count, 0)
   starts.parallel_chunks(items_per_batch, (first, edit batch) => {
-    for stretch in partitioning.stretches.within(Span { start: first, end: first + batch.size }) {
-      slot = partitioning.first_slots[stretch.number]
-      for at in 0..stretch.size {
-        batch[stretch.first_cell - first + at] = start_of(slot + u32(at))
-      }
+    invariant every cell in 0..min(first, starts.size) {
+      starts[cell] == by_slot[partitioning.home(cell)]
     }
+
+    copy_starts(edit batch, first, partitioning, by_slot)
   })
 
   Offsets {
     starts,
     sections: partitioning.sections.map(slots => {
-      var bounds = slots.bounds()
-      for edit bound in bounds { bound = start_of(u32(bound)) }
-      Section.between(bounds)
+      [interior, boundary, copies, end] = slots.bounds()
+      Section.between([by_slot[interior], by_slot[boundary], by_slot[copies], by_slot[end]])
     }),
     link_runs: parallel.map(partitioning.links, link => {
-      from = start_of(link.from)
-      Run { from, to: start_of(link.to), size: start_of(link.from + link.size) - from }
+      from = by_slot[link.from]
+      Run { from, to: by_slot[link.to], size: by_slot[link.from + link.size] - from }
     }),
-    size: start_of(u32(partitioning.cells.size)),
+    size: by_slot[partitioning.cells.size],
+  }
+}
+
+// Here and below, `starts` is for just the cells from `first` on.
+fn copy_starts(edit starts: [Size], first: Size, partitioning: Partitioning, by_slot: [Size]) {
+  claim every at, start in starts { by_slot.get(partitioning.home(first + at)) == start }
+
+  for stretch in partitioning.stretches.within(Span { start: first, end: first + starts.size }) {
+    invariant identical(_rest.stretches, partitioning.stretches)
+      and _rest.end == first + starts.size
+    invariant every at in 0.._rest.cell - first {
+      by_slot.get(partitioning.home(first + at)) == starts[at]
+    }
+
+    slot = partitioning.first_slots[stretch.number]
+    for at, edit start in starts[stretch.first_cell - first..][..stretch.size] {
+      start = by_slot[slot + at]
+    }
   }
 }
 
 // Where a slot's record starts. For the slot after the last, that's where the vector ends.
-internal fn Offsets.of_slot(self, partitioning: Partitioning, slot: Int) -> Int {
+internal fn Offsets.of_slot(self, partitioning: Partitioning, slot: Size) -> Int {
+  claim result == @start_of(partitioning, slot)
+
   cell = partitioning.cells.get(slot) else return @size
   @starts[cell] + @distance_from_home(partitioning, slot, partitioning.first_link_past(slot))
 }
@@ -118,4 +142,58 @@ simd fn shift_runs(edit runs: [Run], links: [Link], shifts: Shifts) {
     run.to += shifts.at(link.to)
     run.size += shifts.at(link.from + link.size) - shifts.at(link.from)
   }
+}
+
+// Whether these are the offsets of records that start where `by_slot` says.
+internal spec fn Offsets.agree_with(self, partitioning: Partitioning, by_slot: [Int]) -> Bool {
+  by_slot.size == partitioning.cells.size + 1
+    and @size == by_slot[partitioning.cells.size]
+    and @starts.size == partitioning.cell_count
+    and @sections.size == partitioning.sections.size
+    and @link_runs.size == partitioning.links.size
+    and (every cell, start in @starts { start == by_slot[partitioning.home(cell)] })
+    and (every partition, slots in partitioning.sections {
+      section = @sections[partition]
+      section.interior.start == by_slot[slots.interior.start]
+        and section.boundary.start == by_slot[slots.boundary.start]
+        and section.copies.start == by_slot[slots.copies.start]
+        and section.copies.end == by_slot[slots.copies.end]
+    })
+    and every at, link in partitioning.links {
+      run = @link_runs[at]
+      run.from == by_slot[link.from]
+        and run.to == by_slot[link.to]
+        and run.from + run.size == by_slot[link.from + link.size]
+    }
+}
+
+// Reading an offset gives the plain answer, for a copy as well as for an owned record.
+internal proof fn offset_is_read(
+  offsets: Offsets,
+  partitioning: Partitioning,
+  schema: Schema,
+  fluids: [Fluids],
+  slot: Size,
+) {
+  spec starts = packed_starts(schema, partitioning.cells, fluids)
+
+  require offsets.agree_with(partitioning, starts) and slot <= partitioning.cells.size
+
+  claim offsets.start_of(partitioning, slot) == starts[slot]
+
+  if slot < partitioning.cells.size {
+    is_home_or_copy(partitioning, slot)
+    if partitioning.links.get(partitioning.first_link_past(slot)) is some(link)
+        and link.to <= slot {
+      copies_keep_pace(schema, partitioning.cells, fluids, link, link.size)
+    }
+  }
+}
+
+internal spec fn Offsets.start_of(self, partitioning: Partitioning, slot: Size) -> Int {
+  cell = partitioning.cells.get(slot) else return @size
+  link = partitioning.first_link_past(slot)
+  is_copy = partitioning.links.get(link) is some(next) and next.to <= slot
+  (@starts.get(cell) else 0)
+    + if is_copy and @link_runs.get(link) is some(run) { run.to - run.from } else { 0 }
 }

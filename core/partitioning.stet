@@ -112,6 +112,8 @@ internal inline fn Partitioning.home_slot(self, cell: u32) -> u32 {
 
 // The partition whose section has this slot.
 internal fn Partitioning.partition_at(self, slot: Int) -> Int {
+  claim if 0 <= slot < @cells.size { 0 <= result < @sections.size and @sections[result].has(slot) }
+
   @sections.partition_point(section => section.copies.end <= slot)
 }
 
@@ -123,6 +125,9 @@ internal fn Partitioning.links_into(self, receiver: Int) -> Span {
 // Which link is the first to fill this slot or a later one. If none does, that's the number of
 // links.
 internal fn Partitioning.first_link_past(self, slot: Int) -> Int {
+  claim 0 <= result <= @links.size
+  claim every at, link in @links { (at < result) == (link.to + link.size <= slot) }
+
   @links.partition_point(link => link.to + link.size <= slot)
 }
 
@@ -347,4 +352,20 @@ proof fn counts_follow(partitioning: Partitioning, mesh: Mesh, owners: [u32]) {
   } by {
     count_in_a_span(partitioning, partition, section.copies, cell)
   }
+}
+
+internal proof fn is_home_or_copy(partitioning: Partitioning, slot: Size) {
+  require slot < partitioning.cells.size
+
+  spec home = partitioning.home(partitioning.cells[slot])
+
+  claim if partitioning.links.get(partitioning.first_link_past(slot)) is some(link)
+      and link.to <= slot {
+    slot < link.to + link.size and home == slot - link.to + link.from
+  } else {
+    home == slot
+  }
+
+  links_copy_homes(partitioning)
+  is_owned_or_linked(partitioning, partitioning.partition_at(slot), slot)
 }
