@@ -93,6 +93,16 @@ internal fn Run.landing_in(self, span: Span) -> Run {
 
 // Keeps runs as long as they can be, by joining this one to the last if it carries on from there.
 internal fn add_run(edit runs: List<Run>, run: Run) {
+  claim every from: Size {
+    every to: Size {
+      joins(runs, from, to) == (joins(old runs, from, to) or run.joins(from, to))
+    }
+  }
+
+  claim every to: Size {
+    is_landed_on(runs, to) == (is_landed_on(old runs, to) or run.lands_on(to))
+  }
+
   if run.size == 0 { return }
 
   if edit runs.last() is some(last)
@@ -102,6 +112,21 @@ internal fn add_run(edit runs: List<Run>, run: Run) {
   } else {
     runs.push(run)
   }
+}
+
+pub spec fn Run.lands_on(self, to: Int) -> Bool { @to <= to < @to + @size }
+
+// Whether a run takes the value at one position to another.
+pub spec fn Run.joins(self, from: Int, to: Int) -> Bool {
+  @lands_on(to) and to - @to == from - @from
+}
+
+internal spec fn is_landed_on(runs: [Run], to: Int) -> Bool {
+  any run in runs { run.lands_on(to) }
+}
+
+internal spec fn joins(runs: [Run], from: Int, to: Int) -> Bool {
+  any run in runs { run.joins(from, to) }
 }
 
 // All that one partition sends to one neighbor. Each run goes from the sender's boundary to the

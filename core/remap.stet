@@ -3,7 +3,7 @@ part moves
 import parallel
 import ./batches { Batches }
 import ./problem { Problem }
-import ./ranges { Run, Span, add_run }
+import ./ranges { Run, Span, add_run, is_landed_on, joins }
 
 // A shorter vector is remapped on one core.
 const min_values_to_share = 1 << 17
@@ -18,7 +18,7 @@ pub type Remap {
   pub readonly fills: List<Fill> = [],
   pub readonly old_size: Size = 0,
   pub readonly new_size: Size = 0,
-  unknown_count: Size,
+  internal readonly unknown_count: Size,
 }
   claim every run in @runs {
     run.size > 0 and run.from + run.size <= @old_size and run.to + run.size <= @new_size
@@ -30,7 +30,8 @@ pub type Remap {
     every i in 0..j { @fills[i].at < later.at }
   }
   claim are_apart(@runs, @fills, 0)
-  // So by counting, none in the new vector is left out.
+  // None in the new vector is left out.
+  claim every at in 0..@new_size { is_landed_on(@runs, at) or is_filled(@fills, at) }
   claim @runs.sum(run => run.size) + @fills.size == @new_size
 
 // A remap starts empty, and is written from left to right by `keep`, `discard` and `add`.
@@ -43,6 +44,16 @@ internal fn Remap.reserve(edit self, count: Size) {
 }
 
 internal fn Remap.keep(edit self, size: Size) {
+  claim @old_size == old @old_size + size and @new_size == old @new_size + size
+  claim every from: Size {
+    every to: Size {
+      if joins(@runs, from, to) {
+        joins(old @runs, from, to)
+          or (old @new_size <= to < @new_size and to - from == @new_size - @old_size)
+      }
+    }
+  }
+
   add_run(edit @runs, Run { from: @old_size, to: @new_size, size })
   @old_size += size
   @new_size += size
@@ -60,8 +71,19 @@ internal fn Remap.add(edit self, cell: u32, unknown: u32) {
 // Carries on with the remap of the next part of the vector.
 internal fn Remap.append(edit self, next: Remap) {
   require next.unknown_count == @unknown_count
+  claim @old_size == old @old_size + next.old_size and @new_size == old @new_size + next.new_size
+  claim are_from_either(@runs, old @runs, next.runs, old @old_size, old @new_size)
+  claim are_appended(@fills, old @fills, next.fills, old @new_size)
+    and @fills.size == old @fills.size + next.fills.size
 
   for at, run in next.runs {
+    invariant are_from_either(@runs, old @runs, next.runs, @old_size, @new_size)
+    invariant every to: Size {
+      if is_landed_on(old @runs, to) or is_landed_on(next.runs[..at], to - @new_size) {
+        is_landed_on(@runs, to)
+      }
+    }
+
     invariant @runs.sum(each => each.size)
       == (old @runs).sum(each => each.size) + next.runs[..at].sum(each => each.size)
     invariant every each in @runs {
@@ -81,6 +103,7 @@ internal fn Remap.append(edit self, next: Remap) {
 
   for at, fill in next.fills {
     invariant @fills.size == old @fills.size + at
+    invariant are_appended(@fills, old @fills, next.fills, @new_size)
     invariant every each in @fills {
       each.unknown < @unknown_count
         and each.at
@@ -96,6 +119,7 @@ internal fn Remap.append(edit self, next: Remap) {
     @fills.push(Fill { ..fill, at: @new_size + fill.at })
   }
 
+  prove every at, fill in next.fills { @fills[old @fills.size + at].at == @new_size + fill.at }
   @old_size += next.old_size
   @new_size += next.new_size
 }
@@ -228,4 +252,38 @@ spec fn holds_run<T: Exact>(values: [T], start: Int, before: [T], run: Run) -> B
     and start + run.size <= values.size
     and run.from + run.size <= before.size
     and every at in start..start + run.size { identical(values[at], before[at - start + run.from]) }
+}
+
+spec fn is_filled(fills: [Fill], at: Int) -> Bool {
+  any fill in fills { fill.at == at }
+}
+
+// These runs join only what the first ones do, or what the next ones do from these starts on.
+spec fn are_from_either(
+  runs: [Run],
+  first: [Run],
+  next: [Run],
+  old_start: Int,
+  new_start: Int,
+) -> Bool {
+  every from: Size {
+    every to: Size {
+      if joins(runs, from, to) {
+        joins(first, from, to) or joins(next, from - old_start, to - new_start)
+      }
+    }
+  }
+}
+
+spec fn are_appended(fills: [Fill], first: [Fill], next: [Fill], start: Int) -> Bool {
+  fills.size <= first.size + next.size and every at, fill in fills {
+    if at < first.size {
+      fill == first[at]
+    } else {
+      original = next[at - first.size]
+      fill.at == start + original.at
+        and fill.cell == original.cell
+        and fill.unknown == original.unknown
+    }
+  }
 }
