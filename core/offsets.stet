@@ -92,50 +92,112 @@ internal fn Offsets.of_copy(self, partitioning: Partitioning, partition: Int, of
   run.to + (offset - run.from)
 }
 
+// Moves every offset by its own slot's distance.
 internal fn Offsets.shift(edit self, partitioning: Partitioning, shifts: Shifts) {
+  require @sections.size == partitioning.sections.size
+    and @link_runs.size == partitioning.links.size
+  claim @are_shifted(old self, partitioning, shifts)
+
+  spec before = self
   @starts.parallel_chunks(items_per_batch, (first, edit starts) => {
+    invariant @starts.size == before.starts.size and every cell, start in before.starts {
+      @starts[cell]
+        == start + if cell < first { shifts.distance(partitioning.home(cell)) } else { 0 }
+    }
+
     shift_starts(edit starts, first, partitioning, shifts)
   })
 
   @link_runs.parallel_chunks(items_per_batch, (first, edit runs) => {
+    invariant @link_runs.size == before.link_runs.size and every at, run in before.link_runs {
+      if at < first {
+        is_shifted_run(@link_runs[at], run, partitioning.links[at], shifts)
+      } else {
+        @link_runs[at] == run
+      }
+    }
+
     shift_runs(edit runs, partitioning.links[first..first + runs.size], shifts)
   })
 
   for partition, edit section in @sections {
-    var bounds = section.bounds()
-    for at, slot in partitioning.sections[partition].bounds() { bounds[at] += shifts.at(u32(slot)) }
-    section = Section.between(bounds)
+    section = shift_section(section, partitioning.sections[partition], shifts)
   }
 
   @size += shifts.at(u32(partitioning.cells.size))
+}
+
+fn shift_section(section: Section, slots: Section, shifts: Shifts) -> Section {
+  claim is_shifted_section(result, section, slots, shifts)
+
+  var bounds = section.bounds()
+  for at, slot in slots.bounds() { bounds[at] += shifts.at(u32(slot)) }
+  Section.between(bounds)
 }
 
 // Stretches vary in size, so a loop over each one's cells would keep being mispredicted. Each
 // writes its distance to a fixed number of lanes instead, and the next one overwrites those that
 // were extra.
 simd fn shift_starts(edit starts: [Size], first: Size, partitioning: Partitioning, shifts: Shifts) {
+  claim every at, start in old starts {
+    starts[at] == start + shifts.distance(partitioning.home(first + at))
+  }
+
   var distances = [0; 128]
   for done in 0..starts.size by 64 {
-    edit row = starts[done..min(done + 64, starts.size)]
-    cells = Span { start: first + done, end: first + done + row.size }
-    for stretch in partitioning.stretches.within(cells) {
-      slot = partitioning.first_slots[stretch.number]
-      edit lanes = distances[stretch.first_cell % 64..][..64]
-      if shifts.shared_by(slot, slot + stretch.size - 1) is some(distance) {
-        for lane in 0..32 { lanes[lane] = distance }
-        if stretch.size > 32 {
-          for lane in 32..64 { lanes[lane] = distance }
-        }
-      } else {
-        for lane in 0..stretch.size { lanes[lane] = shifts.at(slot + u32(lane)) }
-      }
+    invariant every at, start in old starts {
+      starts[at]
+        == start + if at < done { shifts.distance(partitioning.home(first + at)) } else { 0 }
     }
 
+    edit row = starts[done..min(done + 64, starts.size)]
+    find_distances(
+      edit distances,
+      Span { start: first + done, end: first + done + row.size },
+      partitioning,
+      shifts,
+    )
     for lane, edit start in row { start += distances[lane] }
   }
 }
 
+inline fn find_distances(
+  edit distances: [Int; 128],
+  cells: Span,
+  partitioning: Partitioning,
+  shifts: Shifts,
+) {
+  proved require cells.size() <= 64
+  claim every lane in 0..cells.size() {
+    distances[lane] == shifts.distance(partitioning.home(cells.start + lane))
+  }
+
+  for stretch in partitioning.stretches.within(cells) {
+    invariant identical(_rest.stretches, partitioning.stretches)
+      and _rest.end == cells.end
+      and _rest.cell >= cells.start
+    invariant every lane in 0.._rest.cell - cells.start {
+      distances[lane] == shifts.distance(partitioning.home(cells.start + lane))
+    }
+
+    slot = partitioning.first_slots[stretch.number]
+    prove stretch.first_cell % 64 == stretch.first_cell - cells.start
+    edit lanes = distances[stretch.first_cell % 64..][..64]
+    if shifts.shared_by(slot, slot + stretch.size - 1) is some(distance) {
+      for lane in 0..32 { lanes[lane] = distance }
+      if stretch.size > 32 {
+        for lane in 32..64 { lanes[lane] = distance }
+      }
+    } else {
+      for lane in 0..stretch.size { lanes[lane] = shifts.at(slot + u32(lane)) }
+    }
+  }
+}
+
 simd fn shift_runs(edit runs: [Run], links: [Link], shifts: Shifts) {
+  require runs.size == links.size
+  claim every at, link in links { is_shifted_run(runs[at], (old runs)[at], link, shifts) }
+
   for at, link in links {
     edit run = runs[at]
     run.from += shifts.at(link.from)
@@ -196,4 +258,45 @@ internal spec fn Offsets.start_of(self, partitioning: Partitioning, slot: Size) 
   is_copy = partitioning.links.get(link) is some(next) and next.to <= slot
   (@starts.get(cell) else 0)
     + if is_copy and @link_runs.get(link) is some(run) { run.to - run.from } else { 0 }
+}
+
+internal spec fn Offsets.are_shifted(
+  self,
+  before: Offsets,
+  partitioning: Partitioning,
+  shifts: Shifts,
+) -> Bool {
+  @size == before.size + shifts.distance(partitioning.cells.size)
+    and @starts.size == before.starts.size
+    and @sections.size == before.sections.size
+    and @sections.size == partitioning.sections.size
+    and @link_runs.size == before.link_runs.size
+    and @link_runs.size == partitioning.links.size
+    and (every cell, start in before.starts {
+      @starts[cell] == start + shifts.distance(partitioning.home(cell))
+    })
+    and (every at, slots in partitioning.sections {
+      is_shifted_section(@sections[at], before.sections[at], slots, shifts)
+    })
+    and every at, link in partitioning.links {
+      is_shifted_run(@link_runs[at], before.link_runs[at], link, shifts)
+    }
+}
+
+spec fn is_shifted_run(run: Run, before: Run, link: Link, shifts: Shifts) -> Bool {
+  run.from == before.from + shifts.distance(link.from)
+    and run.to == before.to + shifts.distance(link.to)
+    and run.from + run.size == before.from + before.size + shifts.distance(link.from + link.size)
+}
+
+spec fn is_shifted_section(
+  section: Section,
+  before: Section,
+  slots: Section,
+  shifts: Shifts,
+) -> Bool {
+  section.interior.start == before.interior.start + shifts.distance(slots.interior.start)
+    and section.boundary.start == before.boundary.start + shifts.distance(slots.boundary.start)
+    and section.copies.start == before.copies.start + shifts.distance(slots.copies.start)
+    and section.copies.end == before.copies.end + shifts.distance(slots.copies.end)
 }
