@@ -5,12 +5,13 @@ import parallel
 import ./batches { Batches }
 import ./bits
 import ./fluids { Fluids }
-import ./offsets { Offsets }
-import ./partitioning { Partitioning }
-import ./ranges { Span }
+import ./offsets { Offsets, offset_is_read }
+import ./packing { Place, packed_places, packed_starts }
+import ./partitioning { Link, Partitioning, is_home_or_copy }
+import ./ranges { Span, joins }
 import ./remap { Remap }
 import ./schema { Schema }
-import ./shifts { Resize }
+import ./shifts { Resize, are_rising, growth_before }
 
 // Each batch makes a remap of its own. Joining them after this many keeps their memory small.
 const batches_per_round = 32
@@ -28,6 +29,8 @@ internal data Change {
 // or of slots, whose size has no effect on the answer.
 internal fn Change.plan(self, batch_size: Size) -> (Remap, List<Resize>) {
   require batch_size > 0 and batch_size % 64 == 0
+  proved require @is_sound()
+  claim @is_plan(result.0, result.1, 0, @partitioning.cells.size)
 
   changed = @changed_slots(batch_size)
   batches = Batches.new(@partitioning.cells.size, batch_size)
@@ -35,47 +38,166 @@ internal fn Change.plan(self, batch_size: Size) -> (Remap, List<Resize>) {
 
   var remap = Remap.new(@schema.unknown_count), resizes = List<Resize>()
   remap.reserve(2 * changed.sum(word => word.count_ones()))  // Few changes need more than two.
-  for first in 0..batches.count() by batches_per_round {
+  for round in 0..batches.count().ceil_div(batches_per_round) {
+    invariant @is_plan(
+      remap,
+      resizes,
+      0,
+      min(round * batches_per_round * batch_size, @partitioning.cells.size),
+    )
+
+    first = round * batches_per_round
     count = min(batches_per_round, batches.count() - first)
-    for (piece, resized) in parallel.filled_by(
-      count,
-      at => @plan_batch(changed, batches.span(first + at)),
-    ) {
-      remap.append(piece)
-      resizes.extend(resized)
+    pieces = parallel.filled_by(count, at => @plan_batch(changed, batches.span(first + at)))
+    for at, (piece, resized) in pieces {
+      invariant @is_plan(remap, resizes, 0, batches.start(first + at))
+
+      @join(edit remap, edit resizes, piece, resized, proof_only(batches.span(first + at)))
     }
   }
 
   (remap, resizes)
 }
 
+// Carries a plan on with that of the next slots.
+fn Change.join(
+  self,
+  edit remap: Remap,
+  edit resizes: List<Resize>,
+  piece: Remap,
+  resized: [Resize],
+  slots: ProofOnly<Span>,
+) {
+  proved require @is_plan(remap, resizes, 0, slots.start)
+    and @is_plan(piece, resized, slots.start, slots.end)
+  claim @is_plan(remap, resizes, 0, slots.end)
+
+  remap.append(piece)
+  resizes.extend(resized)
+}
+
 // A bit for each slot, which is set for the cells that change and for their copies.
 fn Change.changed_slots(self, batch_size: Size) -> List<u64> {
-  var slots = bits.none_up_to(@partitioning.cells.size)
-  for found in Batches.new(@after.size, batch_size).map(cells => @changed_homes(cells)) {
-    for (slot, changed) in found { bits.set_from(edit slots, slot, changed) }
+  proved require @is_sound()
+  claim @are_marked(result, 0, @partitioning.cells.size)
+
+  var slots = @mark_homes(batch_size)
+  spec homes = slots
+  for done, link in @partitioning.links {
+    invariant every slot: Size {
+      if bits.has(homes, slot) { bits.has(slots, slot) }
+    }
+
+    invariant every i, each in @partitioning.links {
+      i >= done or @are_marked(slots, each.to, each.to + each.size)
+    }
+
+    prove every slot in link.from..link.from + link.size {
+      @partitioning.home(@partitioning.cells[slot]) == slot
+    }
+
+    prove @are_marked(slots, link.from, link.from + link.size)
+    mark_copies(edit slots, link)
   }
 
-  for link in @partitioning.links {
-    for at in 0..link.size by 64 {
-      changed = bits.read(slots, link.from + at, min(link.size - at, 64))
-      bits.set_from(edit slots, link.to + at, changed)
-    }
+  prove every slot, cell in @partitioning.cells { not @changes(cell) or bits.has(slots, slot) } by {
+    is_home_or_copy(@partitioning, slot)
   }
 
   slots
 }
 
+fn Change.mark_homes(self, batch_size: Size) -> List<u64> {
+  claim every cell in 0..@after.size {
+    if @changes(cell) { bits.has(result, @partitioning.home(cell)) }
+  }
+
+  var slots = bits.none_up_to(@partitioning.cells.size)
+  batches = Batches.new(@after.size, batch_size).map(cells => @changed_homes(cells))
+  prove every cell in 0..@after.size {
+    if @changes(cell) {
+      has_slot(batches[cell / batch_size], @partitioning.home(cell))
+    }
+  }
+
+  for done, found in batches {
+    invariant every i in 0..done {
+      every slot: Size {
+        if has_slot(batches[i], slot) { bits.has(slots, slot) }
+      }
+    }
+
+    mark_masks(edit slots, found)
+  }
+
+  slots
+}
+
+fn mark_masks(edit slots: [u64], found: [(u32, u64)]) {
+  claim every slot: Size {
+    if bits.has(old slots, slot) or has_slot(found, slot) { bits.has(slots, slot) }
+  }
+
+  for done, (first, changed) in found {
+    invariant every slot: Size {
+      if bits.has(old slots, slot) or has_slot(found[..done], slot) { bits.has(slots, slot) }
+    }
+
+    bits.set_from(edit slots, first, changed)
+  }
+}
+
+inline fn mark_copies(edit slots: [u64], link: Link) {
+  claim every slot: Size {
+    if bits.has(old slots, slot) { bits.has(slots, slot) }
+  }
+
+  claim every slot in link.to..link.to + link.size {
+    if bits.has(old slots, slot - link.to + link.from) { bits.has(slots, slot) }
+  }
+
+  for at in 0..link.size by 64 {
+    invariant every slot: Size {
+      if bits.has(old slots, slot) { bits.has(slots, slot) }
+    }
+
+    invariant every slot in link.to..link.to + at {
+      if bits.has(old slots, slot - link.to + link.from) { bits.has(slots, slot) }
+    }
+
+    changed = bits.read(slots, link.from + at, min(link.size - at, 64))
+    bits.set_from(edit slots, link.to + at, changed)
+  }
+}
+
 // For each stretch of these cells that has a change, its first slot and a mask of its changes.
 simd fn Change.changed_homes(self, cells: Span) -> List<(u32, u64)> {
+  claim @are_found(result, cells.start, cells.end)
+
   var found = List<(u32, u64)>()
   for start in cells.start..cells.end by 64 {
+    invariant @are_found(found, cells.start, start)
+
     end = min(start + 64, cells.end)
     changed = differences(@before[start..end], @after[start..end])
+    prove every cell in start..end {
+      if @changes(cell) { has_bit(changed, cell - start) }
+    }
+
     if changed == 0 { continue }
 
     for stretch in @partitioning.stretches.within(Span { start, end }) {
+      invariant identical(_rest.stretches, @partitioning.stretches)
+        and _rest.end == end
+        and _rest.cell >= start
+      invariant @are_found(found, cells.start, _rest.cell)
+
       own = bits.lowest(changed >> (stretch.first_cell % 64), stretch.size)
+      prove stretch.first_cell % 64 == stretch.first_cell - start
+      prove every cell in stretch.first_cell..stretch.first_cell + stretch.size {
+        if @changes(cell) { has_bit(own, cell - stretch.first_cell) }
+      }
+
       if own != 0 { found.push((@partitioning.first_slots[stretch.number], own)) }
     }
   }
@@ -85,38 +207,91 @@ simd fn Change.changed_homes(self, cells: Span) -> List<(u32, u64)> {
 
 inline fn differences(before: [Fluids], after: [Fluids]) -> u64 {
   require before.size == after.size, after.size <= 64
+  claim every k in 0..64 {
+    has_bit(result, k) == (k < after.size and before[k] != after[k])
+  }
 
   if after.size == 64 {
     return masks.bitmask_x64(lane => before[lane] != after[lane])
   }
 
   var mask: u64 = 0
-  for lane in 0..after.size { mask |= u64(before[lane] != after[lane]) << lane }
+  for lane in 0..after.size {
+    invariant every k in 0..64 { has_bit(mask, k) == (k < lane and before[k] != after[k]) }
+
+    mask |= u64(before[lane] != after[lane]) << lane
+  }
+
   mask
 }
 
 // Plans for just these slots' part of the vector.
 fn Change.plan_batch(self, changed: [u64], slots: Span) -> (Remap, List<Resize>) {
+  require slots.start % 64 == 0, slots.end % 64 == 0 or slots.end == @partitioning.cells.size
+  require slots.end <= @partitioning.cells.size
+  proved require @is_sound() and @are_marked(changed, 0, @partitioning.cells.size)
+  claim @is_plan(result.0, result.1, slots.start, slots.end)
+
   var remap = Remap.new(@schema.unknown_count), resizes = List<Resize>()
-  origin = @offsets.of_slot(@partitioning, slots.start)
+  origin = @old_start(slots.start)
   records = @gather(changed, slots)
   remap.reserve(records.size + 1)
-  for record in records {
+  for at, record in records {
+    spec done = if at == 0 { slots.start } else { records[at - 1].slot + 1 }
+
+    invariant @is_plan(remap, resizes, slots.start, done)
+
+    spec earlier = remap
     remap.keep(record.start - origin - remap.old_size)
-    remap_record(edit remap, @schema, record)
+    proof keeps_a_row(self, earlier, remap, resizes, slots.start, done, record.slot)
+    @remap_record(edit remap, record, proof_only(slots.start))
     growth = @schema.width(record.after) - @schema.width(record.before)
+    proof adds_a_resize(self, resizes, slots.start, Resize { slot: record.slot, growth })
     if growth != 0 { resizes.push(Resize { slot: record.slot, growth }) }
   }
 
-  remap.keep(@offsets.of_slot(@partitioning, slots.end) - origin - remap.old_size)
+  spec earlier = remap
+  remap.keep(@old_start(slots.end) - origin - remap.old_size)
+  proof keeps_a_row(
+    self,
+    earlier,
+    remap,
+    resizes,
+    slots.start,
+    if records.last() is some(last) { last.slot + 1 } else { slots.start },
+    slots.end,
+  )
   (remap, resizes)
+}
+
+fn Change.old_start(self, slot: Size) -> Int {
+  proved require @is_sound() and slot <= @partitioning.cells.size
+  claim result == @old_starts()[slot]
+
+  proof offset_is_read(@offsets, @partitioning, @schema, @before, slot)
+  @offsets.of_slot(@partitioning, slot)
 }
 
 type ChangedRecord { start: Size, slot: u32, cell: u32, before: Fluids, after: Fluids }
 
 // Most of these reads miss the cache. In a short loop of their own, many can be under way at once.
 fn Change.gather(self, changed: [u64], slots: Span) -> List<ChangedRecord> {
-  var records = bits.list(changed, slots).map(slot => {
+  proved require slots.start % 64 == 0, slots.end % 64 == 0 or slots.end == @partitioning.cells.size
+  proved require @is_sound() and @are_marked(changed, 0, @partitioning.cells.size)
+  claim every j, record in result {
+    @is_record(record)
+      and slots.has(record.slot)
+      and every i in 0..j { result[i].slot < record.slot }
+  }
+
+  claim every slot, cell in @partitioning.cells {
+    if slots.has(slot) and @changes(cell) {
+      any record in result { record.slot == slot }
+    }
+  }
+
+  numbers = bits.list(changed, slots)
+  var records = numbers.map(slot => {
     cell = @partitioning.cells[slot]
     ChangedRecord {
       start: @offsets.starts[cell],
@@ -127,12 +302,33 @@ fn Change.gather(self, changed: [u64], slots: Span) -> List<ChangedRecord> {
     }
   })
 
+  spec homes = records
   var link = @partitioning.first_link_past(slots.start)
-  for edit record in records {
+  for at, edit record in records {
+    invariant 0 <= link <= @partitioning.links.size
+    invariant at == homes.size or every i in 0..link {
+      @partitioning.links[i].to + @partitioning.links[i].size <= numbers[at]
+    }
+
+    invariant every i, home in homes {
+      if i < at {
+        records[i].slot == numbers[i] and @is_record(records[i])
+      } else {
+        records[i] == home
+      }
+    }
+
     while @partitioning.links.get(link) is some(each) and each.to + each.size <= record.slot {
+      invariant 0 <= link <= @partitioning.links.size
+      invariant every i in 0..link {
+        @partitioning.links[i].to + @partitioning.links[i].size <= record.slot
+      }
+
       link += 1
     }
 
+    prove link == @partitioning.first_link_past(record.slot)
+    proof offset_is_read(@offsets, @partitioning, @schema, @before, record.slot)
     record.start += @offsets.distance_from_home(@partitioning, record.slot, link)
   }
 
@@ -140,17 +336,189 @@ fn Change.gather(self, changed: [u64], slots: Span) -> List<ChangedRecord> {
 }
 
 // Adds one record to a remap, by merging the unknowns that it had with those that it needs.
-fn remap_record(edit remap: Remap, schema: Schema, record: ChangedRecord) {
+fn Change.remap_record(self, edit remap: Remap, record: ChangedRecord, first: ProofOnly<Size>) {
+  proved require @is_sound() and @is_record(record) and @is_remap(remap, first, record.slot)
+  claim @is_remap(remap, first, record.slot + 1)
+
   var done = 0
-  for unknown in schema.unknowns(record.after) {
-    if schema.position(record.before, unknown) is some(position) {
+  for at, unknown in @schema.unknowns(record.after) {
+    invariant remap.old_size == old remap.old_size + done
+      and remap.new_size == old remap.new_size + at
+    invariant @is_right(remap, @old_starts()[first], @new_starts()[first])
+
+    spec to = @new_starts()[record.slot] + at
+    prove @new_places()[to].slot == record.slot
+    if @schema.position(record.before, unknown) is some(position) {
+      prove @old_places()[record.start + position].slot == record.slot
+      prove @survives(record.start + position, to)
       remap.discard(position - done)
       remap.keep(1)
       done = position + 1
     } else {
+      prove @appears(to, record.cell, unknown)
       remap.add(record.cell, unknown)
     }
   }
 
-  remap.discard(schema.width(record.before) - done)
+  remap.discard(@schema.width(record.before) - done)
+}
+
+internal spec fn Change.old_starts(self) -> List<Int> {
+  packed_starts(@schema, @partitioning.cells, @before)
+}
+
+internal spec fn Change.new_starts(self) -> List<Int> {
+  packed_starts(@schema, @partitioning.cells, @after)
+}
+
+spec fn Change.old_places(self) -> List<Place> {
+  packed_places(@schema, @partitioning.cells, @before)
+}
+
+spec fn Change.new_places(self) -> List<Place> {
+  packed_places(@schema, @partitioning.cells, @after)
+}
+
+internal spec fn Change.is_sound(self) -> Bool {
+  @before.size == @partitioning.cell_count
+    and @after.size == @before.size
+    and @offsets.agree_with(@partitioning, @old_starts())
+}
+
+// Whether a remap and its resizes are right for the slots from `first` up to `end`.
+internal spec fn Change.is_plan(
+  self,
+  remap: Remap,
+  resizes: [Resize],
+  first: Int,
+  end: Int,
+) -> Bool {
+  @is_remap(remap, first, end) and @are_resizes(resizes, first, end)
+}
+
+internal spec fn Change.is_remap(self, remap: Remap, first: Int, end: Int) -> Bool {
+  0 <= first <= end <= @partitioning.cells.size
+    and remap.old_size == @old_starts()[end] - @old_starts()[first]
+    and remap.new_size == @new_starts()[end] - @new_starts()[first]
+    and @is_right(remap, @old_starts()[first], @new_starts()[first])
+}
+
+// Its runs move only survivors, and it fills only what's new. Its positions count from these
+// starts.
+spec fn Change.is_right(self, remap: Remap, old_start: Int, new_start: Int) -> Bool {
+  remap.unknown_count == @schema.unknown_count
+    and (every fill in remap.fills { @appears(new_start + fill.at, fill.cell, fill.unknown) })
+    and every from: Size {
+      every to: Size {
+        if joins(remap.runs, from, to) { @survives(old_start + from, new_start + to) }
+      }
+    }
+}
+
+spec fn Change.survives(self, from: Int, to: Int) -> Bool {
+  0 <= from < @old_places().size
+    and 0 <= to < @new_places().size
+    and @old_places()[from] == @new_places()[to]
+}
+
+spec fn Change.appears(self, at: Int, cell: u32, unknown: u32) -> Bool {
+  0 <= at < @new_places().size
+    and cell < @before.size
+    and @partitioning.cells[@new_places()[at].slot] == cell
+    and @new_places()[at].unknown == unknown
+    and not @schema.needs(@before[cell], unknown)
+}
+
+spec fn Change.are_resizes(self, resizes: [Resize], first: Int, end: Int) -> Bool {
+  0 <= first <= end <= @partitioning.cells.size
+    and are_rising(resizes)
+    and (every resize in resizes { first <= resize.slot < end })
+    and every slot: Size {
+      growth_before(resizes, slot) == @distance(slot.clamp(first, end)) - @distance(first)
+    }
+}
+
+spec fn Change.distance(self, slot: Int) -> Int {
+  require 0 <= slot <= @partitioning.cells.size
+
+  @new_starts()[slot] - @old_starts()[slot]
+}
+
+spec fn Change.changes(self, cell: Int) -> Bool {
+  0 <= cell < min(@before.size, @after.size) and @before[cell] != @after[cell]
+}
+
+spec fn Change.are_marked(self, changed: [u64], first: Int, end: Int) -> Bool {
+  every slot, cell in @partitioning.cells {
+    if first <= slot < end and @changes(cell) { bits.has(changed, slot) }
+  }
+}
+
+spec fn has_slot(found: [(u32, u64)], slot: Int) -> Bool {
+  any (first, mask) in found { has_bit(mask, slot - first) }
+}
+
+spec fn Change.are_found(self, found: [(u32, u64)], first: Int, end: Int) -> Bool {
+  every cell in first..end {
+    if @changes(cell) { has_slot(found, @partitioning.home(cell)) }
+  }
+}
+
+spec fn Change.is_record(self, record: ChangedRecord) -> Bool {
+  record.slot < @partitioning.cells.size
+    and record.cell == @partitioning.cells[record.slot]
+    and record.start == @old_starts()[record.slot]
+    and @before.get(record.cell) == record.before
+    and @after.get(record.cell) == record.after
+}
+
+// Records that don't change all move by the same distance.
+proof fn move_together(change: Change, start: Int, end: Int) {
+  require change.is_sound() and 0 <= start <= end <= change.partitioning.cells.size
+  require every slot in start..end { not change.changes(change.partitioning.cells[slot]) }
+  claim every slot in start..=end { change.distance(slot) == change.distance(start) }
+
+  if start < end {
+    move_together(change, start, end - 1)
+    prove not change.changes(change.partitioning.cells[end - 1])
+  }
+}
+
+proof fn keeps_a_row(
+  change: Change,
+  earlier: Remap,
+  remap: Remap,
+  resizes: [Resize],
+  first: Int,
+  start: Int,
+  end: Int,
+) {
+  require change.is_sound()
+    and change.is_plan(earlier, resizes, first, start)
+    and start <= end <= change.partitioning.cells.size
+  require every slot in start..end { not change.changes(change.partitioning.cells[slot]) }
+  require remap.has_kept(earlier, change.old_starts()[end] - change.old_starts()[start])
+  claim change.is_plan(remap, resizes, first, end)
+
+  move_together(change, start, end)
+  prove every to in change.new_starts()[start]..change.new_starts()[end] {
+    change.survives(to - change.distance(start), to)
+  } by {
+    slot = change.new_places()[to].slot
+    prove start <= slot < end
+    prove change.distance(slot) == change.distance(start)
+      and change.distance(slot + 1) == change.distance(start)
+    prove change.old_places()[to - change.distance(start)].slot == slot
+  }
+}
+
+proof fn adds_a_resize(change: Change, resizes: [Resize], first: Int, resize: Resize) {
+  require change.are_resizes(resizes, first, resize.slot)
+    and resize.slot < change.partitioning.cells.size
+  require resize.growth == change.distance(resize.slot + 1) - change.distance(resize.slot)
+  claim change.are_resizes(
+    if resize.growth == 0 { resizes } else { resizes + [resize] },
+    first,
+    resize.slot + 1,
+  )
 }

@@ -2,14 +2,13 @@ import ./changes { Change }
 import ./fluids { Fluids }
 import ./mesh { Mesh }
 import ./offsets { Offsets, offset_is_read }
-import ./packing { packed_starts }
+import ./packing { Place, packed_places, packed_starts }
 import ./partitioning { Partitioning }
 import ./problem { Problem }
-import ./ranges { Exchange, Run, Section, Span, add_run }
+import ./ranges { Exchange, Run, Section, Span, add_run, joins }
 import ./refresh { Schedule }
 import ./remap { Remap }
 import ./schema { Schema }
-import ./shifts { Shifts }
 
 const unknowns_per_batch = 1 << 18
 const min_copies_to_share = 1 << 14
@@ -23,6 +22,12 @@ pub type Layout {
   schedule: Frozen<Schedule>?,  // A small model has none, and is refreshed on one core.
   offsets: Offsets,
 }
+  claim @fluids.size == @partitioning.cell_count
+  // Every offset that's kept is that of a vector with no gaps.
+  claim @offsets.agree_with(
+    @partitioning.value,
+    packed_starts(@schema, @partitioning.cells, @fluids),
+  )
 
 // What one position in the vector holds. It's a copy unless the partition owns the cell.
 pub data Entry { partition: Int, cell: Int, unknown: Int }
@@ -66,8 +71,11 @@ fn add_up_widths(schema: Schema, cells: [u32], fluids: [Fluids]) -> List<Size> {
 pub fn Layout.update(edit self, fluids: [Fluids]) -> Remap fails Problem {
   claim fails == (fluids.size != old @fluids.size)
   claim if fails { identical(self, old self) }
-  tested claim if (old self).is_packed() { @is_packed() }
+  claim @is_packed()
+  claim if succeeds { @fluids == fluids and @has_same_cells(old self) }
+  claim if succeeds { is_remap_between(result, old self, self) }
 
+  proof has_no_gaps(self)
   if fluids.size != @fluids.size { fail :wrong_fluids_count(fluids.size, @fluids.size) }
 
   cells_per_batch = unknowns_per_batch.ceil_div(max(@schema.unknown_count, 8)).round_up(64)
@@ -75,6 +83,10 @@ pub fn Layout.update(edit self, fluids: [Fluids]) -> Remap fails Problem {
 }
 
 fn Layout.change_fluids(edit self, fluids: [Fluids], batch_size: Size) -> Remap {
+  proved require fluids.size == @fluids.size
+  claim @is_packed() and @fluids == fluids and @has_same_cells(old self)
+  claim is_remap_between(result, old self, self)
+
   change = Change {
     schema: @schema,
     partitioning: @partitioning.value,
@@ -84,15 +96,25 @@ fn Layout.change_fluids(edit self, fluids: [Fluids], batch_size: Size) -> Remap 
   }
 
   (remap, resizes) = change.plan(batch_size)
-  if not resizes.is_empty() {
-    @offsets.shift(@partitioning.value, Shifts.new(@partitioning.cells.size, resizes))
-  }
-
-  @fluids.parallel_chunks(batch_size, (start, edit batch) => {
-    batch.copy_from(fluids[start..start + batch.size])
-  })
-
+  @offsets.resize(
+    @partitioning.value,
+    resizes,
+    proof_only((old self).starts()),
+    proof_only(packed_starts(@schema, @partitioning.cells, fluids)),
+  )
+  copy_fluids(edit @fluids, fluids, batch_size)
+  proof has_no_gaps(self)
+  proof places_are_entries(remap, old self, self)
   remap
+}
+
+fn copy_fluids(edit fluids: [Fluids], source: [Fluids], batch_size: Size) {
+  proved require fluids.size == source.size
+  claim fluids == source
+
+  fluids.parallel_chunks(batch_size, (start, edit batch) => {
+    batch.copy_from(source[start..start + batch.size])
+  })
 }
 
 // The number of values in the vector, counting copies.
@@ -252,11 +274,70 @@ spec fn Layout.is_packed(self) -> Bool {
 }
 
 proof fn has_no_gaps(layout: Layout) {
-  require layout.fluids.size == layout.partitioning.cell_count
-  require layout.offsets.agree_with(layout.partitioning.value, layout.starts())
   claim layout.is_packed()
 
   prove every slot, start in layout.starts() { layout.start_of(slot) == start } by {
     offset_is_read(layout.offsets, layout.partitioning.value, layout.schema, layout.fluids, slot)
+  }
+}
+
+spec fn Layout.places(self) -> List<Place> { packed_places(@schema, @partitioning.cells, @fluids) }
+
+// Whether a position is where this partition keeps this unknown of this cell.
+pub spec fn Layout.holds(self, at: Int, entry: Entry) -> Bool {
+  0 <= at < @places().size
+    and 0 <= entry.partition < @partitioning.sections.size
+    and @partitioning.sections[entry.partition].has(@places()[at].slot)
+    and @partitioning.cells[@places()[at].slot] == entry.cell
+    and @places()[at].unknown == entry.unknown
+}
+
+// Two layouts have the same schema, and the same cells and copies in the same order.
+pub spec fn Layout.has_same_cells(self, other: Layout) -> Bool {
+  identical(@schema, other.schema) and identical(@partitioning, other.partitioning)
+}
+
+// A remap has the two layouts' sizes. Each run joins positions of the same partition, cell and
+// unknown. Each fill is for the cell and the unknown at its position, which that cell didn't have.
+pub spec fn is_remap_between(remap: Remap, before: Layout, after: Layout) -> Bool {
+  remap.old_size == before.size()
+    and remap.new_size == after.size()
+    and remap.unknown_count == after.schema.unknown_count
+    and (every run in remap.runs {
+      every to in run.to..run.to + run.size {
+        every entry: Entry {
+          after.holds(to, entry) == before.holds(to - run.to + run.from, entry)
+        }
+      }
+    })
+    and every fill in remap.fills {
+      fill.cell < before.fluids.size
+        and not before.schema.needs(before.fluids[fill.cell], fill.unknown)
+        and every entry: Entry {
+          if after.holds(fill.at, entry) {
+            entry.cell == fill.cell and entry.unknown == fill.unknown
+          }
+        }
+    }
+}
+
+proof fn places_are_entries(remap: Remap, before: Layout, after: Layout) {
+  spec change = Change {
+    schema: before.schema,
+    partitioning: before.partitioning.value,
+    offsets: before.offsets,
+    before: before.fluids,
+    after: after.fluids,
+  }
+
+  require after.has_same_cells(before) and change.is_remap(remap, 0, before.partitioning.cells.size)
+
+  claim is_remap_between(remap, before, after)
+
+  prove every run in remap.runs {
+    every to in run.to..run.to + run.size {
+      joins(remap.runs, to - run.to + run.from, to)
+        and before.places()[to - run.to + run.from] == after.places()[to]
+    }
   }
 }

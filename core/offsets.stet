@@ -7,7 +7,7 @@ import ./packing { copies_keep_pace, packed_starts }
 import ./partitioning { Link, Partitioning, is_home_or_copy }
 import ./ranges { Run, Section, Span }
 import ./schema { Schema }
-import ./shifts { Shifts }
+import ./shifts { Resize, Shifts, are_rising, growth_before }
 
 const items_per_batch = 1 << 14
 
@@ -92,8 +92,27 @@ internal fn Offsets.of_copy(self, partitioning: Partitioning, partition: Int, of
   run.to + (offset - run.from)
 }
 
+// Makes room for records that change size. `before` and `after` say where each slot's record
+// starts.
+internal fn Offsets.resize(
+  edit self,
+  partitioning: Partitioning,
+  resizes: [Resize],
+  before: ProofOnly<List<Int>>,
+  after: ProofOnly<List<Int>>,
+) {
+  proved require @agree_with(partitioning, before) and are_rising(resizes)
+  proved require after.size == before.size
+    and every slot, start in before { after[slot] == start + growth_before(resizes, slot) }
+  claim @agree_with(partitioning, after)
+
+  if not resizes.is_empty() {
+    @shift(partitioning, Shifts.new(partitioning.cells.size, resizes))
+  }
+}
+
 // Moves every offset by its own slot's distance.
-internal fn Offsets.shift(edit self, partitioning: Partitioning, shifts: Shifts) {
+fn Offsets.shift(edit self, partitioning: Partitioning, shifts: Shifts) {
   require @sections.size == partitioning.sections.size
     and @link_runs.size == partitioning.links.size
   claim @are_shifted(old self, partitioning, shifts)

@@ -1,5 +1,4 @@
 import ./mesh { Mesh }
-import ./shifts { Resize }
 
 const cell_count = 250
 

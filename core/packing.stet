@@ -22,6 +22,36 @@ internal spec fn packed_starts(schema: Schema, cells: [u32], fluids: [Fluids]) -
   earlier + [earlier[cells.size - 1] + schema.width(fluids.get(cell) else :rock)]
 }
 
+// One unknown of one slot's record.
+internal spec data Place { slot: Int, unknown: Int }
+
+// What each position of that vector is for.
+internal spec fn packed_places(schema: Schema, cells: [u32], fluids: [Fluids]) -> List<Place> {
+  opaque
+  spec starts = packed_starts(schema, cells, fluids)
+
+  claim result.size == starts[cells.size]
+  claim every at, place in result {
+    0 <= place.slot < cells.size
+      and starts[place.slot] <= at < starts[place.slot + 1]
+      and place.unknown
+        == schema.unknowns(fluids.get(cells[place.slot]) else :rock)[at - starts[place.slot]]
+  }
+
+  bounds = packed_starts(schema, cells, fluids)
+  range_list(0, bounds[cells.size]).map(at => {
+    slot = slot_at(bounds, cells.size, at)
+    Place { slot, unknown: schema.unknowns(fluids.get(cells[slot]) else :rock)[at - bounds[slot]] }
+  })
+}
+
+spec fn slot_at(starts: [Int], count: Int, at: Int) -> Int {
+  require 0 <= count < starts.size and starts[0] <= at < starts[count]
+  claim 0 <= result < count and starts[result] <= at < starts[result + 1]
+
+  if starts[count - 1] <= at { count - 1 } else { slot_at(starts, count - 1, at) }
+}
+
 // The records that a link copies are spaced as their copies are.
 internal proof fn copies_keep_pace(
   schema: Schema,

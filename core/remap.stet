@@ -44,15 +44,7 @@ internal fn Remap.reserve(edit self, count: Size) {
 }
 
 internal fn Remap.keep(edit self, size: Size) {
-  claim @old_size == old @old_size + size and @new_size == old @new_size + size
-  claim every from: Size {
-    every to: Size {
-      if joins(@runs, from, to) {
-        joins(old @runs, from, to)
-          or (old @new_size <= to < @new_size and to - from == @new_size - @old_size)
-      }
-    }
-  }
+  claim @has_kept(old self, size)
 
   add_run(edit @runs, Run { from: @old_size, to: @new_size, size })
   @old_size += size
@@ -252,6 +244,22 @@ spec fn holds_run<T: Exact>(values: [T], start: Int, before: [T], run: Run) -> B
     and start + run.size <= values.size
     and run.from + run.size <= before.size
     and every at in start..start + run.size { identical(values[at], before[at - start + run.from]) }
+}
+
+// Whether this is an earlier remap, followed by `size` values that survive.
+internal spec fn Remap.has_kept(self, earlier: Remap, size: Int) -> Bool {
+  @old_size == earlier.old_size + size
+    and @new_size == earlier.new_size + size
+    and @fills == earlier.fills
+    and @unknown_count == earlier.unknown_count
+    and every from: Size {
+      every to: Size {
+        if joins(@runs, from, to) {
+          joins(earlier.runs, from, to)
+            or (earlier.new_size <= to < @new_size and to - from == @new_size - @old_size)
+        }
+      }
+    }
 }
 
 spec fn is_filled(fills: [Fill], at: Int) -> Bool {
