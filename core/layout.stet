@@ -1,9 +1,9 @@
 import ./changes { Change }
 import ./fluids { Fluids }
-import ./mesh { Mesh }
+import ./mesh { Mesh, is_next_to }
 import ./offsets { Offsets, offset_is_read }
-import ./packing { Place, packed_places, packed_starts }
-import ./partitioning { Partitioning }
+import ./packing { Place, copies_keep_pace, packed_places, packed_starts }
+import ./partitioning { Partitioning, is_among, is_owned_or_linked, slots_differ }
 import ./problem { Problem }
 import ./ranges { Exchange, Run, Section, Span, add_run, joins }
 import ./refresh { Schedule }
@@ -40,7 +40,22 @@ pub fn Layout.new(
   take schema: Schema,
   fluids: [Fluids],
 ) -> Layout fails Problem {
+  claim if fluids.size == mesh.cell_count
+      and owners.size == mesh.cell_count
+      and owners.all(owner => owner < partition_count) {
+    succeeds or fails :too_many_cells
+  } else {
+    fails
+  }
+
+  claim if succeeds {
+    result.fluids == fluids
+      and identical(result.schema, schema)
+      and result.partition_count() == partition_count
+  }
+
   claim if succeeds { result.is_packed() }
+  claim if succeeds { result.follows(mesh, owners) }
 
   if fluids.size != mesh.cell_count { fail :wrong_fluids_count(fluids.size, mesh.cell_count) }
 
@@ -50,6 +65,7 @@ pub fn Layout.new(
   schedule = if is_large { Frozen.of(Schedule.new(partitioning)) } else { none }
   layout = Layout { schema, fluids, partitioning: Frozen.of(partitioning), schedule, offsets }
   proof has_no_gaps(layout)
+  proof follows_its_partitioning(layout, mesh, owners)
   layout
 }
 
@@ -126,6 +142,7 @@ pub fn Layout.partition_count(self) -> Size { @offsets.sections.size }
 
 pub fn Layout.owner(self, cell: Int) -> Int {
   require 0 <= cell < @cell_count()
+  claim @owns(result, cell)
 
   @partitioning.partition_at(@partitioning.home_slot(u32(cell)))
 }
@@ -133,6 +150,9 @@ pub fn Layout.owner(self, cell: Int) -> Int {
 // Where a cell's owner keeps its values. For rock, that's an empty span.
 pub fn Layout.record(self, cell: Int) -> Span {
   require 0 <= cell < @cell_count()
+  claim every partition in 0..@partition_count() {
+    if @owns(partition, cell) { @is_record(result, partition, cell) }
+  }
 
   start = @offsets.starts[cell]
   Span { start, end: start + @schema.width(@fluids[cell]) }
@@ -141,7 +161,10 @@ pub fn Layout.record(self, cell: Int) -> Span {
 // Where a partition keeps a cell's values, or none if it neither owns nor copies that cell.
 pub fn Layout.record_in(self, partition: Int, cell: Int) -> Span? {
   require 0 <= partition < @partition_count(), 0 <= cell < @cell_count()
+  claim (result is not none) == @keeps(partition, cell)
+  claim if result is some(span) { @is_record(span, partition, cell) }
 
+  proof kept_cells_are_brought(self, partition, cell)
   record = @record(cell)
   owned = @offsets.sections[partition].owned()
   if owned.start < record.end and record.start < owned.end { return record }
@@ -150,13 +173,17 @@ pub fn Layout.record_in(self, partition: Int, cell: Int) -> Span? {
   home = @partitioning.home_slot(u32(cell))
   if @partitioning.sections[partition].owned().has(home) { return record }
 
-  run = @offsets.link_runs[try @partitioning.link_that_brings(partition, home)]
+  link = try @partitioning.link_that_brings(partition, home)
+  proof link_brings_record(self, partition, link, cell)
+  run = @offsets.link_runs[link]
   Span { start: run.to + (record.start - run.from), end: run.to + (record.end - run.from) }
 }
 
 // Where a cell's owner keeps one of its unknowns, or none if the cell doesn't need that one now.
 pub inline fn Layout.offset(self, cell: Int, unknown: Int) -> Int? {
   require 0 <= cell < @cell_count()
+  claim (result is not none) == @schema.needs(@fluids[cell], unknown)
+  claim if result is some(at) { @is_original(at, cell, unknown) }
 
   @schema.offset_from(@offsets.starts[cell], @fluids[cell], unknown)
 }
@@ -164,25 +191,33 @@ pub inline fn Layout.offset(self, cell: Int, unknown: Int) -> Int? {
 // Like `offset`, but within one partition's section, so it finds that partition's copies too.
 pub inline fn Layout.offset_in(self, partition: Int, cell: Int, unknown: Int) -> Int? {
   require 0 <= partition < @partition_count()
+  claim (result is not none) == (@keeps(partition, cell) and @schema.needs(@fluids[cell], unknown))
+  claim if result is some(at) { @holds(at, Entry { partition, cell, unknown }) }
 
   offset = try @offset(cell, unknown)
   section = @offsets.sections[partition]
+  proof is_in_its_spans(self, partition, offset)
   if section.interior.start <= offset < section.boundary.end { return offset }
 
+  proof sources_rise(self, partition)
+  proof copy_is_found(self, offset, Entry { partition, cell, unknown })
   @offsets.of_copy(@partitioning.value, partition, offset)
 }
 
 // The reverse of `offset_in`, as for naming the cell that has the worst residual.
 pub fn Layout.entry_at(self, offset: Int) -> Entry {
   require 0 <= offset < @size()
+  claim @holds(offset, result)
 
   partition = @offsets.sections.partition_point(section => section.copies.end <= offset)
   var slots = @partitioning.sections[partition].owned(), original = offset
+  proof is_in_its_spans(self, partition, offset)
   if @offsets.sections[partition].copies.has(offset) {
     link = @partitioning.links_into(partition)
         .find_holder(offset, each => @offsets.link_runs[each].target())
       else panic("links fill the copies")
     run = @offsets.link_runs[link]
+    proof link_pairs_up(self, link, offset)
     (slots, original) = (@partitioning.links[link].source(), run.from + (offset - run.to))
   }
 
@@ -190,6 +225,7 @@ pub fn Layout.entry_at(self, offset: Int) -> Entry {
     else panic("the vector has no gaps")
   cell = @partitioning.cells[slot]
   unknown = @schema.unknowns(@fluids[cell])[original - @offsets.starts[cell]]
+  prove @is_original(original, cell, unknown)
   Entry { partition, cell, unknown }
 }
 
@@ -339,5 +375,279 @@ proof fn places_are_entries(remap: Remap, before: Layout, after: Layout) {
       joins(remap.runs, to - run.to + run.from, to)
         and before.places()[to - run.to + run.from] == after.places()[to]
     }
+  }
+}
+
+pub spec fn Layout.owns(self, partition: Int, cell: Int) -> Bool {
+  0 <= cell < @fluids.size
+    and 0 <= partition < @partitioning.sections.size
+    and @partitioning.sections[partition].owns(@partitioning.home(cell))
+}
+
+// Whether a partition owns or copies a cell.
+pub spec fn Layout.keeps(self, partition: Int, cell: Int) -> Bool {
+  0 <= partition < @partitioning.sections.size and any slot, each in @partitioning.cells {
+    @partitioning.sections[partition].has(slot) and each == cell
+  }
+}
+
+// Whether a position is where a cell's owner keeps this unknown.
+pub spec fn Layout.is_original(self, at: Int, cell: Int, unknown: Int) -> Bool {
+  0 <= at < @places().size
+    and 0 <= cell < @fluids.size
+    and @places()[at].slot == @partitioning.home(cell)
+    and @places()[at].unknown == unknown
+}
+
+pub spec fn Layout.is_record(self, span: Span, partition: Int, cell: Int) -> Bool {
+  0 <= partition < @partitioning.sections.size and any slot, each in @partitioning.cells {
+    @partitioning.sections[partition].has(slot)
+      and each == cell
+      and span.start == @starts()[slot]
+      and span.end == @starts()[slot + 1]
+  }
+}
+
+// Each cell has the one owner that it was given. It's in that owner's boundary if it touches
+// another partition, and otherwise in its interior. Just the partitions that it touches copy it.
+pub spec fn Layout.follows(self, mesh: Mesh, owners: [u32]) -> Bool {
+  owners.size == @fluids.size and every partition in 0..@partition_count() {
+    every cell, owner in owners {
+      is_copied = is_next_to(mesh.connections, owners, cell, partition)
+      is_touched = any other: u32 { is_next_to(mesh.connections, owners, cell, other) }
+      @owns(partition, cell) == (owner == partition)
+        and @keeps(partition, cell) == (owner == partition or is_copied)
+        and @interior_cells(partition).has(u32(cell)) == (owner == partition and not is_touched)
+        and @boundary_cells(partition).has(u32(cell)) == (owner == partition and is_touched)
+        and @copied_cells(partition).has(u32(cell)) == is_copied
+    }
+  }
+}
+
+// No value has two positions.
+pub proof fn has_one_position(layout: Layout, entry: Entry, a: Int, b: Int) {
+  claim if layout.holds(a, entry) and layout.holds(b, entry) { a == b }
+
+  if layout.holds(a, entry) and layout.holds(b, entry) {
+    slots_differ(
+      layout.partitioning.value,
+      entry.partition,
+      layout.places()[a].slot,
+      layout.places()[b].slot,
+    )
+  }
+}
+
+// No two values share a position.
+pub proof fn has_one_entry(layout: Layout, at: Int, a: Entry, b: Entry) {
+  claim if layout.holds(at, a) and layout.holds(at, b) { a == b }
+}
+
+// The vector has only values that are needed. Each is in the span of its section that lists its
+// cell, so interior cells come before boundary cells, and those before copies.
+pub proof fn is_in_its_place(layout: Layout, at: Int, entry: Entry) {
+  spec section = layout.section(entry.partition)
+  spec cell = u32(entry.cell)
+
+  require layout.holds(at, entry)
+
+  claim at < layout.size()
+    and layout.keeps(entry.partition, cell)
+    and layout.schema.needs(layout.fluids[cell], entry.unknown)
+  claim section.whole().has(at)
+  claim section.interior.has(at) == layout.interior_cells(entry.partition).has(cell)
+  claim section.boundary.has(at) == layout.boundary_cells(entry.partition).has(cell)
+  claim section.copies.has(at) == layout.copied_cells(entry.partition).has(cell)
+  claim section.owned().has(at) == layout.owns(entry.partition, cell)
+  claim section.owned().has(at) == layout.is_original(at, cell, entry.unknown)
+
+  slots = layout.partitioning.sections[entry.partition]
+  is_in_its_spans(layout, entry.partition, at)
+  is_owned_or_linked(layout.partitioning.value, entry.partition, layout.places()[at].slot)
+  prove every slot, each in layout.partitioning.cells {
+    if slots.has(slot) and each == entry.cell { slot == layout.places()[at].slot }
+  } by {
+    slots_differ(layout.partitioning.value, entry.partition, slot, layout.places()[at].slot)
+  }
+
+  lists_its_slots(layout, entry.partition, u32(entry.cell))
+}
+
+// The sections fill the vector, in order of partition.
+pub proof fn sections_fill_the_vector(layout: Layout) {
+  spec count = layout.partition_count()
+
+  claim layout.size() == if count == 0 { 0 } else { layout.section(count - 1).copies.end }
+  claim every partition in 0..count {
+    layout.section(partition).interior.start
+      == if partition == 0 { 0 } else { layout.section(partition - 1).copies.end }
+  }
+}
+
+// So what `Layout.new` claims of the mesh still holds after any updates.
+pub proof fn still_follows(before: Layout, after: Layout, mesh: Mesh, owners: [u32]) {
+  require before.follows(mesh, owners) and after.has_same_cells(before)
+  claim after.follows(mesh, owners)
+}
+
+proof fn lists_its_slots(layout: Layout, partition: Int, cell: u32) {
+  spec slots = layout.partitioning.sections[partition]
+
+  require 0 <= partition < layout.partition_count()
+
+  claim layout.interior_cells(partition).has(cell)
+    == is_among(layout.partitioning.cells, slots.interior, cell)
+  claim layout.boundary_cells(partition).has(cell)
+    == is_among(layout.partitioning.cells, slots.boundary, cell)
+  claim layout.copied_cells(partition).has(cell)
+    == is_among(layout.partitioning.cells, slots.copies, cell)
+}
+
+proof fn follows_its_partitioning(layout: Layout, mesh: Mesh, owners: [u32]) {
+  require owners.size == layout.fluids.size and layout.partitioning.follows(mesh, owners)
+  claim layout.follows(mesh, owners)
+
+  prove every partition, slots in layout.partitioning.sections {
+    every cell in 0..owners.size {
+      cells = layout.partitioning.cells
+      layout.interior_cells(partition).has(u32(cell)) == is_among(cells, slots.interior, cell)
+        and layout.boundary_cells(partition).has(u32(cell)) == is_among(cells, slots.boundary, cell)
+        and layout.copied_cells(partition).has(u32(cell)) == is_among(cells, slots.copies, cell)
+        and layout.owns(partition, cell)
+          == (is_among(cells, slots.interior, cell) or is_among(cells, slots.boundary, cell))
+        and layout.keeps(partition, cell)
+          == (layout.owns(partition, cell) or is_among(cells, slots.copies, cell))
+    }
+  } by {
+    lists_its_slots(layout, partition, u32(cell))
+  }
+}
+
+// A position is in a span of values just if its slot is in that span of slots.
+proof fn is_in_its_spans(layout: Layout, partition: Int, at: Int) {
+  spec slots = layout.partitioning.sections[partition]
+  spec section = layout.offsets.sections[partition]
+  spec slot = layout.places()[at].slot
+
+  require 0 <= partition < layout.partitioning.sections.size and 0 <= at < layout.size()
+
+  claim (section.interior.start <= at) == (slots.interior.start <= slot)
+  claim (section.boundary.start <= at) == (slots.boundary.start <= slot)
+  claim (section.copies.start <= at) == (slots.copies.start <= slot)
+  claim (section.copies.end <= at) == (slots.copies.end <= slot)
+}
+
+proof fn run_ends_with_link(layout: Layout, number: Int) {
+  spec link = layout.partitioning.links[number]
+  spec run = layout.offsets.link_runs[number]
+
+  require 0 <= number < layout.partitioning.links.size
+
+  claim run.to + run.size == layout.starts()[link.to + link.size]
+
+  each = layout.partitioning.links[number]
+  copies_keep_pace(layout.schema, layout.partitioning.cells, layout.fluids, each, each.size)
+}
+
+// A link's run takes an owner's value to a copy of the same cell and unknown.
+proof fn link_pairs_up(layout: Layout, number: Int, to: Int) {
+  spec link = layout.partitioning.links[number]
+  spec run = layout.offsets.link_runs[number]
+  spec place = layout.places()[to]
+
+  require 0 <= number < layout.partitioning.links.size and run.lands_on(to)
+
+  claim to < layout.size() and link.to <= place.slot < link.to + link.size
+  claim layout.is_original(
+    to - run.to + run.from,
+    layout.partitioning.cells[place.slot],
+    place.unknown,
+  )
+
+  each = layout.partitioning.links[number]
+  copies_keep_pace(layout.schema, layout.partitioning.cells, layout.fluids, each, each.size)
+  run_ends_with_link(layout, number)
+  slot = layout.places()[to].slot
+  prove each.to <= slot < each.to + each.size
+  home = slot - each.to + each.from
+  prove layout.partitioning.cells[slot] == layout.partitioning.cells[home]
+  prove layout.partitioning.home(layout.partitioning.cells[slot]) == home
+  prove layout.places()[to - layout.starts()[slot] + layout.starts()[home]].slot == home
+}
+
+proof fn sources_rise(layout: Layout, partition: Int) {
+  spec bounds = layout.partitioning.link_bounds
+  spec runs = layout.offsets.link_runs
+
+  require 0 <= partition < layout.partitioning.sections.size
+
+  claim every j in bounds[partition]..bounds[partition + 1] {
+    runs[j].from + runs[j].size <= layout.size()
+      and every i in bounds[partition]..j { runs[i].from + runs[i].size <= runs[j].from }
+  }
+}
+
+proof fn kept_cells_are_brought(layout: Layout, partition: Int, cell: Int) {
+  spec partitioning = layout.partitioning.value
+
+  require 0 <= partition < partitioning.sections.size
+
+  claim if layout.keeps(partition, cell) and not layout.owns(partition, cell) {
+    any at in partitioning.link_bounds[partition]..partitioning.link_bounds[partition + 1] {
+      0 <= partitioning.home(cell) - partitioning.links[at].from < partitioning.links[at].size
+    }
+  }
+
+  section = layout.partitioning.sections[partition]
+  if layout.partitioning.cells[section.interior.start..section.copies.end].find_where(
+    each => each == cell
+  ) is some(at) {
+    is_owned_or_linked(layout.partitioning.value, partition, section.interior.start + at)
+  }
+}
+
+proof fn link_brings_record(layout: Layout, partition: Int, number: Int, cell: Int) {
+  spec link = layout.partitioning.links[number]
+  spec run = layout.offsets.link_runs[number]
+  spec home = layout.partitioning.home(cell)
+  spec slot = home - link.from + link.to
+
+  require 0 <= partition < layout.partitioning.sections.size and 0 <= cell < layout.fluids.size
+  require layout.partitioning.link_bounds[partition]
+    <= number
+    < layout.partitioning.link_bounds[partition + 1]
+  require 0 <= home - link.from < link.size
+
+  claim layout.partitioning.sections[partition].has(slot)
+    and layout.partitioning.cells[slot] == cell
+  claim layout.starts()[slot] == layout.starts()[home] - run.from + run.to
+
+  each = layout.partitioning.links[number]
+  copies_keep_pace(layout.schema, layout.partitioning.cells, layout.fluids, each, each.size)
+}
+
+// A partition's links take an outside value to its copy, if it has one, and to nowhere else.
+proof fn copy_is_found(layout: Layout, from: Int, entry: Entry) {
+  spec bounds = layout.partitioning.link_bounds
+  spec runs = layout.offsets.link_runs
+
+  require 0 <= entry.partition < layout.partitioning.sections.size
+  require layout.is_original(from, entry.cell, entry.unknown)
+    and not layout.owns(entry.partition, entry.cell)
+
+  claim if layout.keeps(entry.partition, entry.cell) {
+    any at in bounds[entry.partition]..bounds[entry.partition + 1] {
+      0 <= from - runs[at].from < runs[at].size
+    }
+  } by {
+    kept_cells_are_brought(layout, entry.partition, entry.cell)
+  }
+
+  claim every at in bounds[entry.partition]..bounds[entry.partition + 1] {
+    if 0 <= from - runs[at].from < runs[at].size {
+      layout.holds(from - runs[at].from + runs[at].to, entry)
+    }
+  } by {
+    link_pairs_up(layout, at, from - runs[at].from + runs[at].to)
   }
 }

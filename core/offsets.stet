@@ -87,6 +87,23 @@ internal fn Offsets.distance_from_home(
 
 // Where a partition keeps its copy of the owned value at `offset`, if it has one.
 internal fn Offsets.of_copy(self, partitioning: Partitioning, partition: Int, offset: Int) -> Int? {
+  spec first = partitioning.link_bounds[partition]
+  spec end = partitioning.link_bounds[partition + 1]
+
+  proved require 0 <= partition < partitioning.sections.size
+    and @link_runs.size == partitioning.links.size
+  proved require every j in first..end {
+    @link_runs[j].from + @link_runs[j].size <= @size and every i in first..j {
+      @link_runs[i].from + @link_runs[i].size <= @link_runs[j].from
+    }
+  }
+
+  claim if result is some(to) {
+    any at in first..end { @link_runs[at].joins(offset, to) }
+  } else {
+    every at in first..end { not 0 <= offset - @link_runs[at].from < @link_runs[at].size }
+  }
+
   links = partitioning.links_into(partition)
   run = @link_runs[try links.find_holder(offset, link => @link_runs[link].source())]
   run.to + (offset - run.from)

@@ -133,6 +133,14 @@ internal fn Partitioning.first_link_past(self, slot: Int) -> Int {
 
 // Which link gives a partition its copy of a slot, if it has a copy.
 internal fn Partitioning.link_that_brings(self, receiver: Int, slot: Int) -> Int? {
+  spec links = @links_into(receiver)
+
+  claim if result is some(at) {
+    links.has(at) and @links[at].source().has(slot)
+  } else {
+    every at in links.start..links.end { not @links[at].source().has(slot) }
+  }
+
   @links_into(receiver).find_holder(slot, link => @links[link].source())
 }
 
@@ -164,7 +172,7 @@ spec fn has_right_cells(
   }
 }
 
-spec fn is_among(cells: [u32], slots: Span, cell: Int) -> Bool {
+internal spec fn is_among(cells: [u32], slots: Span, cell: Int) -> Bool {
   any slot, each in cells { slots.has(slot) and each == cell }
 }
 
