@@ -250,27 +250,111 @@ pub fn Layout.copied_cells(self, partition: Int) -> [u32] { @cells_in(@slots_of(
 // The ranges that neighbors have to exchange, in order of receiver and then of sender. Two
 // partitions that touch always have an exchange each way, even if there's nothing in it just now.
 pub fn Layout.exchanges(self) -> List<Exchange> {
+  claim every exchange in result { @is_exchange(exchange) }
+  claim are_in_order(result)
+
+  // No copy is left out.
+  claim every receiver in 0..@partition_count() {
+    copies = @section(receiver).copies
+    are_received(result, receiver, copies.start, copies.end)
+  }
+
   var exchanges = List<Exchange>()
-  for receiver in 0..@partition_count() {
+  for receiver, section in @offsets.sections {
+    invariant are_in_order(exchanges)
+      and every each in exchanges { @is_exchange(each) and each.receiver < receiver }
+    invariant every done, each in @offsets.sections {
+      done >= receiver or are_received(exchanges, done, each.copies.start, each.copies.end)
+    }
+
     links = @partitioning.links_into(receiver)
-    for at in links.start..links.end {
-      (sender, run) = (@partitioning.links[at].sender, @offsets.link_runs[at])
-      if at == links.start or sender != @partitioning.links[at - 1].sender {
-        exchanges.push(Exchange {
-          sender,
-          receiver,
-          runs: [],
-          into: Span { start: run.to, end: run.to },
-        })
+    var next = links.start
+    spec var filled = section.copies.start
+    proof runs_fill_the_copies(self, receiver)
+    while next < links.end {
+      decreases links.end - next
+      invariant links.start <= next <= links.end
+      invariant filled
+        == if next < links.end { @offsets.link_runs[next].to } else { section.copies.end }
+      invariant are_in_order(exchanges) and every each in exchanges {
+        @is_exchange(each)
+          and each.receiver <= receiver
+          and each.into.end <= filled
+          and (each.receiver < receiver
+            or next == links.end
+            or each.sender < @partitioning.links[next].sender)
       }
 
-      edit exchange = exchanges[exchanges.size - 1]
-      add_run(edit exchange.runs, run)
-      exchange.into.end += run.size
+      invariant every done, each in @offsets.sections {
+        done >= receiver or are_received(exchanges, done, each.copies.start, each.copies.end)
+      }
+
+      invariant are_received(exchanges, receiver, section.copies.start, filled)
+
+      (exchange, end) = @first_exchange(receiver, next)
+      spec filled = exchange.into.end
+      exchanges.push(exchange)
+      next = end
     }
   }
 
   exchanges
+}
+
+// Gathers one sender's links, from `first` on. Also returns the number of the link after them.
+fn Layout.first_exchange(self, receiver: Size, first: Size) -> (Exchange, Size) {
+  spec links = @partitioning.links
+  spec limit = @partitioning.link_bounds[receiver + 1]
+
+  proved require receiver < @partition_count()
+    and @partitioning.link_bounds[receiver] <= first < limit
+  claim @is_exchange(result.0)
+    and result.0.receiver == receiver
+    and result.0.sender == links[first].sender
+  claim first < result.1 <= limit
+    and (result.1 == limit or links[result.1].sender > links[first].sender)
+  claim result.0.into.start == @offsets.link_runs[first].to
+  claim result.0.into.end
+    == @offsets.link_runs[result.1 - 1].to + @offsets.link_runs[result.1 - 1].size
+
+  sender = @partitioning.links[first].sender
+  start = @offsets.link_runs[first].to
+  var runs = List<Run>(), end = start, next = first
+  proof runs_fill_the_copies(self, receiver)
+  while next < @partitioning.link_bounds[receiver + 1]
+      and @partitioning.links[next].sender == sender {
+    invariant first <= next <= @partitioning.link_bounds[receiver + 1]
+    invariant end
+      == if next == first {
+        start
+      } else {
+        @offsets.link_runs[next - 1].to + @offsets.link_runs[next - 1].size
+      }
+
+    invariant fill_in_order(runs, start, end)
+    invariant every from: Size {
+      every to: Size {
+        if joins(runs, from, to) { @is_sent(sender, from, to) }
+      }
+    }
+
+    run = @offsets.link_runs[next]
+    prove every to in run.to..run.to + run.size {
+      @is_sent(sender, to - run.to + run.from, to)
+    } by {
+      link_pairs_up(self, next, to)
+    }
+
+    add_run(edit runs, run)
+    end += run.size
+    next += 1
+  }
+
+  prove every run in runs {
+    every to in run.to..run.to + run.size { joins(runs, to - run.to + run.from, to) }
+  }
+
+  (Exchange { sender, receiver, runs, into: Span { start, end } }, next)
 }
 
 // Carries out every exchange, for a caller that has the whole vector in one memory.
@@ -650,4 +734,78 @@ proof fn copy_is_found(layout: Layout, from: Int, entry: Entry) {
   } by {
     link_pairs_up(layout, at, from - runs[at].from + runs[at].to)
   }
+}
+
+// Whether a position is for the same cell and unknown as an owner's value.
+pub spec fn Layout.is_copy_of(self, at: Int, original: Int) -> Bool {
+  0 <= at < @places().size
+    and @is_original(original, @partitioning.cells[@places()[at].slot], @places()[at].unknown)
+}
+
+// An exchange's runs fill part of its receiver's copies, each from its original in the sender's
+// boundary.
+pub spec fn Layout.is_exchange(self, exchange: Exchange) -> Bool {
+  0 <= exchange.sender < @offsets.sections.size
+    and 0 <= exchange.receiver < @offsets.sections.size
+    and exchange.sender != exchange.receiver
+    and @offsets.sections[exchange.receiver].copies.start <= exchange.into.start
+    and exchange.into.end <= @offsets.sections[exchange.receiver].copies.end
+    and fill_in_order(exchange.runs, exchange.into.start, exchange.into.end)
+    and every run in exchange.runs {
+      every to in run.to..run.to + run.size {
+        @is_sent(exchange.sender, to - run.to + run.from, to)
+      }
+    }
+}
+
+spec fn Layout.is_sent(self, sender: Int, from: Int, to: Int) -> Bool {
+  @offsets.sections.get(sender) is some(section)
+    and section.boundary.start <= from < section.boundary.end
+    and @is_copy_of(to, from)
+}
+
+spec fn fill_in_order(runs: [Run], start: Int, end: Int) -> Bool {
+  (runs.first()?.to else end) == start and every at, run in runs {
+    run.size > 0 and run.to + run.size == if at + 1 < runs.size { runs[at + 1].to } else { end }
+  }
+}
+
+// They're in order of receiver and then of sender, and no two fill the same position.
+spec fn are_in_order(exchanges: [Exchange]) -> Bool {
+  every j, later in exchanges {
+    every i in 0..j {
+      each = exchanges[i]
+      each.into.end <= later.into.start
+        and (each.receiver < later.receiver
+          or (each.receiver == later.receiver and each.sender < later.sender))
+    }
+  }
+}
+
+spec fn are_received(exchanges: [Exchange], receiver: Int, start: Int, end: Int) -> Bool {
+  every at in start..end {
+    any exchange in exchanges {
+      exchange.receiver == receiver and exchange.into.start <= at < exchange.into.end
+    }
+  }
+}
+
+proof fn runs_fill_the_copies(layout: Layout, receiver: Int) {
+  spec first = layout.partitioning.link_bounds[receiver]
+  spec end = layout.partitioning.link_bounds[receiver + 1]
+  spec runs = layout.offsets.link_runs
+  spec copies = layout.offsets.sections[receiver].copies
+
+  require 0 <= receiver < layout.partition_count()
+
+  claim copies.start == if first < end { runs[first].to } else { copies.end }
+  claim every at in first..end {
+    copies.start <= runs[at].to
+      and runs[at].to + runs[at].size <= copies.end
+      and runs[at].to + runs[at].size == if at + 1 < end { runs[at + 1].to } else { copies.end }
+  } by {
+    run_ends_with_link(layout, at)
+  }
+
+  claim every earlier in 0..receiver { layout.offsets.sections[earlier].copies.end <= copies.start }
 }
