@@ -3,10 +3,10 @@ import ./fluids { Fluids }
 import ./mesh { Mesh, is_next_to }
 import ./offsets { Offsets, offset_is_read }
 import ./packing { Place, copies_keep_pace, packed_places, packed_starts }
-import ./partitioning { Partitioning, is_among, is_owned_or_linked, slots_differ }
+import ./partitioning { Partitioning, is_among, is_home_or_copy, is_owned_or_linked, slots_differ }
 import ./problem { Problem }
-import ./ranges { Exchange, Run, Section, Span, add_run, joins }
-import ./refresh { Schedule }
+import ./ranges { Exchange, Run, Section, Span, add_run, is_landed_on, joins }
+import ./refresh { Schedule, are_carried_out, are_independent, refresh_on_one_core }
 import ./remap { Remap }
 import ./schema { Schema }
 
@@ -23,6 +23,7 @@ pub type Layout {
   offsets: Offsets,
 }
   claim @fluids.size == @partitioning.cell_count
+  claim if @schedule is some(schedule) { schedule.covers(@partitioning.links.size) }
   // Every offset that's kept is that of a vector with no gaps.
   claim @offsets.agree_with(
     @partitioning.value,
@@ -359,19 +360,19 @@ fn Layout.first_exchange(self, receiver: Size, first: Size) -> (Exchange, Size) 
 
 // Carries out every exchange, for a caller that has the whole vector in one memory.
 pub fn Layout.refresh_copies<T: Plain>(self, edit values: [T]) fails Problem {
+  claim succeeds == (values.size == @size())
+  claim if succeeds { @is_refreshed(old values, values) } else { identical(values, old values) }
+
   if values.size != @size() { fail :wrong_vector_size(values.size, @size()) }
 
+  proof links_are_independent(self)
   if @schedule is some(schedule) {
     schedule.refresh(@offsets, edit values)
   } else {
-    @refresh_on_one_core(edit values)
+    refresh_on_one_core(@offsets.link_runs, edit values)
   }
-}
 
-fn Layout.refresh_on_one_core<T: Plain>(self, edit values: [T]) {
-  claim never allocates
-
-  for run in @offsets.link_runs { values.copy_items(run.from, run.to, run.size) }
+  proof links_refresh_the_copies(self, old values, values)
 }
 
 fn Layout.slots_of(self, partition: Int) -> Section {
@@ -808,4 +809,62 @@ proof fn runs_fill_the_copies(layout: Layout, receiver: Int) {
   }
 
   claim every earlier in 0..receiver { layout.offsets.sections[earlier].copies.end <= copies.start }
+}
+
+// Every position has what its cell's owner had for that unknown. So no owned value has changed.
+pub spec fn Layout.is_refreshed<T: Exact>(self, before: [T], after: [T]) -> Bool {
+  before.size == @size() and after.size == @size() and every at, value in after {
+    every original, wanted in before {
+      if @is_copy_of(at, original) { identical(value, wanted) }
+    }
+  }
+}
+
+proof fn links_are_independent(layout: Layout) {
+  claim are_independent(layout.offsets.link_runs)
+
+  (links, runs) = (layout.partitioning.links, layout.offsets.link_runs)
+  prove every at, run in runs {
+    run.to + run.size == layout.starts()[links[at].to + links[at].size]
+  } by {
+    run_ends_with_link(layout, at)
+  }
+
+  prove every link in links {
+    every other in links {
+      link.to + link.size <= other.from or other.from + other.size <= link.to
+    }
+  }
+}
+
+proof fn is_linked_to_its_original(layout: Layout, at: Int, original: Int) {
+  require layout.is_copy_of(at, original)
+  claim joins(layout.offsets.link_runs, original, at)
+    or (at == original and not is_landed_on(layout.offsets.link_runs, at))
+
+  (slot, runs) = (layout.places()[at].slot, layout.offsets.link_runs)
+  is_home_or_copy(layout.partitioning.value, slot)
+  prove every number, link in layout.partitioning.links {
+    runs[number].lands_on(at) == (link.to <= slot < link.to + link.size)
+  } by {
+    run_ends_with_link(layout, number)
+  }
+
+  number = layout.partitioning.first_link_past(slot)
+  if number < runs.size and runs[number].lands_on(at) { link_pairs_up(layout, number, at) }
+}
+
+proof fn links_refresh_the_copies<T: Exact>(layout: Layout, before: [T], after: [T]) {
+  require before.size == layout.size()
+    and after.size == layout.size()
+    and are_carried_out(layout.offsets.link_runs, before, after)
+  claim layout.is_refreshed(before, after)
+
+  prove every at, value in after {
+    every original, wanted in before {
+      if layout.is_copy_of(at, original) { identical(value, wanted) }
+    }
+  } by {
+    is_linked_to_its_original(layout, at, original)
+  }
 }

@@ -30,7 +30,7 @@ test "a refresh in bands is the same as one on a single core" (seed: u32) {
   fluids = owners.map(_ => Fluids.all[rng.below(8)])
   layout = Layout.new(Mesh.box(5, 4, 3), owners, u32(partition_count), black_oil.schema(), fluids)
   var plain = List.filled_by(layout.size(), at => at), banded = copy plain
-  layout.refresh_on_one_core(edit plain)
+  refresh_on_one_core(layout.offsets.link_runs, edit plain)
   Schedule.new(layout.partitioning.value).refresh(layout.offsets, edit banded)
   expect banded == plain
 }

@@ -5,6 +5,7 @@
 import parallel
 import ./offsets { Offsets }
 import ./partitioning { Partitioning }
+import ./ranges { Run, is_landed_on }
 
 // Bands are made of whole eighths of the partitions.
 const slice_count = 8
@@ -35,18 +36,36 @@ const meetings: List<List<Int>> = List.filled_by(slice_count, a => {
 internal type Schedule { rounds: List<List<List<u32>>> }
 
 internal fn Schedule.new(partitioning: Partitioning) -> Schedule {
+  claim result.covers(partitioning.links.size)
+
   var links = rounds.map(round => List.filled(round.band_of(slice_count - 1) + 1, List<u32>()))
   count = partitioning.sections.size
   for receiver in 0..count {
+    invariant every link in 0..partitioning.link_bounds[receiver] {
+      is_in_rounds(links, links.size, link)
+    }
+
     slice = slice_of(receiver, count)
     incoming = partitioning.links_into(receiver)
     for link in incoming.start..incoming.end {
+      invariant every earlier in 0..link { is_in_rounds(links, links.size, earlier) }
+
       round = meetings[slice][slice_of(partitioning.links[link].sender, count)]
-      links[round][rounds[round].band_of(slice)].push(u32(link))
+      add_link(edit links[round], rounds[round].band_of(slice), u32(link))
     }
   }
 
   Schedule { rounds: links }
+}
+
+inline fn add_link(edit bands: List<List<u32>>, band: Int, link: u32) {
+  claim every each: Size {
+    if each == link or is_in_bands(old bands, old bands.size, each) {
+      is_in_bands(bands, bands.size, each)
+    }
+  }
+
+  bands[band].push(link)
 }
 
 fn slice_of(partition: Int, partition_count: Int) -> Int {
@@ -60,16 +79,162 @@ fn start_of_slice(offsets: Offsets, slice: Int) -> Int {
 }
 
 internal fn Schedule.refresh<T: Plain>(self, offsets: Offsets, edit values: [T]) {
+  proved require @covers(offsets.link_runs.size) and are_independent(offsets.link_runs)
+  claim are_carried_out(offsets.link_runs, old values, values)
+
+  before: ProofOnly<List<T>> = proof_only(values)
+  runs = offsets.link_runs
   for round, bands in @rounds {
-    bounds = List.filled_by(
-      bands.size + 1,
-      band => start_of_slice(offsets, rounds[round].first_slice(band)),
-    )
-    parallel.parts(edit values, bounds, (band, edit own) => {
-      for link in bands[band] {
-        run = offsets.link_runs[link]
-        own.copy_items(run.from - bounds[band], run.to - bounds[band], run.size)
+    invariant spares_the_rest(runs, before, values, 0)
+    invariant every link, run in runs {
+      if is_in_rounds(@rounds, round, link) { is_done(run, before, values, 0) }
+    }
+
+    var bounds = [0; slice_count + 1]
+    for band, edit bound in bounds[..=bands.size] {
+      bound = start_of_slice(offsets, rounds[round].first_slice(band))
+    }
+
+    refresh_bands(edit values, bounds[..=bands.size], bands, runs, before)
+  }
+}
+
+fn refresh_bands<T: Plain>(
+  edit values: [T],
+  bounds: [Int],
+  bands: [List<u32>],
+  runs: [Run],
+  before: ProofOnly<List<T>>,
+) {
+  proved require bounds.size == bands.size + 1 and are_independent(runs)
+  proved require spares_the_rest(runs, before, values, 0)
+  claim spares_the_rest(runs, before, values, 0)
+  claim every link, run in runs {
+    if is_done(run, before, old values, 0) or is_in_bands(bands, bands.size, link) {
+      is_done(run, before, values, 0)
+    }
+  }
+
+  parallel.parts(edit values, bounds, (band, edit own) => {
+    invariant spares_the_rest(runs, before, values, 0)
+      and undoes_nothing(runs, before, old values, values, 0)
+    invariant every link, run in runs {
+      if is_in_bands(bands, band, link) { is_done(run, before, values, 0) }
+    }
+
+    refresh_band(edit own, bounds[band], bands[band], runs, before)
+  })
+}
+
+// `part` is the piece of the vector that begins at `start`.
+fn refresh_band<T: Plain>(
+  edit part: [T],
+  start: Size,
+  links: [u32],
+  runs: [Run],
+  before: ProofOnly<List<T>>,
+) {
+  spec is_ready = are_independent(runs) and spares_the_rest(runs, before, old part, start)
+
+  claim if is_ready {
+    spares_the_rest(runs, before, part, start)
+      and undoes_nothing(runs, before, old part, part, start)
+  }
+
+  claim if is_ready {
+    every link in links {
+      link < runs.size and is_done(runs[link], before, part, start)
+    }
+  }
+
+  claim never allocates
+
+  for done, link in links {
+    spec was_ready = are_independent(runs) and spares_the_rest(runs, before, old part, start)
+
+    invariant if was_ready {
+      spares_the_rest(runs, before, part, start)
+        and undoes_nothing(runs, before, old part, part, start)
+    }
+
+    invariant if was_ready {
+      every i in 0..done {
+        links[i] < runs.size and is_done(runs[links[i]], before, part, start)
       }
-    })
+    }
+
+    run = runs[link]
+    part.copy_items(run.from - start, run.to - start, run.size)
+  }
+}
+
+internal fn refresh_on_one_core<T: Plain>(runs: [Run], edit values: [T]) {
+  proved require are_independent(runs)
+  claim are_carried_out(runs, old values, values)
+  claim never allocates
+
+  for done, run in runs {
+    invariant spares_the_rest(runs, old values, values, 0)
+    invariant every i in 0..done { is_done(runs[i], old values, values, 0) }
+
+    values.copy_items(run.from, run.to, run.size)
+  }
+}
+
+internal spec fn Schedule.covers(self, link_count: Int) -> Bool {
+  every link in 0..link_count { is_in_rounds(@rounds, @rounds.size, link) }
+}
+
+// No run writes what any run reads, or what another writes, so they can go in any order.
+internal spec fn are_independent(runs: [Run]) -> Bool {
+  every j, run in runs {
+    (every other in runs {
+      run.to + run.size <= other.from or other.from + other.size <= run.to
+    }) and every i in 0..j { runs[i].to + runs[i].size <= run.to }
+  }
+}
+
+internal spec fn are_carried_out<T: Exact>(runs: [Run], before: [T], after: [T]) -> Bool {
+  spares_the_rest(runs, before, after, 0) and every run in runs { is_done(run, before, after, 0) }
+}
+
+spec fn spares_the_rest<T: Exact>(runs: [Run], before: [T], part: [T], start: Int) -> Bool {
+  0 <= start and start + part.size <= before.size and every at, value in part {
+    is_landed_on(runs, start + at) or identical(value, before[start + at])
+  }
+}
+
+spec fn is_done<T: Exact>(run: Run, before: [T], part: [T], start: Int) -> Bool {
+  every to in run.to..run.to + run.size { has_arrived(run, to, before, part, start) }
+}
+
+spec fn has_arrived<T: Exact>(run: Run, to: Int, before: [T], part: [T], start: Int) -> Bool {
+  from = to - run.to + run.from
+  0 <= from < before.size
+    and 0 <= to - start < part.size
+    and identical(part[to - start], before[from])
+}
+
+spec fn undoes_nothing<T: Exact>(
+  runs: [Run],
+  before: [T],
+  earlier: [T],
+  part: [T],
+  start: Int,
+) -> Bool {
+  every run in runs {
+    every to in run.to..run.to + run.size {
+      if has_arrived(run, to, before, earlier, start) { has_arrived(run, to, before, part, start) }
+    }
+  }
+}
+
+spec fn is_in_rounds(all: [List<List<u32>>], count: Int, link: Int) -> Bool {
+  any round, bands in all { round < count and is_in_bands(bands, bands.size, link) }
+}
+
+spec fn is_in_bands(bands: [List<u32>], count: Int, link: Int) -> Bool {
+  any band, links in bands {
+    band < count and any each in links { each == link }
   }
 }
