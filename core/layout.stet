@@ -23,6 +23,7 @@ pub type Layout {
   offsets: Offsets,
 }
   claim @fluids.size == @partitioning.cell_count
+  claim (@schedule is none) == (@partitioning.cells.size - @fluids.size < min_copies_to_share)
   claim if @schedule is some(schedule) { schedule.covers(@partitioning.links.size) }
   // Every offset that's kept is that of a vector with no gaps.
   claim @offsets.agree_with(
@@ -362,6 +363,11 @@ fn Layout.first_exchange(self, receiver: Size, first: Size) -> (Exchange, Size) 
 pub fn Layout.refresh_copies<T: Plain>(self, edit values: [T]) fails Problem {
   claim succeeds == (values.size == @size())
   claim if succeeds { @is_refreshed(old values, values) } else { identical(values, old values) }
+
+  // Only sharing the work may allocate. Everything else that this calls claims not to.
+  claim if @partitioning.cells.size - @fluids.size < min_copies_to_share {
+    Schedule.refresh never called
+  }
 
   if values.size != @size() { fail :wrong_vector_size(values.size, @size()) }
 

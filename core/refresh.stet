@@ -78,6 +78,15 @@ fn start_of_slice(offsets: Offsets, slice: Int) -> Int {
   offsets.sections.get(partition)?.interior.start else offsets.size
 }
 
+// Where each band's values start. Past the last band, that's where the vector ends.
+fn Round.bounds(self, offsets: Offsets) -> [Int; slice_count + 1] {
+  claim never allocates
+
+  var bounds = [0; slice_count + 1]
+  for band, edit bound in bounds { bound = start_of_slice(offsets, @first_slice(band)) }
+  bounds
+}
+
 internal fn Schedule.refresh<T: Plain>(self, offsets: Offsets, edit values: [T]) {
   proved require @covers(offsets.link_runs.size) and are_independent(offsets.link_runs)
   claim are_carried_out(offsets.link_runs, old values, values)
@@ -90,11 +99,7 @@ internal fn Schedule.refresh<T: Plain>(self, offsets: Offsets, edit values: [T])
       if is_in_rounds(@rounds, round, link) { is_done(run, before, values, 0) }
     }
 
-    var bounds = [0; slice_count + 1]
-    for band, edit bound in bounds[..=bands.size] {
-      bound = start_of_slice(offsets, rounds[round].first_slice(band))
-    }
-
+    bounds = rounds[round].bounds(offsets)
     refresh_bands(edit values, bounds[..=bands.size], bands, runs, before)
   }
 }

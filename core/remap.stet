@@ -168,6 +168,9 @@ pub fn Remap.apply_into<T: Plain>(self, source: [T], edit target: [T], defaults:
   claim if fails { identical(target, old target) }
   claim if succeeds { @is_applied(source, target, defaults) }
 
+  // Only sharing the work may allocate. Everything else that this calls claims not to.
+  claim if @new_size < min_values_to_share { Remap.write_in_batches never called }
+
   @check_sizes(source.size, defaults.size)
   if target.size != @new_size { fail :wrong_vector_size(target.size, @new_size) }
 
@@ -193,6 +196,8 @@ fn Remap.write_on_one_core<T: Plain>(self, source: [T], edit target: [T], defaul
 }
 
 fn Remap.check_sizes(self, value_count: Size, default_count: Size) fails Problem {
+  claim never allocates
+
   if value_count != @old_size { fail :wrong_vector_size(value_count, @old_size) }
   if default_count != @unknown_count { fail :wrong_default_count(default_count, @unknown_count) }
 }
