@@ -874,3 +874,124 @@ proof fn links_refresh_the_copies<T: Exact>(layout: Layout, before: [T], after: 
     is_linked_to_its_original(layout, at, original)
   }
 }
+
+// Whatever can be looked up now has the value that the same lookup found before, or else its
+// default.
+pub spec fn Layout.is_remapped<T: Exact>(
+  self,
+  values: [T],
+  before: Layout,
+  old_values: [T],
+  defaults: [T],
+) -> Bool {
+  values.size == @size() and every partition in 0..@partition_count() {
+    every cell in 0..@cell_count() {
+      every unknown in 0..@schema.unknown_count {
+        if @offset_in(partition, cell, unknown) is some(at) {
+          identical(
+            values[at],
+            if before.offset_in(partition, cell, unknown) is some(was) {
+              old_values[was]
+            } else {
+              defaults[unknown]
+            },
+          )
+        }
+      }
+    }
+  }
+}
+
+// Whatever a partition can look up has the value that the cell's owner had.
+pub spec fn Layout.has_owners_values<T: Exact>(self, values: [T], old_values: [T]) -> Bool {
+  every partition in 0..@partition_count() {
+    every cell in 0..@cell_count() {
+      every unknown in 0..@schema.unknown_count {
+        if @offset_in(partition, cell, unknown) is some(at) {
+          @offset(cell, unknown) is some(original) and identical(values[at], old_values[original])
+        }
+      }
+    }
+  }
+}
+
+pub proof fn remapping_loses_nothing<T: Exact>(
+  remap: Remap,
+  before: Layout,
+  old_values: [T],
+  after: Layout,
+  values: [T],
+  defaults: [T],
+) {
+  require after.has_same_cells(before) and is_remap_between(remap, before, after)
+  require old_values.size == before.size()
+    and values.size == after.size()
+    and defaults.size == after.schema.unknown_count
+  require remap.is_applied(old_values, values, defaults)
+  claim after.is_remapped(values, before, old_values, defaults)
+
+  prove every partition in 0..after.partition_count() {
+    every cell in 0..after.cell_count() {
+      every unknown in 0..after.schema.unknown_count {
+        if after.offset_in(partition, cell, unknown) is some(at) {
+          identical(
+            values[at],
+            if before.offset_in(partition, cell, unknown) is some(was) {
+              old_values[was]
+            } else {
+              defaults[unknown]
+            },
+          )
+        }
+      }
+    }
+  } by {
+    entry = Entry { partition, cell, unknown }
+    if after.offset_in(partition, cell, unknown) is some(to) {
+      value_arrives(remap, before, old_values, after, values, defaults, entry, to)
+    }
+  }
+}
+
+proof fn value_arrives<T: Exact>(
+  remap: Remap,
+  before: Layout,
+  old_values: [T],
+  after: Layout,
+  values: [T],
+  defaults: [T],
+  entry: Entry,
+  to: Int,
+) {
+  require after.has_same_cells(before) and is_remap_between(remap, before, after)
+  require old_values.size == before.size()
+    and values.size == after.size()
+    and defaults.size == after.schema.unknown_count
+  require remap.is_applied(old_values, values, defaults) and after.holds(to, entry)
+  claim if before.schema.needs(before.fluids[entry.cell], entry.unknown) {
+    every was, value in old_values {
+      if before.holds(was, entry) { identical(values[to], value) }
+    }
+  } else {
+    identical(values[to], defaults[entry.unknown])
+  }
+
+  if remap.runs.find_where(run => run.lands_on(to)) is some(number) {
+    from = to - remap.runs[number].to + remap.runs[number].from
+    is_in_its_place(before, from, entry)
+    prove every was in 0..old_values.size {
+      if before.holds(was, entry) { was == from }
+    } by {
+      has_one_position(before, entry, from, was)
+    }
+  }
+}
+
+pub proof fn refreshing_leaves_nothing_stale<T: Exact>(
+  layout: Layout,
+  old_values: [T],
+  values: [T],
+) {
+  require layout.is_refreshed(old_values, values)
+  claim layout.has_owners_values(values, old_values)
+}

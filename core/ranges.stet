@@ -8,19 +8,13 @@ pub fn Span.has(self, at: Int) -> Bool { @start <= at < @end }
 // Each of these indexes has a span, in rising order. This finds the one whose span has a position.
 // Where reads miss the cache it's up to twice as fast as `partition_point`, whose reads each wait
 // for the last.
-internal fn Span.find_holder(self, position: Int, span_of: fn(Int) -> Span) -> Int? {
-  spec is_rising = every j in @start..@end {
-    every i in @start..j { span_of(i).end <= span_of(j).start }
-  }
-
-  claim if result is some(at) { @has(at) and span_of(at).has(position) }
-  claim if result is none and is_rising {
-    every at in @start..@end { not span_of(at).has(position) }
-  }
-
+internal inline fn Span.find_holder(self, position: Int, span_of: fn(Int) -> Span) -> Int? {
   var low = @start, high = @end
   while low < high {
     decreases high - low
+    invariant @start <= low and high <= @end
+    invariant low == @start or span_of(low - 1).end <= position
+    invariant high == @end or position < span_of(high).start
 
     middle = (low + high) / 2
     span = span_of(middle)

@@ -227,7 +227,7 @@ spec fn are_apart(runs: [Run], fills: [Fill], start: Int) -> Bool {
   }
 }
 
-spec fn Remap.is_applied<T: Exact>(self, before: [T], after: [T], defaults: [T]) -> Bool {
+internal spec fn Remap.is_applied<T: Exact>(self, before: [T], after: [T], defaults: [T]) -> Bool {
   @has_survivors(before, after) and @has_defaults(after, defaults)
 }
 
