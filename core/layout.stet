@@ -183,7 +183,8 @@ pub fn Layout.record_in(self, partition: Int, cell: Int) -> Span? {
 
 // Where a cell's owner keeps one of its unknowns, or none if the cell doesn't need that one now.
 pub inline fn Layout.offset(self, cell: Int, unknown: Int) -> Int? {
-  require 0 <= cell < @cell_count()
+  require 0 <= cell < @cell_count(), 0 <= unknown < @schema.unknown_count
+  claim never panics
   claim (result is not none) == @schema.needs(@fluids[cell], unknown)
   claim if result is some(at) { @is_original(at, cell, unknown) }
 
@@ -193,6 +194,9 @@ pub inline fn Layout.offset(self, cell: Int, unknown: Int) -> Int? {
 // Like `offset`, but within one partition's section, so it finds that partition's copies too.
 pub inline fn Layout.offset_in(self, partition: Int, cell: Int, unknown: Int) -> Int? {
   require 0 <= partition < @partition_count()
+  require 0 <= cell < @cell_count(), 0 <= unknown < @schema.unknown_count
+  claim never panics
+  claim terminates
   claim (result is not none) == (@keeps(partition, cell) and @schema.needs(@fluids[cell], unknown))
   claim if result is some(at) { @holds(at, Entry { partition, cell, unknown }) }
 
