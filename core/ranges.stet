@@ -8,7 +8,7 @@ pub fn Span.has(self, at: Int) -> Bool { @start <= at < @end }
 // Each of these indexes has a span, in rising order. This finds the one whose span has a position.
 // Where reads miss the cache it's up to twice as fast as `partition_point`, whose reads each wait
 // for the last.
-internal inline fn Span.find_holder(self, position: Int, span_of: fn(Int) -> Span) -> Int? {
+internal fn Span.find_holder(self, position: Int, span_of: fn(Int) -> Span) -> Int? {
   var low = @start, high = @end
   while low < high {
     decreases high - low
