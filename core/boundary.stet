@@ -1,5 +1,7 @@
 // Finds the cells of each partition that other partitions touch, and so have to copy.
 
+part proofs/boundary
+
 import parallel
 import sorted/numbers
 import ./batches { Batches }
@@ -290,71 +292,6 @@ internal spec fn covers(sends: [Send], receiver: Int, at: Int) -> Bool {
   }
 }
 
-spec fn Boundary.is_made_of(self, crossings: [Crossing]) -> Bool {
-  @is_tidy() and every cell: u32 {
-    every receiver: u32 {
-      @sends_to(cell, receiver) == has_crossing(crossings, cell, receiver)
-    }
-  }
-}
-
-spec fn has_crossing(crossings: [Crossing], cell: Int, receiver: Int) -> Bool {
-  any each in crossings { cell_of(each) == cell and receiver_of(each) == receiver }
-}
-
-spec fn are_crossings(found: [(u32, Crossing)], connections: [(u32, u32)], owners: [u32]) -> Bool {
-  every (owner, each) in found {
-    owners.get(cell_of(each)) == owner
-      and is_next_to(connections, owners, cell_of(each), receiver_of(each))
-  }
-}
-
-// If two cells have different owners, the first one's crossing is among those found.
-spec fn is_found(found: [(u32, Crossing)], owners: [u32], cell: u32, other: u32) -> Bool {
-  if cell < owners.size and other < owners.size and owners[cell] != owners[other] {
-    any (owner, each) in found {
-      owner == owners[cell] and cell_of(each) == cell and receiver_of(each) == owners[other]
-    }
-  }
-}
-
-spec fn are_cells_of(cells: [BoundaryCell], crossings: [Crossing]) -> Bool {
-  (every j, later in cells {
-    every i in 0..j { cells[i].cell != later.cell }
-  })
-    and (every each in cells {
-      each.receivers.size > 0
-        and is_rising(each.receivers)
-        and every receiver in each.receivers { has_crossing(crossings, each.cell, receiver) }
-    })
-    and every one in crossings {
-      any each in cells {
-        each.cell == cell_of(one) and each.receivers.has(receiver_of(one))
-      }
-    }
-}
-
-// Whether these send just the first `count` cells, each to just its receivers.
-spec fn are_sends_of(sends: [Send], cells: [BoundaryCell], count: Int) -> Bool {
-  count <= cells.size
-    and (every send in sends {
-      send.size > 0
-        and send.start + send.size <= count
-        and every at in send.start..send.start + send.size {
-          cells[at].receivers.has(send.receiver)
-        }
-    })
-    and every at in 0..count {
-      every receiver in cells[at].receivers { covers(sends, receiver, at) }
-    }
-}
-
-spec fn is_rising(receivers: [u32]) -> Bool {
-  every j, later in receivers {
-    every i in 0..j { receivers[i] < later }
-  }
-}
-
 spec fn Send.is_before(self, later: Send) -> Bool {
   @receiver < later.receiver or (@receiver == later.receiver and @start + @size <= later.start)
 }
@@ -362,13 +299,5 @@ spec fn Send.is_before(self, later: Send) -> Bool {
 spec fn are_in_order(sends: [Send]) -> Bool {
   every j, later in sends {
     later.size > 0 and every i in 0..j { sends[i].is_before(later) }
-  }
-}
-
-spec fn rise_for_each_receiver(sends: [Send]) -> Bool {
-  every j, later in sends {
-    every i in 0..j {
-      sends[i].receiver != later.receiver or sends[i].is_before(later)
-    }
   }
 }

@@ -1,5 +1,7 @@
 // Finds the records that new fluids change, and the remap that follows from those.
 
+part proofs/changes
+
 import masks
 import parallel
 import ./batches { Batches }
@@ -442,83 +444,4 @@ spec fn Change.distance(self, slot: Int) -> Int {
   require 0 <= slot <= @partitioning.cells.size
 
   @new_starts()[slot] - @old_starts()[slot]
-}
-
-spec fn Change.changes(self, cell: Int) -> Bool {
-  0 <= cell < min(@before.size, @after.size) and @before[cell] != @after[cell]
-}
-
-spec fn Change.are_marked(self, changed: [u64], first: Int, end: Int) -> Bool {
-  every slot, cell in @partitioning.cells {
-    if first <= slot < end and @changes(cell) { bits.has(changed, slot) }
-  }
-}
-
-spec fn has_slot(found: [(u32, u64)], slot: Int) -> Bool {
-  any (first, mask) in found { has_bit(mask, slot - first) }
-}
-
-spec fn Change.are_found(self, found: [(u32, u64)], first: Int, end: Int) -> Bool {
-  every cell in first..end {
-    if @changes(cell) { has_slot(found, @partitioning.home(cell)) }
-  }
-}
-
-spec fn Change.is_record(self, record: ChangedRecord) -> Bool {
-  record.slot < @partitioning.cells.size
-    and record.cell == @partitioning.cells[record.slot]
-    and record.start == @old_starts()[record.slot]
-    and @before.get(record.cell) == record.before
-    and @after.get(record.cell) == record.after
-}
-
-// Records that don't change all move by the same distance.
-proof fn move_together(change: Change, start: Int, end: Int) {
-  require change.is_sound() and 0 <= start <= end <= change.partitioning.cells.size
-  require every slot in start..end { not change.changes(change.partitioning.cells[slot]) }
-  claim every slot in start..=end { change.distance(slot) == change.distance(start) }
-
-  if start < end {
-    move_together(change, start, end - 1)
-    prove not change.changes(change.partitioning.cells[end - 1])
-  }
-}
-
-proof fn keeps_a_row(
-  change: Change,
-  earlier: Remap,
-  remap: Remap,
-  resizes: [Resize],
-  first: Int,
-  start: Int,
-  end: Int,
-) {
-  require change.is_sound()
-    and change.is_plan(earlier, resizes, first, start)
-    and start <= end <= change.partitioning.cells.size
-  require every slot in start..end { not change.changes(change.partitioning.cells[slot]) }
-  require remap.has_kept(earlier, change.old_starts()[end] - change.old_starts()[start])
-  claim change.is_plan(remap, resizes, first, end)
-
-  move_together(change, start, end)
-  prove every to in change.new_starts()[start]..change.new_starts()[end] {
-    change.survives(to - change.distance(start), to)
-  } by {
-    slot = change.new_places()[to].slot
-    prove start <= slot < end
-    prove change.distance(slot) == change.distance(start)
-      and change.distance(slot + 1) == change.distance(start)
-    prove change.old_places()[to - change.distance(start)].slot == slot
-  }
-}
-
-proof fn adds_a_resize(change: Change, resizes: [Resize], first: Int, resize: Resize) {
-  require change.are_resizes(resizes, first, resize.slot)
-    and resize.slot < change.partitioning.cells.size
-  require resize.growth == change.distance(resize.slot + 1) - change.distance(resize.slot)
-  claim change.are_resizes(
-    if resize.growth == 0 { resizes } else { resizes + [resize] },
-    first,
-    resize.slot + 1,
-  )
 }

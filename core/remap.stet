@@ -1,4 +1,4 @@
-part moves
+part moves, proofs/moves
 
 import parallel
 import ./batches { Batches }

@@ -1,0 +1,259 @@
+// The terms that a layout's claims use, and then the laws that hold for every layout.
+
+part of layout
+
+spec fn Layout.start_of(self, slot: Size) -> Int { @offsets.start_of(@partitioning.value, slot) }
+
+spec fn Layout.starts(self) -> List<Int> { packed_starts(@schema, @partitioning.cells, @fluids) }
+
+// The vector has no gaps: each record starts where the last one ends, and is just wide enough.
+spec fn Layout.is_packed(self) -> Bool {
+  @start_of(0) == 0 and every slot, cell in @partitioning.cells {
+    cell < @fluids.size and @start_of(slot + 1) - @start_of(slot) == @schema.width(@fluids[cell])
+  }
+}
+
+spec fn Layout.places(self) -> List<Place> { packed_places(@schema, @partitioning.cells, @fluids) }
+
+// Whether a position is where this partition keeps this unknown of this cell.
+pub spec fn Layout.holds(self, at: Int, entry: Entry) -> Bool {
+  0 <= at < @places().size
+    and 0 <= entry.partition < @partitioning.sections.size
+    and @partitioning.sections[entry.partition].has(@places()[at].slot)
+    and @partitioning.cells[@places()[at].slot] == entry.cell
+    and @places()[at].unknown == entry.unknown
+}
+
+// Two layouts have the same schema, and the same cells and copies in the same order.
+pub spec fn Layout.has_same_cells(self, other: Layout) -> Bool {
+  identical(@schema, other.schema) and identical(@partitioning, other.partitioning)
+}
+
+// A remap has the two layouts' sizes. Each run joins positions of the same partition, cell and
+// unknown. Each fill is for the cell and the unknown at its position, which that cell didn't have.
+pub spec fn is_remap_between(remap: Remap, before: Layout, after: Layout) -> Bool {
+  remap.old_size == before.size()
+    and remap.new_size == after.size()
+    and remap.unknown_count == after.schema.unknown_count
+    and (every run in remap.runs {
+      every to in run.to..run.to + run.size {
+        every entry: Entry {
+          after.holds(to, entry) == before.holds(to - run.to + run.from, entry)
+        }
+      }
+    })
+    and every fill in remap.fills {
+      fill.cell < before.fluids.size
+        and not before.schema.needs(before.fluids[fill.cell], fill.unknown)
+        and every entry: Entry {
+          if after.holds(fill.at, entry) {
+            entry.cell == fill.cell and entry.unknown == fill.unknown
+          }
+        }
+    }
+}
+
+pub spec fn Layout.owns(self, partition: Int, cell: Int) -> Bool {
+  0 <= cell < @fluids.size
+    and 0 <= partition < @partitioning.sections.size
+    and @partitioning.sections[partition].owns(@partitioning.home(cell))
+}
+
+// Whether a partition owns or copies a cell.
+pub spec fn Layout.keeps(self, partition: Int, cell: Int) -> Bool {
+  0 <= partition < @partitioning.sections.size and any slot, each in @partitioning.cells {
+    @partitioning.sections[partition].has(slot) and each == cell
+  }
+}
+
+// Whether a position is where a cell's owner keeps this unknown.
+pub spec fn Layout.is_original(self, at: Int, cell: Int, unknown: Int) -> Bool {
+  0 <= at < @places().size
+    and 0 <= cell < @fluids.size
+    and @places()[at].slot == @partitioning.home(cell)
+    and @places()[at].unknown == unknown
+}
+
+pub spec fn Layout.is_record(self, span: Span, partition: Int, cell: Int) -> Bool {
+  0 <= partition < @partitioning.sections.size and any slot, each in @partitioning.cells {
+    @partitioning.sections[partition].has(slot)
+      and each == cell
+      and span.start == @starts()[slot]
+      and span.end == @starts()[slot + 1]
+  }
+}
+
+// Each cell has the one owner that it was given. It's in that owner's boundary if it touches
+// another partition, and otherwise in its interior. Just the partitions that it touches copy it.
+pub spec fn Layout.follows(self, mesh: Mesh, owners: [u32]) -> Bool {
+  owners.size == @fluids.size and every partition in 0..@partition_count() {
+    every cell, owner in owners {
+      is_copied = is_next_to(mesh.connections, owners, cell, partition)
+      is_touched = any other: u32 { is_next_to(mesh.connections, owners, cell, other) }
+      @owns(partition, cell) == (owner == partition)
+        and @keeps(partition, cell) == (owner == partition or is_copied)
+        and @interior_cells(partition).has(u32(cell)) == (owner == partition and not is_touched)
+        and @boundary_cells(partition).has(u32(cell)) == (owner == partition and is_touched)
+        and @copied_cells(partition).has(u32(cell)) == is_copied
+    }
+  }
+}
+
+// Whether a position is for the same cell and unknown as an owner's value.
+pub spec fn Layout.is_copy_of(self, at: Int, original: Int) -> Bool {
+  0 <= at < @places().size
+    and @is_original(original, @partitioning.cells[@places()[at].slot], @places()[at].unknown)
+}
+
+// Whatever can be looked up now has the value that the same lookup found before, or else its
+// default.
+pub spec fn Layout.is_remapped<T: Exact>(
+  self,
+  values: [T],
+  before: Layout,
+  old_values: [T],
+  defaults: [T],
+) -> Bool {
+  values.size == @size() and every partition in 0..@partition_count() {
+    every cell in 0..@cell_count() {
+      every unknown in 0..@schema.unknown_count {
+        if @offset_in(partition, cell, unknown) is some(at) {
+          identical(
+            values[at],
+            if before.offset_in(partition, cell, unknown) is some(was) {
+              old_values[was]
+            } else {
+              defaults[unknown]
+            },
+          )
+        }
+      }
+    }
+  }
+}
+
+// Whatever a partition can look up has the value that the cell's owner had.
+pub spec fn Layout.has_owners_values<T: Exact>(self, values: [T], old_values: [T]) -> Bool {
+  every partition in 0..@partition_count() {
+    every cell in 0..@cell_count() {
+      every unknown in 0..@schema.unknown_count {
+        if @offset_in(partition, cell, unknown) is some(at) {
+          @offset(cell, unknown) is some(original) and identical(values[at], old_values[original])
+        }
+      }
+    }
+  }
+}
+
+// No value has two positions.
+pub proof fn has_one_position(layout: Layout, entry: Entry, a: Int, b: Int) {
+  claim if layout.holds(a, entry) and layout.holds(b, entry) { a == b }
+
+  if layout.holds(a, entry) and layout.holds(b, entry) {
+    slots_differ(
+      layout.partitioning.value,
+      entry.partition,
+      layout.places()[a].slot,
+      layout.places()[b].slot,
+    )
+  }
+}
+
+// No two values share a position.
+pub proof fn has_one_entry(layout: Layout, at: Int, a: Entry, b: Entry) {
+  claim if layout.holds(at, a) and layout.holds(at, b) { a == b }
+}
+
+// The vector has only values that are needed. Each is in the span of its section that lists its
+// cell, so interior cells come before boundary cells, and those before copies.
+pub proof fn is_in_its_place(layout: Layout, at: Int, entry: Entry) {
+  spec section = layout.section(entry.partition)
+  spec cell = u32(entry.cell)
+
+  require layout.holds(at, entry)
+
+  claim at < layout.size()
+    and layout.keeps(entry.partition, cell)
+    and layout.schema.needs(layout.fluids[cell], entry.unknown)
+  claim section.whole().has(at)
+  claim section.interior.has(at) == layout.interior_cells(entry.partition).has(cell)
+  claim section.boundary.has(at) == layout.boundary_cells(entry.partition).has(cell)
+  claim section.copies.has(at) == layout.copied_cells(entry.partition).has(cell)
+  claim section.owned().has(at) == layout.owns(entry.partition, cell)
+  claim section.owned().has(at) == layout.is_original(at, cell, entry.unknown)
+
+  slots = layout.partitioning.sections[entry.partition]
+  is_in_its_spans(layout, entry.partition, at)
+  is_owned_or_linked(layout.partitioning.value, entry.partition, layout.places()[at].slot)
+  prove every slot, each in layout.partitioning.cells {
+    if slots.has(slot) and each == entry.cell { slot == layout.places()[at].slot }
+  } by {
+    slots_differ(layout.partitioning.value, entry.partition, slot, layout.places()[at].slot)
+  }
+
+  lists_its_slots(layout, entry.partition, u32(entry.cell))
+}
+
+// The sections fill the vector, in order of partition.
+pub proof fn sections_fill_the_vector(layout: Layout) {
+  spec count = layout.partition_count()
+
+  claim layout.size() == if count == 0 { 0 } else { layout.section(count - 1).copies.end }
+  claim every partition in 0..count {
+    layout.section(partition).interior.start
+      == if partition == 0 { 0 } else { layout.section(partition - 1).copies.end }
+  }
+}
+
+// So what `Layout.new` claims of the mesh still holds after any updates.
+pub proof fn still_follows(before: Layout, after: Layout, mesh: Mesh, owners: [u32]) {
+  require before.follows(mesh, owners) and after.has_same_cells(before)
+  claim after.follows(mesh, owners)
+}
+
+pub proof fn remapping_loses_nothing<T: Exact>(
+  remap: Remap,
+  before: Layout,
+  old_values: [T],
+  after: Layout,
+  values: [T],
+  defaults: [T],
+) {
+  require after.has_same_cells(before) and is_remap_between(remap, before, after)
+  require old_values.size == before.size()
+    and values.size == after.size()
+    and defaults.size == after.schema.unknown_count
+  require remap.is_applied(old_values, values, defaults)
+  claim after.is_remapped(values, before, old_values, defaults)
+
+  prove every partition in 0..after.partition_count() {
+    every cell in 0..after.cell_count() {
+      every unknown in 0..after.schema.unknown_count {
+        if after.offset_in(partition, cell, unknown) is some(at) {
+          identical(
+            values[at],
+            if before.offset_in(partition, cell, unknown) is some(was) {
+              old_values[was]
+            } else {
+              defaults[unknown]
+            },
+          )
+        }
+      }
+    }
+  } by {
+    entry = Entry { partition, cell, unknown }
+    if after.offset_in(partition, cell, unknown) is some(to) {
+      value_arrives(remap, before, old_values, after, values, defaults, entry, to)
+    }
+  }
+}
+
+pub proof fn refreshing_leaves_nothing_stale<T: Exact>(
+  layout: Layout,
+  old_values: [T],
+  values: [T],
+) {
+  require layout.is_refreshed(old_values, values)
+  claim layout.has_owners_values(values, old_values)
+}

@@ -1,0 +1,297 @@
+// Lemmas that tie positions in the vector to slots and links.
+
+part of layout
+
+proof fn has_no_gaps(layout: Layout) {
+  claim layout.is_packed()
+
+  prove every slot, start in layout.starts() { layout.start_of(slot) == start } by {
+    offset_is_read(layout.offsets, layout.partitioning.value, layout.schema, layout.fluids, slot)
+  }
+}
+
+proof fn places_are_entries(remap: Remap, before: Layout, after: Layout) {
+  spec change = Change {
+    schema: before.schema,
+    partitioning: before.partitioning.value,
+    offsets: before.offsets,
+    before: before.fluids,
+    after: after.fluids,
+  }
+
+  require after.has_same_cells(before) and change.is_remap(remap, 0, before.partitioning.cells.size)
+
+  claim is_remap_between(remap, before, after)
+
+  prove every run in remap.runs {
+    every to in run.to..run.to + run.size {
+      joins(remap.runs, to - run.to + run.from, to)
+        and before.places()[to - run.to + run.from] == after.places()[to]
+    }
+  }
+}
+
+proof fn lists_its_slots(layout: Layout, partition: Int, cell: u32) {
+  spec slots = layout.partitioning.sections[partition]
+
+  require 0 <= partition < layout.partition_count()
+
+  claim layout.interior_cells(partition).has(cell)
+    == is_among(layout.partitioning.cells, slots.interior, cell)
+  claim layout.boundary_cells(partition).has(cell)
+    == is_among(layout.partitioning.cells, slots.boundary, cell)
+  claim layout.copied_cells(partition).has(cell)
+    == is_among(layout.partitioning.cells, slots.copies, cell)
+}
+
+proof fn follows_its_partitioning(layout: Layout, mesh: Mesh, owners: [u32]) {
+  require owners.size == layout.fluids.size and layout.partitioning.follows(mesh, owners)
+  claim layout.follows(mesh, owners)
+
+  prove every partition, slots in layout.partitioning.sections {
+    every cell in 0..owners.size {
+      cells = layout.partitioning.cells
+      layout.interior_cells(partition).has(u32(cell)) == is_among(cells, slots.interior, cell)
+        and layout.boundary_cells(partition).has(u32(cell)) == is_among(cells, slots.boundary, cell)
+        and layout.copied_cells(partition).has(u32(cell)) == is_among(cells, slots.copies, cell)
+        and layout.owns(partition, cell)
+          == (is_among(cells, slots.interior, cell) or is_among(cells, slots.boundary, cell))
+        and layout.keeps(partition, cell)
+          == (layout.owns(partition, cell) or is_among(cells, slots.copies, cell))
+    }
+  } by {
+    lists_its_slots(layout, partition, u32(cell))
+  }
+}
+
+// A position is in a span of values just if its slot is in that span of slots.
+proof fn is_in_its_spans(layout: Layout, partition: Int, at: Int) {
+  spec slots = layout.partitioning.sections[partition]
+  spec section = layout.offsets.sections[partition]
+  spec slot = layout.places()[at].slot
+
+  require 0 <= partition < layout.partitioning.sections.size and 0 <= at < layout.size()
+
+  claim (section.interior.start <= at) == (slots.interior.start <= slot)
+  claim (section.boundary.start <= at) == (slots.boundary.start <= slot)
+  claim (section.copies.start <= at) == (slots.copies.start <= slot)
+  claim (section.copies.end <= at) == (slots.copies.end <= slot)
+}
+
+proof fn run_ends_with_link(layout: Layout, number: Int) {
+  spec link = layout.partitioning.links[number]
+  spec run = layout.offsets.link_runs[number]
+
+  require 0 <= number < layout.partitioning.links.size
+
+  claim run.to + run.size == layout.starts()[link.to + link.size]
+
+  each = layout.partitioning.links[number]
+  copies_keep_pace(layout.schema, layout.partitioning.cells, layout.fluids, each, each.size)
+}
+
+// A link's run takes an owner's value to a copy of the same cell and unknown.
+proof fn link_pairs_up(layout: Layout, number: Int, to: Int) {
+  spec link = layout.partitioning.links[number]
+  spec run = layout.offsets.link_runs[number]
+  spec place = layout.places()[to]
+
+  require 0 <= number < layout.partitioning.links.size and run.lands_on(to)
+
+  claim to < layout.size() and link.to <= place.slot < link.to + link.size
+  claim layout.is_original(
+    to - run.to + run.from,
+    layout.partitioning.cells[place.slot],
+    place.unknown,
+  )
+
+  each = layout.partitioning.links[number]
+  copies_keep_pace(layout.schema, layout.partitioning.cells, layout.fluids, each, each.size)
+  run_ends_with_link(layout, number)
+  slot = layout.places()[to].slot
+  prove each.to <= slot < each.to + each.size
+  home = slot - each.to + each.from
+  prove layout.partitioning.cells[slot] == layout.partitioning.cells[home]
+  prove layout.partitioning.home(layout.partitioning.cells[slot]) == home
+  prove layout.places()[to - layout.starts()[slot] + layout.starts()[home]].slot == home
+}
+
+proof fn sources_rise(layout: Layout, partition: Int) {
+  spec bounds = layout.partitioning.link_bounds
+  spec runs = layout.offsets.link_runs
+
+  require 0 <= partition < layout.partitioning.sections.size
+
+  claim every j in bounds[partition]..bounds[partition + 1] {
+    runs[j].from + runs[j].size <= layout.size()
+      and every i in bounds[partition]..j { runs[i].from + runs[i].size <= runs[j].from }
+  }
+}
+
+proof fn kept_cells_are_brought(layout: Layout, partition: Int, cell: Int) {
+  spec partitioning = layout.partitioning.value
+
+  require 0 <= partition < partitioning.sections.size
+
+  claim if layout.keeps(partition, cell) and not layout.owns(partition, cell) {
+    any at in partitioning.link_bounds[partition]..partitioning.link_bounds[partition + 1] {
+      0 <= partitioning.home(cell) - partitioning.links[at].from < partitioning.links[at].size
+    }
+  }
+
+  section = layout.partitioning.sections[partition]
+  if layout.partitioning.cells[section.interior.start..section.copies.end].find_where(
+    each => each == cell
+  ) is some(at) {
+    is_owned_or_linked(layout.partitioning.value, partition, section.interior.start + at)
+  }
+}
+
+proof fn link_brings_record(layout: Layout, partition: Int, number: Int, cell: Int) {
+  spec link = layout.partitioning.links[number]
+  spec run = layout.offsets.link_runs[number]
+  spec home = layout.partitioning.home(cell)
+  spec slot = home - link.from + link.to
+
+  require 0 <= partition < layout.partitioning.sections.size and 0 <= cell < layout.fluids.size
+  require layout.partitioning.link_bounds[partition]
+    <= number
+    < layout.partitioning.link_bounds[partition + 1]
+  require 0 <= home - link.from < link.size
+
+  claim layout.partitioning.sections[partition].has(slot)
+    and layout.partitioning.cells[slot] == cell
+  claim layout.starts()[slot] == layout.starts()[home] - run.from + run.to
+
+  each = layout.partitioning.links[number]
+  copies_keep_pace(layout.schema, layout.partitioning.cells, layout.fluids, each, each.size)
+}
+
+// A partition's links take an outside value to its copy, if it has one, and to nowhere else.
+proof fn copy_is_found(layout: Layout, from: Int, entry: Entry) {
+  spec bounds = layout.partitioning.link_bounds
+  spec runs = layout.offsets.link_runs
+
+  require 0 <= entry.partition < layout.partitioning.sections.size
+  require layout.is_original(from, entry.cell, entry.unknown)
+    and not layout.owns(entry.partition, entry.cell)
+
+  claim if layout.keeps(entry.partition, entry.cell) {
+    any at in bounds[entry.partition]..bounds[entry.partition + 1] {
+      0 <= from - runs[at].from < runs[at].size
+    }
+  } by {
+    kept_cells_are_brought(layout, entry.partition, entry.cell)
+  }
+
+  claim every at in bounds[entry.partition]..bounds[entry.partition + 1] {
+    if 0 <= from - runs[at].from < runs[at].size {
+      layout.holds(from - runs[at].from + runs[at].to, entry)
+    }
+  } by {
+    link_pairs_up(layout, at, from - runs[at].from + runs[at].to)
+  }
+}
+
+proof fn runs_fill_the_copies(layout: Layout, receiver: Int) {
+  spec first = layout.partitioning.link_bounds[receiver]
+  spec end = layout.partitioning.link_bounds[receiver + 1]
+  spec runs = layout.offsets.link_runs
+  spec copies = layout.offsets.sections[receiver].copies
+
+  require 0 <= receiver < layout.partition_count()
+
+  claim copies.start == if first < end { runs[first].to } else { copies.end }
+  claim every at in first..end {
+    copies.start <= runs[at].to
+      and runs[at].to + runs[at].size <= copies.end
+      and runs[at].to + runs[at].size == if at + 1 < end { runs[at + 1].to } else { copies.end }
+  } by {
+    run_ends_with_link(layout, at)
+  }
+
+  claim every earlier in 0..receiver { layout.offsets.sections[earlier].copies.end <= copies.start }
+}
+
+proof fn links_are_independent(layout: Layout) {
+  claim are_independent(layout.offsets.link_runs)
+
+  (links, runs) = (layout.partitioning.links, layout.offsets.link_runs)
+  prove every at, run in runs {
+    run.to + run.size == layout.starts()[links[at].to + links[at].size]
+  } by {
+    run_ends_with_link(layout, at)
+  }
+
+  prove every link in links {
+    every other in links {
+      link.to + link.size <= other.from or other.from + other.size <= link.to
+    }
+  }
+}
+
+proof fn is_linked_to_its_original(layout: Layout, at: Int, original: Int) {
+  require layout.is_copy_of(at, original)
+  claim joins(layout.offsets.link_runs, original, at)
+    or (at == original and not is_landed_on(layout.offsets.link_runs, at))
+
+  (slot, runs) = (layout.places()[at].slot, layout.offsets.link_runs)
+  is_home_or_copy(layout.partitioning.value, slot)
+  prove every number, link in layout.partitioning.links {
+    runs[number].lands_on(at) == (link.to <= slot < link.to + link.size)
+  } by {
+    run_ends_with_link(layout, number)
+  }
+
+  number = layout.partitioning.first_link_past(slot)
+  if number < runs.size and runs[number].lands_on(at) { link_pairs_up(layout, number, at) }
+}
+
+proof fn links_refresh_the_copies<T: Exact>(layout: Layout, before: [T], after: [T]) {
+  require before.size == layout.size()
+    and after.size == layout.size()
+    and are_carried_out(layout.offsets.link_runs, before, after)
+  claim layout.is_refreshed(before, after)
+
+  prove every at, value in after {
+    every original, wanted in before {
+      if layout.is_copy_of(at, original) { identical(value, wanted) }
+    }
+  } by {
+    is_linked_to_its_original(layout, at, original)
+  }
+}
+
+proof fn value_arrives<T: Exact>(
+  remap: Remap,
+  before: Layout,
+  old_values: [T],
+  after: Layout,
+  values: [T],
+  defaults: [T],
+  entry: Entry,
+  to: Int,
+) {
+  require after.has_same_cells(before) and is_remap_between(remap, before, after)
+  require old_values.size == before.size()
+    and values.size == after.size()
+    and defaults.size == after.schema.unknown_count
+  require remap.is_applied(old_values, values, defaults) and after.holds(to, entry)
+  claim if before.schema.needs(before.fluids[entry.cell], entry.unknown) {
+    every was, value in old_values {
+      if before.holds(was, entry) { identical(values[to], value) }
+    }
+  } else {
+    identical(values[to], defaults[entry.unknown])
+  }
+
+  if remap.runs.find_where(run => run.lands_on(to)) is some(number) {
+    from = to - remap.runs[number].to + remap.runs[number].from
+    is_in_its_place(before, from, entry)
+    prove every was in 0..old_values.size {
+      if before.holds(was, entry) { was == from }
+    } by {
+      has_one_position(before, entry, from, was)
+    }
+  }
+}

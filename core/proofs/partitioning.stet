@@ -1,0 +1,181 @@
+// Lemmas that lead from the boundaries to the mesh, and show that no section has a cell twice.
+
+part of partitioning
+
+spec fn are_boundaries(boundaries: [Boundary], mesh: Mesh, owners: [u32]) -> Bool {
+  owners.size == mesh.cell_count
+    and (every owner in owners { owner < boundaries.size })
+    and every owner, boundary in boundaries {
+      boundary.is_tidy() and every cell: u32 {
+        every receiver: u32 {
+          boundary.sends_to(cell, receiver)
+            == (owners.get(cell) == owner and is_next_to(mesh.connections, owners, cell, receiver))
+        }
+      }
+    }
+}
+
+proof fn boundaries_fit(mesh: Mesh, owners: [u32], boundaries: [Boundary]) {
+  require are_boundaries(boundaries, mesh, owners)
+  claim fit(owners, boundaries) and are_sendable(boundaries)
+
+  prove every boundary in boundaries {
+    every send in boundary.sends {
+      every at in send.start..send.start + send.size {
+        boundary.sends_to(boundary.cells[at], send.receiver)
+      }
+    }
+  }
+
+  prove every boundary in boundaries {
+    every send in boundary.sends { boundary.sends_to(boundary.cells[send.start], send.receiver) }
+  }
+}
+
+proof fn spans_follow(
+  cells: [u32],
+  mesh: Mesh,
+  owners: [u32],
+  boundaries: [Boundary],
+  sections: [Section],
+) {
+  require are_boundaries(boundaries, mesh, owners)
+    and fit(owners, boundaries)
+    and have_room(sections, owners, boundaries)
+  require sections.size < 1 << 32
+  require has_own_cells(cells, owners, boundaries, sections)
+    and has_sent_cells(cells, sections, boundaries)
+  claim every partition, section in sections {
+    has_right_cells(cells, section, partition, mesh, owners)
+  }
+
+  homes_are_one_to_one(owners, boundaries, sections)
+  prove every boundary in boundaries {
+    every send in boundary.sends {
+      every at in send.start..send.start + send.size {
+        boundary.sends_to(boundary.cells[at], send.receiver)
+          and is_next_to(mesh.connections, owners, boundary.cells[at], send.receiver)
+      }
+    }
+  }
+
+  prove every cell, owner in owners {
+    is_in(boundaries[owner].cells, cell)
+      == any other: u32 { is_next_to(mesh.connections, owners, cell, other) }
+  }
+}
+
+// A link copies homes, so the slots that it fills aren't homes.
+internal proof fn links_copy_homes(partitioning: Partitioning) {
+  claim every link in partitioning.links {
+    every slot in link.to..link.to + link.size {
+      partitioning.home(partitioning.cells[slot]) == slot - link.to + link.from
+    }
+  }
+}
+
+internal proof fn is_owned_or_linked(partitioning: Partitioning, partition: Int, slot: Int) {
+  require 0 <= partition < partitioning.sections.size and partitioning.sections[partition].has(slot)
+
+  spec home = partitioning.home(partitioning.cells[slot])
+
+  claim if partitioning.sections[partition].owns(slot) {
+    home == slot
+  } else {
+    not partitioning.sections[partition].owns(home)
+      and any at in partitioning.link_bounds[partition]..partitioning.link_bounds[partition + 1] {
+        link = partitioning.links[at]
+        link.to <= slot < link.to + link.size and home == slot - link.to + link.from
+      }
+  }
+
+  copies_have_links(partitioning.links, partitioning.link_bounds, partitioning.sections)
+  links_copy_homes(partitioning)
+  if not partitioning.sections[partition].owns(slot) {
+    link = partitioning.links[
+      link_to(
+        partitioning.links,
+        partitioning.link_bounds[partition],
+        partitioning.link_bounds[partition + 1],
+        slot,
+      )
+    ]
+    prove link.to <= slot < link.to + link.size
+      and link.sender != partition
+      and partitioning.sections[link.sender].owns(home)
+  }
+}
+
+// No section has a cell twice.
+internal proof fn slots_differ(partitioning: Partitioning, partition: Int, a: Int, b: Int) {
+  require 0 <= partition < partitioning.sections.size
+  require partitioning.sections[partition].has(a) and partitioning.sections[partition].has(b)
+  claim a == b or partitioning.cells[a] != partitioning.cells[b]
+
+  is_owned_or_linked(partitioning, partition, a)
+  is_owned_or_linked(partitioning, partition, b)
+}
+
+proof fn count_distinct(cells: [u32], start: Int, end: Int, cell: Int) {
+  require 0 <= start <= end <= cells.size and every j in start..end {
+    every i in start..j { cells[i] != cells[j] }
+  }
+
+  claim cells[start..end].count(each => each == cell)
+    == Int(any slot in start..end { cells[slot] == cell })
+
+  if start < end { count_distinct(cells, start, end - 1, cell) }
+}
+
+proof fn count_in_a_span(partitioning: Partitioning, partition: Int, span: Span, cell: Int) {
+  require 0 <= partition < partitioning.sections.size
+  require partitioning.sections[partition].interior.start <= span.start
+    and span.end <= partitioning.sections[partition].copies.end
+  claim partitioning.times_in(span, cell) == Int(is_among(partitioning.cells, span, cell))
+
+  prove every j in span.start..span.end {
+    every i in span.start..j { partitioning.cells[i] != partitioning.cells[j] }
+  } by {
+    slots_differ(partitioning, partition, i, j)
+  }
+
+  count_distinct(partitioning.cells, span.start, span.end, cell)
+}
+
+proof fn counts_follow(partitioning: Partitioning, mesh: Mesh, owners: [u32]) {
+  require owners.size == mesh.cell_count and partitioning.follows(mesh, owners)
+  claim partitioning.has_owners(owners) and partitioning.has_exact_copies(mesh, owners)
+
+  prove every partition, section in partitioning.sections {
+    every cell, owner in owners {
+      partitioning.times_in(section.owned(), cell) == Int(owner == partition)
+    }
+  } by {
+    count_in_a_span(partitioning, partition, section.owned(), cell)
+  }
+
+  prove every partition, section in partitioning.sections {
+    every cell in 0..owners.size {
+      partitioning.times_in(section.copies, cell)
+        == Int(is_next_to(mesh.connections, owners, cell, partition))
+    }
+  } by {
+    count_in_a_span(partitioning, partition, section.copies, cell)
+  }
+}
+
+internal proof fn is_home_or_copy(partitioning: Partitioning, slot: Size) {
+  require slot < partitioning.cells.size
+
+  spec home = partitioning.home(partitioning.cells[slot])
+
+  claim if partitioning.links.get(partitioning.first_link_past(slot)) is some(link)
+      and link.to <= slot {
+    slot < link.to + link.size and home == slot - link.to + link.from
+  } else {
+    home == slot
+  }
+
+  links_copy_homes(partitioning)
+  is_owned_or_linked(partitioning, partitioning.partition_at(slot), slot)
+}
