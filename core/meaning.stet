@@ -211,6 +211,34 @@ pub proof fn still_follows(before: Layout, after: Layout, mesh: Mesh, owners: [u
   claim after.follows(mesh, owners)
 }
 
+// A run brings each value that survives, and there's a fill for each one that's new.
+pub proof fn is_kept_or_filled(remap: Remap, before: Layout, after: Layout, entry: Entry, to: Int) {
+  require after.has_same_cells(before)
+    and is_remap_between(remap, before, after)
+    and after.holds(to, entry)
+  claim if before.schema.needs(before.fluids[entry.cell], entry.unknown) {
+    every was in 0..before.size() {
+      if before.holds(was, entry) { joins(remap.runs, was, to) }
+    }
+  } else {
+    any fill in remap.fills { fill.at == to and fill.unknown == entry.unknown }
+  }
+
+  if remap.runs.find_where(run => run.lands_on(to)) is some(number) {
+    from = to - remap.runs[number].to + remap.runs[number].from
+    prove before.holds(from, entry) and joins(remap.runs, from, to)
+    is_in_its_place(before, from, entry)
+    prove every was in 0..before.size() {
+      if before.holds(was, entry) { was == from }
+    } by {
+      has_one_position(before, entry, from, was)
+    }
+  } else {
+    prove to < remap.new_size and not is_landed_on(remap.runs, to)
+    prove any fill in remap.fills { fill.at == to }
+  }
+}
+
 pub proof fn remapping_loses_nothing<T: Exact>(
   remap: Remap,
   before: Layout,
@@ -244,7 +272,7 @@ pub proof fn remapping_loses_nothing<T: Exact>(
   } by {
     entry = Entry { partition, cell, unknown }
     if after.offset_in(partition, cell, unknown) is some(to) {
-      value_arrives(remap, before, old_values, after, values, defaults, entry, to)
+      is_kept_or_filled(remap, before, after, entry, to)
     }
   }
 }

@@ -36,9 +36,13 @@ pub fn Schema.new(unknown_count: u32, needs: fn(Fluids, Int) -> Bool) -> Schema 
       is_rising(each, unknown_count) and has_column(positions, done, each)
     }
 
-    invariant every unknown, row in positions {
-      every at, each in Fluids.all {
-        (row[at] != absent) == (0 < at < mix and needs(each, unknown))
+    invariant every row in positions {
+      every later in mix..mix_count { row[later] == absent }
+    }
+
+    invariant every done in 1..mix {
+      every unknown in 0..unknown_count {
+        records[done].has(u32(unknown)) == needs(Fluids.all[done], unknown)
       }
     }
 
@@ -47,10 +51,12 @@ pub fn Schema.new(unknown_count: u32, needs: fn(Fluids, Int) -> Bool) -> Schema 
       invariant is_rising(record, unknown) and has_column(positions, mix, record)
       invariant mix > 0 or record.is_empty()
       invariant every done, each in records { has_column(positions, done, each) }
-      invariant every other, row in positions {
-        every at, each in Fluids.all {
-          (row[at] != absent) == (0 < at < mix + Int(other < unknown) and needs(each, other))
-        }
+      invariant every row in positions {
+        every later in mix + 1..mix_count { row[later] == absent }
+      }
+
+      invariant every other in 0..unknown {
+        (positions[other][mix] != absent) == (mix > 0 and needs(fluids, other))
       }
 
       if fluids is not :rock and needs(fluids, unknown) {

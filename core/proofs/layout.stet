@@ -261,37 +261,3 @@ proof fn links_refresh_the_copies<T: Exact>(layout: Layout, before: [T], after: 
     is_linked_to_its_original(layout, at, original)
   }
 }
-
-proof fn value_arrives<T: Exact>(
-  remap: Remap,
-  before: Layout,
-  old_values: [T],
-  after: Layout,
-  values: [T],
-  defaults: [T],
-  entry: Entry,
-  to: Int,
-) {
-  require after.has_same_cells(before) and is_remap_between(remap, before, after)
-  require old_values.size == before.size()
-    and values.size == after.size()
-    and defaults.size == after.schema.unknown_count
-  require remap.is_applied(old_values, values, defaults) and after.holds(to, entry)
-  claim if before.schema.needs(before.fluids[entry.cell], entry.unknown) {
-    every was, value in old_values {
-      if before.holds(was, entry) { identical(values[to], value) }
-    }
-  } else {
-    identical(values[to], defaults[entry.unknown])
-  }
-
-  if remap.runs.find_where(run => run.lands_on(to)) is some(number) {
-    from = to - remap.runs[number].to + remap.runs[number].from
-    is_in_its_place(before, from, entry)
-    prove every was in 0..old_values.size {
-      if before.holds(was, entry) { was == from }
-    } by {
-      has_one_position(before, entry, from, was)
-    }
-  }
-}
