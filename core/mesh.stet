@@ -12,6 +12,9 @@ pub type Mesh { pub readonly cell_count: u32, pub readonly connections: List<(u3
 // A mesh in which no cells touch yet.
 pub fn Mesh.new(cell_count: Size) -> Mesh fails Problem {
   claim fails == (cell_count >= 1 << 32)
+  claim if succeeds {
+    result.cell_count == cell_count and result.connections.is_empty()
+  }
 
   Mesh { cell_count: u32.of(cell_count) else fail :too_many_cells, connections: [] }
 }
@@ -82,6 +85,9 @@ fn Shape.write_connections(self, rows: Span, edit connections: [(u32, u32)]) {
 pub fn Mesh.connect(edit self, a: Int, b: Int) fails Problem {
   claim succeeds == (0 <= a < @cell_count and 0 <= b < @cell_count)
   claim if fails { identical(self, old self) }
+  claim if succeeds {
+    @cell_count == old @cell_count and @connections == old @connections + [(u32(a), u32(b))]
+  }
 
   if not 0 <= a < @cell_count { fail :no_such_cell(a) }
   if not 0 <= b < @cell_count { fail :no_such_cell(b) }
