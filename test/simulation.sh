@@ -10,3 +10,9 @@ stet build bench/simulation.stet -o tmp/simulation
 output=$(tmp/simulation 500)
 echo "$output"
 test "$(echo "$output" | tail -n 1)" = "$expected"
+
+# Stet's own tests run parallel loops in order, so only a built program can try other core counts.
+on_one_core=$(STET_CORES=1 tmp/simulation 100 | grep '^Totals')
+for cores in 2 3; do
+  test "$(STET_CORES=$cores tmp/simulation 100 | tail -n 1)" = "$on_one_core"
+done
