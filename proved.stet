@@ -3,7 +3,7 @@
 // apart.
 
 import ./cellpack { Fluids, Layout, Problem }
-import ./core/layout { refreshing_leaves_nothing_stale, remapping_loses_nothing }
+import ./core/layout { remapping_loses_nothing }
 
 pub fn step_floats(edit model: Layout, fluids: [Fluids], edit values: List<F64>, defaults: [F64])
     fails Problem {
@@ -54,7 +54,6 @@ fn refresh<T: Plain>(model: Layout, edit values: [T]) fails Problem {
   claim if succeeds { model.has_owners_values(values, old values) }
 
   model.refresh_copies(edit values)
-  proof refreshing_leaves_nothing_stale(model, old values, values)
 }
 
 spec fn have_right_sizes(model: Layout, fluids: Int, values: Int, defaults: Int) -> Bool {

@@ -75,7 +75,6 @@ fn gather_crossings(mesh: Mesh, owners: [u32], partition_count: u32) -> Groups<C
 
   found = Batches.new(mesh.connections.size, connections_per_batch)
     .map(batch => find_crossings(mesh.connections, batch, owners))
-  prove every batch in found { are_crossings(batch, mesh.connections, owners) }
   prove every at, (a, b) in mesh.connections {
     batch = found[at / connections_per_batch]
     is_found(batch, owners, a, b) and is_found(batch, owners, b, a)
@@ -83,13 +82,6 @@ fn gather_crossings(mesh: Mesh, owners: [u32], partition_count: u32) -> Groups<C
 
   groups =
     group(found, partition_count, u64(0), batch => batch[..], each => each.0, (_, each) => each.1)
-  prove every owner in 0..partition_count {
-    every at in groups.bounds[owner]..groups.bounds[owner + 1] {
-      origin = groups.origins[at]
-      found[origin.batch][origin.at].0 == owner
-        and found[origin.batch][origin.at].1 == groups.items[at]
-    }
-  }
 
   prove every batch in found {
     every (owner, each) in batch {
@@ -115,14 +107,7 @@ fn find_crossings(connections: [(u32, u32)], batch: Span, owners: [u32]) -> List
   }
 
   var found = List<(u32, Crossing)>()
-  for done, (a, b) in connections[batch.start..batch.end] {
-    invariant are_crossings(found, connections, owners)
-    invariant every at, (c, d) in connections {
-      if batch.start <= at < batch.start + done {
-        is_found(found, owners, c, d) and is_found(found, owners, d, c)
-      }
-    }
-
+  for (a, b) in connections[batch.start..batch.end] {
     if owners[a] != owners[b] {
       found.extend([(owners[a], crossing(a, owners[b])), (owners[b], crossing(b, owners[a]))])
     }
@@ -151,7 +136,6 @@ fn Boundary.new(edit crossings: [Crossing]) -> Boundary {
 
   // Most cells have one receiver, so the quick first sort leaves little for the second to do.
   cells.sort_by_int(each => each.receivers[0])
-  prove are_cells_of(cells, distinct)
   cells.sort_by(each => each.receivers)
   Boundary.of_cells(cells, proof_only(distinct))
 }
@@ -172,13 +156,6 @@ fn find_cells(crossings: [Crossing], receivers: [u32]) -> List<BoundaryCell> {
 
   claim are_cells_of(result, crossings)
 
-  prove every j, later in crossings {
-    every i in 0..j {
-      cell_of(crossings[i]) < cell_of(later)
-        or (cell_of(crossings[i]) == cell_of(later) and receivers[i] < receivers[j])
-    }
-  }
-
   var cells = List<BoundaryCell>(), start = 0
   for at, each in crossings {
     invariant 0 <= start <= at
@@ -189,7 +166,6 @@ fn find_cells(crossings: [Crossing], receivers: [u32]) -> List<BoundaryCell> {
       or every earlier in cells { earlier.cell < cell_of(crossings[start]) }
 
     if at + 1 < crossings.size and cell_of(crossings[at + 1]) == cell_of(each) { continue }
-    prove every i in start..at + 1 { cell_of(crossings[i]) == cell_of(each) }
     cells.push(BoundaryCell { cell: cell_of(each), receivers: receivers[start..at + 1] })
     start = at + 1
   }
@@ -203,7 +179,6 @@ fn find_sends(cells: [BoundaryCell]) -> List<Send> {
 
   var pieces = find_pieces(cells)
   pieces.sort_by_int(piece => piece.receiver)
-  prove are_sends_of(pieces, cells, cells.size) and are_in_order(pieces)
   join_pieces(pieces)
 }
 
@@ -231,10 +206,6 @@ fn find_pieces(cells: [BoundaryCell]) -> List<Send> {
       pieces.push(Send { receiver, start, size })
     }
 
-    prove every i, receiver in each.receivers {
-      pieces[before.size + i] == Send { receiver, start, size }
-    }
-
     start += size
   }
 
@@ -250,13 +221,7 @@ fn join_pieces(pieces: [Send]) -> List<Send> {
 
   var sends = List<Send>()
   for done, piece in pieces {
-    invariant are_in_order(sends)
     invariant done == pieces.size or every send in sends { send.is_before(pieces[done]) }
-    invariant every receiver: u32 {
-      every at: Size {
-        covers(sends, receiver, at) == covers(pieces[..done], receiver, at)
-      }
-    }
 
     if edit sends.last() is some(last)
         and last.receiver == piece.receiver

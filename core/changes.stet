@@ -94,11 +94,6 @@ fn Change.changed_slots(self, batch_size: Size) -> List<u64> {
       i >= done or @are_marked(slots, each.to, each.to + each.size)
     }
 
-    prove every slot in link.from..link.from + link.size {
-      @partitioning.home(@partitioning.cells[slot]) == slot
-    }
-
-    prove @are_marked(slots, link.from, link.from + link.size)
     mark_copies(edit slots, link)
   }
 
@@ -140,13 +135,7 @@ fn mark_masks(edit slots: [u64], found: [(u32, u64)]) {
     if bits.has(old slots, slot) or has_slot(found, slot) { bits.has(slots, slot) }
   }
 
-  for done, (first, changed) in found {
-    invariant every slot: Size {
-      if bits.has(old slots, slot) or has_slot(found[..done], slot) { bits.has(slots, slot) }
-    }
-
-    bits.set_from(edit slots, first, changed)
-  }
+  for (first, changed) in found { bits.set_from(edit slots, first, changed) }
 }
 
 inline fn mark_copies(edit slots: [u64], link: Link) {
@@ -159,14 +148,6 @@ inline fn mark_copies(edit slots: [u64], link: Link) {
   }
 
   for at in 0..link.size by 64 {
-    invariant every slot: Size {
-      if bits.has(old slots, slot) { bits.has(slots, slot) }
-    }
-
-    invariant every slot in link.to..link.to + at {
-      if bits.has(old slots, slot - link.to + link.from) { bits.has(slots, slot) }
-    }
-
     changed = bits.read(slots, link.from + at, min(link.size - at, 64))
     bits.set_from(edit slots, link.to + at, changed)
   }
@@ -178,13 +159,8 @@ simd fn Change.changed_homes(self, cells: Span) -> List<(u32, u64)> {
 
   var found = List<(u32, u64)>()
   for start in cells.start..cells.end by 64 {
-    invariant @are_found(found, cells.start, start)
-
     end = min(start + 64, cells.end)
     changed = differences(@before[start..end], @after[start..end])
-    prove every cell in start..end {
-      if @changes(cell) { has_bit(changed, cell - start) }
-    }
 
     if changed == 0 { continue }
 
@@ -195,10 +171,6 @@ simd fn Change.changed_homes(self, cells: Span) -> List<(u32, u64)> {
       invariant @are_found(found, cells.start, _rest.cell)
 
       own = bits.lowest(changed >> (stretch.first_cell % 64), stretch.size)
-      prove stretch.first_cell % 64 == stretch.first_cell - start
-      prove every cell in stretch.first_cell..stretch.first_cell + stretch.size {
-        if @changes(cell) { has_bit(own, cell - stretch.first_cell) }
-      }
 
       if own != 0 { found.push((@partitioning.first_slots[stretch.number], own)) }
     }
@@ -218,11 +190,7 @@ inline fn differences(before: [Fluids], after: [Fluids]) -> u64 {
   }
 
   var mask: u64 = 0
-  for lane in 0..after.size {
-    invariant every k in 0..64 { has_bit(mask, k) == (k < lane and before[k] != after[k]) }
-
-    mask |= u64(before[lane] != after[lane]) << lane
-  }
+  for lane in 0..after.size { mask |= u64(before[lane] != after[lane]) << lane }
 
   mask
 }
@@ -241,6 +209,7 @@ fn Change.plan_batch(self, changed: [u64], slots: Span) -> (Remap, List<Resize>)
   for at, record in records {
     spec done = if at == 0 { slots.start } else { records[at - 1].slot + 1 }
 
+    // The plan is right up to the end of the last record that changed.
     invariant @is_plan(remap, resizes, slots.start, done)
 
     spec earlier = remap
@@ -307,7 +276,6 @@ fn Change.gather(self, changed: [u64], slots: Span) -> List<ChangedRecord> {
   spec homes = records
   var link = @partitioning.first_link_past(slots.start)
   for at, edit record in records {
-    invariant 0 <= link <= @partitioning.links.size
     invariant at == homes.size or every i in 0..link {
       @partitioning.links[i].to + @partitioning.links[i].size <= numbers[at]
     }
@@ -329,7 +297,6 @@ fn Change.gather(self, changed: [u64], slots: Span) -> List<ChangedRecord> {
       link += 1
     }
 
-    prove link == @partitioning.first_link_past(record.slot)
     proof offset_is_read(@offsets, @partitioning, @schema, @before, record.slot)
     record.start += @offsets.distance_from_home(@partitioning, record.slot, link)
   }
@@ -346,18 +313,14 @@ fn Change.remap_record(self, edit remap: Remap, record: ChangedRecord, first: Pr
   for at, unknown in @schema.unknowns(record.after) {
     invariant remap.old_size == old remap.old_size + done
       and remap.new_size == old remap.new_size + at
-    invariant @is_right(remap, @old_starts()[first], @new_starts()[first])
 
     spec to = @new_starts()[record.slot] + at
     prove @new_places()[to].slot == record.slot
     if @schema.position(record.before, unknown) is some(position) {
-      prove @old_places()[record.start + position].slot == record.slot
-      prove @survives(record.start + position, to)
       remap.discard(position - done)
       remap.keep(1)
       done = position + 1
     } else {
-      prove @appears(to, record.cell, unknown)
       remap.add(record.cell, unknown)
     }
   }

@@ -18,9 +18,6 @@ pub fn Layout.exchanges(self) -> List<Exchange> {
   for receiver, section in @offsets.sections {
     invariant are_in_order(exchanges)
       and every each in exchanges { @is_exchange(each) and each.receiver < receiver }
-    invariant every done, each in @offsets.sections {
-      done >= receiver or are_received(exchanges, done, each.copies.start, each.copies.end)
-    }
 
     links = @partitioning.links_into(receiver)
     var next = links.start
@@ -28,7 +25,6 @@ pub fn Layout.exchanges(self) -> List<Exchange> {
     proof runs_fill_the_copies(self, receiver)
     while next < links.end {
       decreases links.end - next
-      invariant links.start <= next <= links.end
       invariant filled
         == if next < links.end { @offsets.link_runs[next].to } else { section.copies.end }
       invariant are_in_order(exchanges) and every each in exchanges {

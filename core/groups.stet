@@ -47,9 +47,6 @@ internal inline fn group<Batch, Item, T: Plain>(
   }
 
   add_up(edit bounds)
-  prove every key in 0..key_count {
-    bounds[key + 1] == bounds[key] + seen(keys, key, batches.size, 0)
-  }
 
   var items = List.filled(bounds[key_count], blank), next = copy bounds[..key_count]
   spec var origins = items.map(_ => Origin { batch: batches.size, at: 0 })
@@ -59,7 +56,6 @@ internal inline fn group<Batch, Item, T: Plain>(
       place == bounds[key] + seen(keys, key, number, 0) and place <= bounds[key + 1]
     }
 
-    invariant are_placed(keys, origins, bounds, next, number, 0)
     invariant every i, origin in origins {
       origin.batch == batches.size
         or (origin.batch < min(batches.size, 1 << 32)
@@ -71,32 +67,20 @@ internal inline fn group<Batch, Item, T: Plain>(
     }
 
     for at, item in items_of(batch) {
-      invariant origins.size == items.size
       invariant every key, place in next {
         place == bounds[key] + seen(keys, key, number, at) and place <= bounds[key + 1]
       }
 
       invariant are_placed(keys, origins, bounds, next, number, at)
-      invariant every i, origin in origins {
-        origin.batch == batches.size
-          or (origin.batch < min(batches.size, 1 << 32)
-            and origin.at < items_of(batches[origin.batch]).size
-            and identical(
-              items[i],
-              keep(u32(origin.batch), items_of(batches[origin.batch])[origin.at]),
-            ))
-      }
 
       key = key_of(item)
       items[next[key]] = keep(u32(number), item)
       proof seen_rises(keys, key, number, at + 1, batches.size, 0)
-      proof place_one(keys, origins, bounds, next, Origin { batch: number, at }, key)
       spec origins = origins.with_item_at(next[key], Origin { batch: number, at })
       next[key] += 1
     }
   }
 
-  prove next == bounds[1..]
   prove every at, origin in origins { origin.batch < batches.size } by {
     is_in_a_group(bounds, key_count, at)
   }
@@ -110,17 +94,7 @@ fn add_up(edit counts: [Int]) {
   claim are_bounds(counts, counts.size - 1, counts[counts.size - 1])
   claim every at in 1..counts.size { counts[at] == counts[at - 1] + (old counts)[at] }
 
-  for at in 1..counts.size {
-    invariant counts[0] == 0 and every j in 0..at {
-      every i in 0..j { counts[i] <= counts[j] }
-    }
-
-    invariant every i in 1..counts.size {
-      counts[i] == (old counts)[i] + if i < at { counts[i - 1] } else { 0 }
-    }
-
-    counts[at] += counts[at - 1]
-  }
+  for at in 1..counts.size { counts[at] += counts[at - 1] }
 }
 
 // Whether these cut `total` items into `count` groups.

@@ -21,11 +21,6 @@ fn plan_sections(
   var sections = List<Section>(), start = 0
   for partition, each in boundaries {
     invariant sections.size == partition and are_end_to_end(sections, start)
-    invariant every at, section in sections {
-      section.interior.size() == interior_count(owners, boundaries[at].cells, at, owners.size)
-        and section.boundary.size() == boundaries[at].cells.size
-        and section.copies.size() == total_size(links, link_bounds[at], link_bounds[at + 1])
-    }
 
     proof owned_cells_add_up(owners, each.cells, partition, owners.size)
     owned_end = start + owned[partition]
@@ -56,7 +51,6 @@ fn count_owned(owners: [u32], stretches: Stretches, boundaries: [Boundary]) -> L
 
   var owned = List.filled(boundaries.size, 0)
   for stretch in stretches.within(Span { start: 0, end: owners.size }) {
-    invariant identical(_rest.stretches, stretches) and _rest.end == owners.size
     invariant every owner, count in owned { count == interior_count(owners, [], owner, _rest.cell) }
 
     spec first = stretch.first_cell
@@ -99,7 +93,6 @@ simd fn place_stretches(
   var next_interior = sections.map(section => u32(section.interior.start))
   proof homes_are_one_to_one(owners, boundaries, sections)
   for stretch in stretches.within(Span { start: 0, end: owners.size }) {
-    invariant identical(_rest.stretches, stretches) and _rest.end == owners.size
     invariant next_interior.size == sections.size and every owner, next in next_interior {
       next
         == sections[owner].interior.start
@@ -131,12 +124,6 @@ simd fn place_stretches(
     home_of(stretches, slots, cell) == plain_home(owners, boundaries, sections, cell)
   } by {
     homes_are_in_a_row(owners, stretches, boundaries, sections, cell)
-    prove starts_at(
-      stretches,
-      slots,
-      stretches.first_of(cell),
-      plain_home(owners, boundaries, sections, stretches.first_of(cell)),
-    )
   }
 
   slots
@@ -215,9 +202,6 @@ fn fill_homes(edit cells: [u32], cell_count: u32, stretches: Stretches, first_sl
     }
 
     slot = first_slots[stretch.number]
-    prove every at in slot..slot + stretch.size {
-      home_of(stretches, first_slots, stretch.first_cell + at - slot) == at
-    }
 
     prove every cell in 0..stretch.first_cell {
       not slot <= home_of(stretches, first_slots, cell) < slot + stretch.size

@@ -77,11 +77,7 @@ fn add_up_widths(schema: Schema, cells: [u32], fluids: [Fluids]) -> List<Size> {
   claim result == packed_starts(schema, cells, fluids)
 
   var starts = List<Size>.filled(cells.size + 1, 0)
-  for slot, cell in cells {
-    invariant every i in 0..=slot { starts[i] == packed_starts(schema, cells, fluids)[i] }
-
-    starts[slot + 1] = starts[slot] + schema.width(fluids[cell])
-  }
+  for slot, cell in cells { starts[slot + 1] = starts[slot] + schema.width(fluids[cell]) }
 
   starts
 }
@@ -207,7 +203,6 @@ pub inline fn Layout.offset_in(self, partition: Int, cell: Int, unknown: Int) ->
   proof is_in_its_spans(self, partition, offset)
   if section.interior.start <= offset < section.boundary.end { return offset }
 
-  proof sources_rise(self, partition)
   proof copy_is_found(self, offset, Entry { partition, cell, unknown })
   @offsets.of_copy(@partitioning.value, partition, offset)
 }

@@ -56,12 +56,10 @@ fn place_links(
 
     var to = u32(section.copies.start)
     for at in bounds[receiver]..bounds[receiver + 1] {
-      invariant links.size == sends.size and every i in at..links.size { links[i] == sends[i] }
       invariant every done in 0..receiver {
         are_placed(links, sends, sections, done, bounds[done], bounds[done + 1])
       }
 
-      invariant are_placed(links, sends, sections, receiver, bounds[receiver], at)
       invariant to == section.copies.start + total_size(sends, bounds[receiver], at)
 
       link = links[at]
@@ -100,16 +98,7 @@ fn fill_copies(
     every slot in section.interior.start..section.boundary.end { cells[slot] == (old cells)[slot] }
   }
 
-  for at, link in links {
-    invariant every i in 0..at { links[i].is_copied_in(cells) }
-    invariant every section in sections {
-      every slot in section.interior.start..section.boundary.end {
-        cells[slot] == (old cells)[slot]
-      }
-    }
-
-    cells.copy_items(link.from, link.to, link.size)
-  }
+  for link in links { cells.copy_items(link.from, link.to, link.size) }
 }
 
 internal spec fn Link.is_copied_in(self, cells: [u32]) -> Bool {

@@ -183,15 +183,11 @@ pub proof fn is_in_its_place(layout: Layout, at: Int, entry: Entry) {
   claim section.owned().has(at) == layout.is_original(at, cell, entry.unknown)
 
   slots = layout.partitioning.sections[entry.partition]
-  is_in_its_spans(layout, entry.partition, at)
-  is_owned_or_linked(layout.partitioning.value, entry.partition, layout.places()[at].slot)
   prove every slot, each in layout.partitioning.cells {
     if slots.has(slot) and each == entry.cell { slot == layout.places()[at].slot }
   } by {
     slots_differ(layout.partitioning.value, entry.partition, slot, layout.places()[at].slot)
   }
-
-  lists_its_slots(layout, entry.partition, u32(entry.cell))
 }
 
 // The sections fill the vector, in order of partition.
@@ -227,7 +223,6 @@ pub proof fn is_kept_or_filled(remap: Remap, before: Layout, after: Layout, entr
   if remap.runs.find_where(run => run.lands_on(to)) is some(number) {
     from = to - remap.runs[number].to + remap.runs[number].from
     prove before.holds(from, entry) and joins(remap.runs, from, to)
-    is_in_its_place(before, from, entry)
     prove every was in 0..before.size() {
       if before.holds(was, entry) { was == from }
     } by {
@@ -275,13 +270,4 @@ pub proof fn remapping_loses_nothing<T: Exact>(
       is_kept_or_filled(remap, before, after, entry, to)
     }
   }
-}
-
-pub proof fn refreshing_leaves_nothing_stale<T: Exact>(
-  layout: Layout,
-  old_values: [T],
-  values: [T],
-) {
-  require layout.is_refreshed(old_values, values)
-  claim layout.has_owners_values(values, old_values)
 }

@@ -59,7 +59,6 @@ fn Shape.write_connections(self, rows: Span, edit connections: [(u32, u32)]) {
   var at = 0
   for row in rows.start..rows.end {
     (has_next_y, has_next_z) = (row % @ny + 1 < @ny, row / @ny + 1 < @nz)
-    prove if has_next_y { row + 2 <= @ny * @nz }
     for x in 0..@nx {
       cell = u32(row * @nx + x)
       if x + 1 < @nx {

@@ -34,11 +34,7 @@ fn Remap.copy_survivors<T: Plain>(self, source: [T], edit part: [T], start: Size
 
   span = Span { start, end: start + part.size }
   reaching = @runs_into(span)
-  for at, whole in @runs[reaching.start..reaching.end] {
-    invariant every i in 0..reaching.start + at {
-      has_landed(@runs[i], source, part, start, span.start, span.end)
-    }
-
+  for whole in @runs[reaching.start..reaching.end] {
     run = whole.landing_in(span)
     part[run.to - start..][..run.size].copy_from(source[run.from..][..run.size])
   }
@@ -56,13 +52,7 @@ fn Remap.fill_part<T: Plain>(self, edit part: [T], start: Size, defaults: [T]) {
   claim never allocates
 
   first = @fills.partition_point(fill => fill.at < start)
-  prove every i, fill in @fills { (i < first) == (fill.at < start) }
-  for done, fill in @fills[first..] {
-    invariant every i in first..first + done {
-      @fills[i].at - start < part.size
-        and identical(part[@fills[i].at - start], defaults[@fills[i].unknown])
-    }
-
+  for fill in @fills[first..] {
     if fill.at - start >= part.size { break }
     part[fill.at - start] = defaults[fill.unknown]
   }
@@ -215,7 +205,8 @@ fn Remap.move_within<T: Plain>(
   var first = reaching.start
   while first < reaching.end {
     decreases reaching.end - first
-    invariant reaching.start <= first <= reaching.end
+
+    // The earlier runs have arrived, and nothing has landed on the later ones.
     invariant every i in 0..first {
       has_landed(@runs[i], before, part, start, span.start, span.end)
     }
@@ -225,12 +216,12 @@ fn Remap.move_within<T: Plain>(
     var end = first + 1
     if @runs[first].to != @runs[first].from {
       while end < reaching.end and @runs[end - 1].moves_up() and @runs[end].moves_up() {
-        invariant first < end <= reaching.end
         invariant end == first + 1 or every i in first..end { @runs[i].moves_up() }
 
         end += 1
       }
 
+      // A streak lands short of every run that's still to be moved.
       prove every i in first..end {
         every j in end..reaching.end { @runs[i].to + @runs[i].size <= @runs[j].from }
       }

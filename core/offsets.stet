@@ -27,10 +27,6 @@ internal fn Offsets.new(partitioning: Partitioning, by_slot: [Size]) -> Offsets 
 
   var starts = List<Size>.filled(partitioning.cell_count, 0)
   starts.parallel_chunks(items_per_batch, (first, edit batch) => {
-    invariant every cell in 0..min(first, starts.size) {
-      starts[cell] == by_slot[partitioning.home(cell)]
-    }
-
     copy_starts(edit batch, first, partitioning, by_slot)
   })
 
@@ -53,8 +49,6 @@ fn copy_starts(edit starts: [Size], first: Size, partitioning: Partitioning, by_
   claim every at, start in starts { by_slot.get(partitioning.home(first + at)) == start }
 
   for stretch in partitioning.stretches.within(Span { start: first, end: first + starts.size }) {
-    invariant identical(_rest.stretches, partitioning.stretches)
-      and _rest.end == first + starts.size
     invariant every at in 0.._rest.cell - first {
       by_slot.get(partitioning.home(first + at)) == starts[at]
     }
@@ -217,7 +211,6 @@ inline fn find_distances(
     }
 
     slot = partitioning.first_slots[stretch.number]
-    prove stretch.first_cell % 64 == stretch.first_cell - cells.start
     edit lanes = distances[stretch.first_cell % 64..][..64]
     if shifts.shared_by(slot, slot + stretch.size - 1) is some(distance) {
       for lane in 0..32 { lanes[lane] = distance }

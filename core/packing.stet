@@ -68,8 +68,5 @@ internal proof fn copies_keep_pace(
     starts[slot] - starts[link.to] == starts[slot - link.to + link.from] - starts[link.from]
   }
 
-  if count > 0 {
-    copies_keep_pace(schema, cells, fluids, link, count - 1)
-    prove cells[link.to + count - 1] == cells[link.from + count - 1]
-  }
+  if count > 0 { copies_keep_pace(schema, cells, fluids, link, count - 1) }
 }

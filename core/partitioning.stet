@@ -5,7 +5,7 @@ part homes, links, proofs/partitioning, proofs/homes, proofs/links
 
 import parallel
 import ./boundary { Boundary, covers, find_boundaries }
-import ./groups { Groups, are_bounds, group, is_in_a_group }
+import ./groups { Groups, are_bounds, group }
 import ./mesh { Mesh, is_next_to }
 import ./ranked_set { rank_rises }
 import ./problem { Problem }
@@ -84,7 +84,6 @@ internal fn Partitioning.new(mesh: Mesh, owners: [u32], partition_count: u32) ->
   spec homes = cells
   proof owned_slots_are_homes(homes, owners, boundaries, sections)
   fill_copies(edit cells, links, proof_only(link_bounds), proof_only(sections))
-  prove has_own_cells(cells, owners, boundaries, sections)
   proof all_are_cells(cells, owners.size, links, link_bounds, sections)
   proof copies_are_sent(cells, links, link_bounds, sections, boundaries)
   proof spans_follow(cells, mesh, owners, boundaries, sections)

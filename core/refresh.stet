@@ -41,10 +41,6 @@ internal fn Schedule.new(partitioning: Partitioning) -> Schedule {
   var links = rounds.map(round => List.filled(round.band_of(slice_count - 1) + 1, List<u32>()))
   count = partitioning.sections.size
   for receiver in 0..count {
-    invariant every link in 0..partitioning.link_bounds[receiver] {
-      is_in_rounds(links, links.size, link)
-    }
-
     slice = slice_of(receiver, count)
     incoming = partitioning.links_into(receiver)
     for link in incoming.start..incoming.end {
@@ -94,11 +90,6 @@ internal fn Schedule.refresh<T: Plain>(self, offsets: Offsets, edit values: [T])
   before: ProofOnly<List<T>> = proof_only(values)
   runs = offsets.link_runs
   for round, bands in @rounds {
-    invariant spares_the_rest(runs, before, values, 0)
-    invariant every link, run in runs {
-      if is_in_rounds(@rounds, round, link) { is_done(run, before, values, 0) }
-    }
-
     bounds = rounds[round].bounds(offsets)
     refresh_bands(edit values, bounds[..=bands.size], bands, runs, before)
   }
@@ -121,12 +112,6 @@ fn refresh_bands<T: Plain>(
   }
 
   parallel.parts(edit values, bounds, (band, edit own) => {
-    invariant spares_the_rest(runs, before, values, 0)
-      and undoes_nothing(runs, before, old values, values, 0)
-    invariant every link, run in runs {
-      if is_in_bands(bands, band, link) { is_done(run, before, values, 0) }
-    }
-
     refresh_band(edit own, bounds[band], bands[band], runs, before)
   })
 }
@@ -154,20 +139,7 @@ fn refresh_band<T: Plain>(
 
   claim never allocates
 
-  for done, link in links {
-    spec was_ready = are_independent(runs) and spares_the_rest(runs, before, old part, start)
-
-    invariant if was_ready {
-      spares_the_rest(runs, before, part, start)
-        and undoes_nothing(runs, before, old part, part, start)
-    }
-
-    invariant if was_ready {
-      every i in 0..done {
-        links[i] < runs.size and is_done(runs[links[i]], before, part, start)
-      }
-    }
-
+  for link in links {
     run = runs[link]
     part.copy_items(run.from - start, run.to - start, run.size)
   }
@@ -178,12 +150,7 @@ internal fn refresh_on_one_core<T: Plain>(runs: [Run], edit values: [T]) {
   claim are_carried_out(runs, old values, values)
   claim never allocates
 
-  for done, run in runs {
-    invariant spares_the_rest(runs, old values, values, 0)
-    invariant every i in 0..done { is_done(runs[i], old values, values, 0) }
-
-    values.copy_items(run.from, run.to, run.size)
-  }
+  for run in runs { values.copy_items(run.from, run.to, run.size) }
 }
 
 internal spec fn Schedule.covers(self, link_count: Int) -> Bool {

@@ -32,9 +32,6 @@ pub fn Schema.new(unknown_count: u32, needs: fn(Fluids, Int) -> Bool) -> Schema 
   for mix, fluids in Fluids.all {
     invariant records.size == mix and positions.size == unknown_count
     invariant mix == 0 or records[0].is_empty()
-    invariant every done, each in records {
-      is_rising(each, unknown_count) and has_column(positions, done, each)
-    }
 
     invariant every row in positions {
       every later in mix..mix_count { row[later] == absent }
@@ -49,11 +46,7 @@ pub fn Schema.new(unknown_count: u32, needs: fn(Fluids, Int) -> Bool) -> Schema 
     var record = List<u32>()
     for unknown in 0..unknown_count {
       invariant is_rising(record, unknown) and has_column(positions, mix, record)
-      invariant mix > 0 or record.is_empty()
       invariant every done, each in records { has_column(positions, done, each) }
-      invariant every row in positions {
-        every later in mix + 1..mix_count { row[later] == absent }
-      }
 
       invariant every other in 0..unknown {
         (positions[other][mix] != absent) == (mix > 0 and needs(fluids, other))

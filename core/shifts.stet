@@ -54,9 +54,6 @@ internal inline fn Shifts.shared_by(self, first: u32, last: u32) -> Int? {
 
   prove every slot in first..=last {
     @resized.rank(first) <= @resized.rank(slot) <= @resized.rank(last)
-  } by {
-    rank_rises(@resized, first, slot)
-    rank_rises(@resized, slot, last)
   }
 
   earlier = @resized.count_below(first)

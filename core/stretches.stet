@@ -19,18 +19,7 @@ internal fn Stretches.new(owners: [u32], boundaries: [Boundary]) -> Stretches {
   claim result.suit(owners, boundaries)
 
   var firsts = find_new_owners(owners)
-  spec new_owners = firsts
-  for done, boundary in boundaries {
-    invariant every cell: Size {
-      if bits.has(new_owners, cell) { bits.has(firsts, cell) }
-    }
-
-    invariant every i in 0..done {
-      has_ends(firsts, boundaries[i].cells, boundaries[i].cells.size)
-    }
-
-    mark_ends(edit firsts, boundary.cells)
-  }
+  for boundary in boundaries { mark_ends(edit firsts, boundary.cells) }
 
   set = RankedSet.new(firsts)
   prove every at, word in set.words { has_bit(word.bits, 0) } by { prove set.has(64 * at) }
@@ -46,8 +35,6 @@ fn mark_ends(edit firsts: [u64], cells: [u32]) {
   claim has_ends(firsts, cells, cells.size)
 
   for at, cell in cells {
-    invariant has_ends(firsts, cells, at)
-
     if at == 0 or cells[at - 1] + 1 != cell { bits.set(edit firsts, cell) }
     if cells.get(at + 1) != cell + 1 { bits.set(edit firsts, cell + 1) }
   }
@@ -60,8 +47,6 @@ fn find_new_owners(owners: [u32]) -> List<u64> {
 
   var firsts = bits.none_up_to(owners.size)
   firsts.parallel_chunks(words_per_batch, (first, edit words) => {
-    invariant every at in 0..min(first, firsts.size) { has_new_owners(firsts[at], owners, 64 * at) }
-
     mark_new_owners(edit words, first, owners)
   })
 
@@ -84,11 +69,7 @@ inline fn new_owners_from(owners: [u32], start: Size) -> u64 {
   }
 
   var word: u64 = 1
-  for lane in 1..near.size {
-    invariant has_bit(word, 0) and every k in 1..lane { has_bit(word, k) or near[k] == near[k - 1] }
-
-    word |= u64(near[lane] != near[lane - 1]) << lane
-  }
+  for lane in 1..near.size { word |= u64(near[lane] != near[lane - 1]) << lane }
 
   word
 }

@@ -36,10 +36,7 @@ proof fn move_together(change: Change, start: Int, end: Int) {
   require every slot in start..end { not change.changes(change.partitioning.cells[slot]) }
   claim every slot in start..=end { change.distance(slot) == change.distance(start) }
 
-  if start < end {
-    move_together(change, start, end - 1)
-    prove not change.changes(change.partitioning.cells[end - 1])
-  }
+  if start < end { move_together(change, start, end - 1) }
 }
 
 proof fn keeps_a_row(

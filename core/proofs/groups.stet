@@ -44,33 +44,7 @@ proof fn seen_rises(
   }
 }
 
-proof fn place_one(
-  keys: [List<u32>],
-  origins: [Origin],
-  bounds: [Int],
-  next: [Int],
-  origin: Origin,
-  key: u32,
-) {
-  require are_bounds(bounds, next.size, origins.size)
-    and key < next.size
-    and next[key] < bounds[key + 1]
-  require every other, place in next { place <= bounds[other + 1] }
-  require origin.batch < keys.size
-    and origin.at < keys[origin.batch].size
-    and keys[origin.batch][origin.at] == key
-  require are_placed(keys, origins, bounds, next, origin.batch, origin.at)
-  claim are_placed(
-    keys,
-    origins.with_item_at(next[key], origin),
-    bounds,
-    next.with_item_at(key, next[key] + 1),
-    origin.batch,
-    origin.at + 1,
-  )
-}
-
-internal proof fn is_in_a_group(bounds: [Int], count: Int, at: Int) {
+proof fn is_in_a_group(bounds: [Int], count: Int, at: Int) {
   require 0 <= count < bounds.size and bounds[0] <= at < bounds[count]
   claim any key in 0..count { bounds[key] <= at < bounds[key + 1] }
 

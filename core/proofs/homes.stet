@@ -121,8 +121,6 @@ proof fn homes_are_in_a_row(
   claim stretches.firsts.has(first)
   claim plain_home(owners, boundaries, sections, cell)
     == plain_home(owners, boundaries, sections, first) + cell - first
-
-  is_like_its_first(owners, stretches, boundaries, cell)
 }
 
 proof fn numbers_differ(stretches: Stretches, first: Int) {
@@ -133,7 +131,6 @@ proof fn numbers_differ(stretches: Stretches, first: Int) {
     }
   } by {
     rank_rises(stretches.firsts, other, first)
-    rank_rises(stretches.firsts, first, other)
   }
 }
 
@@ -187,31 +184,7 @@ proof fn owned_cells_add_up(owners: [u32], boundary: [u32], owner: Int, end: Int
   claim interior_count(owners, [], owner, end)
     == interior_count(owners, boundary, owner, end) + boundary.count(cell => cell < end)
 
-  if end > 0 {
-    owned_cells_add_up(owners, boundary, owner, end - 1)
-    count_one_more(boundary, end)
-  }
-}
-
-proof fn count_one_more(cells: [u32], end: Int) {
-  require every j, cell in cells {
-    every i in 0..j { cells[i] != cell }
-  }
-
-  claim cells.count(cell => cell < end)
-    == cells.count(cell => cell < end - 1) + Int(is_in(cells, end - 1))
-
-  if cells.size > 0 { count_one_more(cells[..cells.size - 1], end) }
-}
-
-proof fn interior_count_rises(owners: [u32], boundary: [u32], owner: Int, end: Int) {
-  claim every cell in 0..end {
-    if is_interior(owners, boundary, owner, cell) {
-      interior_count(owners, boundary, owner, cell) < interior_count(owners, boundary, owner, end)
-    }
-  }
-
-  if end > 0 { interior_count_rises(owners, boundary, owner, end - 1) }
+  if end > 0 { owned_cells_add_up(owners, boundary, owner, end - 1) }
 }
 
 // The interior cell that has `count` others before it.
@@ -238,8 +211,6 @@ proof fn homes_are_one_to_one(owners: [u32], boundaries: [Boundary], sections: [
     }
 
     span.start <= plain_home(owners, boundaries, sections, cell) < span.end
-  } by {
-    interior_count_rises(owners, boundaries[owner].cells, owner, owners.size)
   }
 
   claim every later, owner in owners {
@@ -248,8 +219,6 @@ proof fn homes_are_one_to_one(owners: [u32], boundaries: [Boundary], sections: [
         or plain_home(owners, boundaries, sections, cell)
           != plain_home(owners, boundaries, sections, later)
     }
-  } by {
-    interior_count_rises(owners, boundaries[owner].cells, owner, later)
   }
 }
 

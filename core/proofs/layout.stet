@@ -31,19 +31,6 @@ proof fn places_are_entries(remap: Remap, before: Layout, after: Layout) {
   }
 }
 
-proof fn lists_its_slots(layout: Layout, partition: Int, cell: u32) {
-  spec slots = layout.partitioning.sections[partition]
-
-  require 0 <= partition < layout.partition_count()
-
-  claim layout.interior_cells(partition).has(cell)
-    == is_among(layout.partitioning.cells, slots.interior, cell)
-  claim layout.boundary_cells(partition).has(cell)
-    == is_among(layout.partitioning.cells, slots.boundary, cell)
-  claim layout.copied_cells(partition).has(cell)
-    == is_among(layout.partitioning.cells, slots.copies, cell)
-}
-
 proof fn follows_its_partitioning(layout: Layout, mesh: Mesh, owners: [u32]) {
   require owners.size == layout.fluids.size and layout.partitioning.follows(mesh, owners)
   claim layout.follows(mesh, owners)
@@ -59,8 +46,6 @@ proof fn follows_its_partitioning(layout: Layout, mesh: Mesh, owners: [u32]) {
         and layout.keeps(partition, cell)
           == (layout.owns(partition, cell) or is_among(cells, slots.copies, cell))
     }
-  } by {
-    lists_its_slots(layout, partition, u32(cell))
   }
 }
 
@@ -109,23 +94,8 @@ proof fn link_pairs_up(layout: Layout, number: Int, to: Int) {
   copies_keep_pace(layout.schema, layout.partitioning.cells, layout.fluids, each, each.size)
   run_ends_with_link(layout, number)
   slot = layout.places()[to].slot
-  prove each.to <= slot < each.to + each.size
   home = slot - each.to + each.from
-  prove layout.partitioning.cells[slot] == layout.partitioning.cells[home]
-  prove layout.partitioning.home(layout.partitioning.cells[slot]) == home
   prove layout.places()[to - layout.starts()[slot] + layout.starts()[home]].slot == home
-}
-
-proof fn sources_rise(layout: Layout, partition: Int) {
-  spec bounds = layout.partitioning.link_bounds
-  spec runs = layout.offsets.link_runs
-
-  require 0 <= partition < layout.partitioning.sections.size
-
-  claim every j in bounds[partition]..bounds[partition + 1] {
-    runs[j].from + runs[j].size <= layout.size()
-      and every i in bounds[partition]..j { runs[i].from + runs[i].size <= runs[j].from }
-  }
 }
 
 proof fn kept_cells_are_brought(layout: Layout, partition: Int, cell: Int) {
@@ -221,12 +191,6 @@ proof fn links_are_independent(layout: Layout) {
     run.to + run.size == layout.starts()[links[at].to + links[at].size]
   } by {
     run_ends_with_link(layout, at)
-  }
-
-  prove every link in links {
-    every other in links {
-      link.to + link.size <= other.from or other.from + other.size <= link.to
-    }
   }
 }
 

@@ -177,8 +177,6 @@ proof fn all_links_are_in_order(links: [Link], bounds: [Int], sections: [Section
         and section.copies.start <= link.to
         and link.to + link.size <= section.copies.end
     }
-  } by {
-    is_in_a_group(bounds, sections.size, at)
   }
 
   prove every receiver in 0..sections.size {

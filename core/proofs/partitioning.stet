@@ -26,10 +26,6 @@ proof fn boundaries_fit(mesh: Mesh, owners: [u32], boundaries: [Boundary]) {
       }
     }
   }
-
-  prove every boundary in boundaries {
-    every send in boundary.sends { boundary.sends_to(boundary.cells[send.start], send.receiver) }
-  }
 }
 
 proof fn spans_follow(
@@ -49,7 +45,6 @@ proof fn spans_follow(
     has_right_cells(cells, section, partition, mesh, owners)
   }
 
-  homes_are_one_to_one(owners, boundaries, sections)
   prove every boundary in boundaries {
     every send in boundary.sends {
       every at in send.start..send.start + send.size {
@@ -150,8 +145,6 @@ proof fn counts_follow(partitioning: Partitioning, mesh: Mesh, owners: [u32]) {
     every cell, owner in owners {
       partitioning.times_in(section.owned(), cell) == Int(owner == partition)
     }
-  } by {
-    count_in_a_span(partitioning, partition, section.owned(), cell)
   }
 
   prove every partition, section in partitioning.sections {
