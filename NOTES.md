@@ -17,6 +17,8 @@
 5. After a remap, every value that survives has the same bits, and every new one is my default.
 6. After an exchange, every copy equals its owner's record, and no owned value has changed.
 7. A call that's refused changes nothing.
+8. `apply_into` and `refresh_copies` allocate nothing on a small model. On a large one they may
+   allocate a little to share the work among cores, which mustn't grow with the model.
 
 ## Other rules
 - Sections are in order of partition, and a partition may own nothing.

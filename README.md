@@ -69,23 +69,45 @@ These times are for a black-oil simulation of 10 million cells and about 20 mill
 | `offset` for all of a cell's unknowns, and reading them | 5 ns |
 | `offset_in` for a neighbor's pressure, and reading it | 3 ns |
 
-On a large model, `Mesh.box`, `Layout.new`, `update`, `apply`, `apply_into` and `refresh_copies` use several cores, and give the same answers on any number. Set `STET_CORES` to limit that, as when each core already has a process of its own. Sharing the work may allocate a little, and `apply` may set aside up to a quarter of the vector if values move far. `refresh_copies` is fastest if partitions that touch have numbers that are close together.
+On a large model, `Mesh.box`, `Layout.new`, `update`, `apply`, `apply_into` and `refresh_copies` use several cores, and give the same answers on any number. Set `STET_CORES` to limit that, as when each core already has a process of its own. `apply_into` allocates nothing below 131,072 values, and nor does `refresh_copies` below 16,384 copied cells. Above that, sharing the work takes a little, which doesn't grow with the model. `apply` may set aside up to a quarter of the vector if values move far. `refresh_copies` is fastest if partitions that touch have numbers that are close together.
 
 To time it yourself, run `stet build bench/simulation.stet -o tmp/simulation` and then `tmp/simulation 500`. bench/unusual.stet times tiny and odd models, and bench/main.stet one whose changes are scattered at random.
 
 ## What's proved
-- A mesh connects only cells that it has.
-- A remap's runs and fills cover each position of the new vector exactly once.
-- If the new vector has fewer than 131,072 values, `apply` and `apply_into` deliver each run's values unchanged, and give each fill your default. For a longer one, which several cores share, that's only tested.
-- At any length, they refuse just the calls that have a wrong size, and then write nothing.
-- `update` refuses just a list of fluids of the wrong size, and then changes nothing.
+These hold for a model of any size, and cover the code that runs on several cores. core/meaning.stet has the terms that the claims use, and proved.stet has the claims that span several calls.
 
-The proofs cover calls that return, and indexes and sums are checked at run time. They're checked for vectors of F64, where Stet counts all NaNs as one value. If you need to tell NaNs apart, keep a vector of u64.
+**The layout,** when it's new and after any updates:
+- Each cell has the one owner that you gave it, and just the unknowns that its schema asks for. Rock has none.
+- The vector has no gaps. No two values share a position, and no partition has a value twice.
+- A partition's interior cells come first, then its boundary cells, and then its copies. Its boundary cells are just those that touch another partition, and it has one copy of each outside cell that touches its own, and no others.
+- `offset`, `offset_in`, `record`, `record_in`, `owner` and `entry_at` give the right answer, and give none only for what isn't there. The first two never panic on a partition, a cell and an unknown that exist.
+
+**Remapping:**
+- The remap from `update` has the layout's old and new sizes. Each run joins positions of the same partition, cell and unknown, and the fills are just the new unknowns. Together they cover each new position once.
+- After `apply` or `apply_into`, whatever you look up has the value that the same lookup found before the update, or your default if it found none.
+
+**Exchanging:**
+- The exchanges fill every copy once, from the same cell and unknown in its owner's boundary. Each one's runs fill its `into` in order.
+- `refresh_copies` gives every copy its owner's value, and changes no owned value.
+
+**The inputs:**
+- A mesh connects only cells that it has, and `connect` adds just the connection that you give it.
+- `update`, `apply`, `apply_into` and `refresh_copies` refuse just the calls that have a wrong size, and then change nothing.
+- `Layout.new` refuses wrong sizes, and owners that don't exist. Its only other refusal is `too_many_cells`.
+
+### Where the proofs stop
+- They cover calls that return. Indexes and sums are checked at run time.
+- Those about values are checked for vectors of F64 and of u64. Stet counts all of F64's NaNs as one value, so if you need to tell NaNs apart, keep a vector of u64.
+- That `Schema.new` follows your rule is checked for the rules in this package, such as black oil's. The rest holds for any schema.
+- A parallel loop is proved as if its passes ran in order, which Stet promises gives the same result.
 
 ## What's only tested
-These are compared with a plain model (tests/model.tests) on random meshes, partitions and schemas. Work that's cut up for several cores is compared with the same work done whole. Remapped values are also checked on a million cells, and the simulation's totals on 10 million.
-- A new layout has no gaps: each record starts where the last one ends, and is as wide as the schema says.
-- Each active unknown has one owner, rock has none, and the lookups find the right positions.
-- Interior cells come before boundary cells and copies, and the copies are of exactly the outside cells that touch.
-- `update` picks the right runs and fills, makes the runs as long as they can be, and leaves no gaps.
-- The exchanges pair each copy with its owner's value, and change no owned value.
+The package is compared with a plain model (tests/model.tests) on random meshes, partitions and schemas. Work that's cut up for several cores is compared with the same work done whole. Remapped values are also checked on a million cells, and the simulation's totals on 10 million. These rest on tests alone:
+- A valid call doesn't panic, apart from the two lookups above, and a model that fits isn't refused as having too many cells.
+- `Mesh.box` connects exactly the cells that share a face, and `black_oil.schema()` has the right unknowns.
+- The runs of a remap or an exchange are as long as they can be.
+- The cells within each span are in the order that NOTES.md gives.
+- Partitions that touch have an exchange even while it's empty, and other partitions have none.
+- What `apply_into` and `refresh_copies` allocate in all (tests/allocation.tests). The compiler does check that their helpers which move values never allocate, and it's proved that a small model doesn't share its work. The tests run parallel loops in order, so they don't count what Stet's runtime needs for its threads.
+
+No test has a model whose copies take it past 2^32 cells.
