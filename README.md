@@ -83,11 +83,11 @@ These hold for a model of any size, and cover the code that runs on several core
 - `offset`, `offset_in`, `record`, `record_in`, `owner` and `entry_at` give the right answer, and give none only for what isn't there. The first two never panic on a partition, a cell and an unknown that exist.
 
 **Remapping:**
-- The remap from `update` has the layout's old and new sizes. Each run joins positions of the same partition, cell and unknown, and the fills are just the new unknowns. Together they cover each new position once.
+- The remap from `update` has the layout's old and new sizes. Each run joins positions of the same partition, cell and unknown, and the fills are just the new unknowns. Together they cover each new position once, and no two runs could be joined.
 - After `apply` or `apply_into`, whatever you look up has the value that the same lookup found before the update, or your default if it found none.
 
 **Exchanging:**
-- The exchanges fill every copy once, from the same cell and unknown in its owner's boundary. Each one's runs fill its `into` in order.
+- The exchanges fill every copy once, from the same cell and unknown in its owner's boundary. Each one's runs fill its `into` in order, and no two of them could be joined.
 - `refresh_copies` gives every copy its owner's value, and changes no owned value.
 
 **The inputs:**
@@ -105,7 +105,6 @@ These hold for a model of any size, and cover the code that runs on several core
 The package is compared with a plain model (tests/model.tests) on random meshes, partitions and schemas. Work that's cut up for several cores is compared with the same work done whole. Remapped values are also checked on a million cells, and the simulation's totals on 10 million. These rest on tests alone:
 - A valid call doesn't panic, apart from the two lookups above, and a model that fits isn't refused as having too many cells.
 - `Mesh.box` connects exactly the cells that share a face, and `black_oil.schema()` has the right unknowns.
-- The runs of a remap or an exchange are as long as they can be.
 - The cells within each span are in the order that NOTES.md gives.
 - Partitions that touch have an exchange even while it's empty, and other partitions have none.
 - What `apply_into` and `refresh_copies` allocate in all (tests/allocation.tests). The compiler does check that their helpers which move values never allocate, and it's proved that a small model doesn't share its work. The tests run parallel loops in order, so they don't count what Stet's runtime needs for its threads.

@@ -82,7 +82,7 @@ fn Layout.first_exchange(self, receiver: Size, first: Size) -> (Exchange, Size) 
         @offsets.link_runs[next - 1].to + @offsets.link_runs[next - 1].size
       }
 
-    invariant fill_in_order(runs, start, end)
+    invariant fill_in_order(runs, start, end) and are_longest(runs)
     invariant every from: Size {
       every to: Size {
         if joins(runs, from, to) { @is_sent(sender, from, to) }
@@ -131,7 +131,7 @@ pub fn Layout.refresh_copies<T: Plain>(self, edit values: [T]) fails Problem {
 }
 
 // An exchange's runs fill part of its receiver's copies, each from its original in the sender's
-// boundary.
+// boundary, and are as long as they can be.
 pub spec fn Layout.is_exchange(self, exchange: Exchange) -> Bool {
   0 <= exchange.sender < @offsets.sections.size
     and 0 <= exchange.receiver < @offsets.sections.size
@@ -139,6 +139,7 @@ pub spec fn Layout.is_exchange(self, exchange: Exchange) -> Bool {
     and @offsets.sections[exchange.receiver].copies.start <= exchange.into.start
     and exchange.into.end <= @offsets.sections[exchange.receiver].copies.end
     and fill_in_order(exchange.runs, exchange.into.start, exchange.into.end)
+    and are_longest(exchange.runs)
     and every run in exchange.runs {
       every to in run.to..run.to + run.size {
         @is_sent(exchange.sender, to - run.to + run.from, to)

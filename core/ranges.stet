@@ -106,6 +106,8 @@ internal fn add_run(edit runs: List<Run>, run: Run) {
     is_landed_on(runs, to) == (is_landed_on(old runs, to) or run.lands_on(to))
   }
 
+  claim if are_longest(old runs) { are_longest(runs) }
+
   if run.size == 0 { return }
 
   if edit runs.last() is some(last)
@@ -130,6 +132,14 @@ internal spec fn is_landed_on(runs: [Run], to: Int) -> Bool {
 
 internal spec fn joins(runs: [Run], from: Int, to: Int) -> Bool {
   any run in runs { run.joins(from, to) }
+}
+
+// No run carries on from the one before it, so no two could be made into one.
+internal spec fn are_longest(runs: [Run]) -> Bool {
+  every at in 1..runs.size {
+    (earlier, run) = (runs[at - 1], runs[at])
+    earlier.from + earlier.size != run.from or earlier.to + earlier.size != run.to
+  }
 }
 
 // All that one partition sends to one neighbor. Each run goes from the sender's boundary to the

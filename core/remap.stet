@@ -3,7 +3,7 @@ part moves, proofs/moves
 import parallel
 import ./batches { Batches }
 import ./problem { Problem }
-import ./ranges { Run, Span, add_run, is_landed_on, joins }
+import ./ranges { Run, Span, add_run, are_longest, is_landed_on, joins }
 
 // A shorter vector is remapped on one core.
 const min_values_to_share = 1 << 17
@@ -33,6 +33,7 @@ pub type Remap {
   // None in the new vector is left out.
   claim every at in 0..@new_size { is_landed_on(@runs, at) or is_filled(@fills, at) }
   claim @runs.sum(run => run.size) + @fills.size == @new_size
+  claim are_longest(@runs)
 
 // A remap starts empty, and is written from left to right by `keep`, `discard` and `add`.
 internal fn Remap.new(unknown_count: Size) -> Remap { Remap { unknown_count } }
@@ -86,7 +87,11 @@ internal fn Remap.append(edit self, next: Remap) {
           <= @new_size + if at < next.runs.size { next.runs[at].to } else { next.new_size }
     }
 
-    invariant are_in_order(@runs)
+    invariant are_in_order(@runs) and are_longest(@runs)
+    invariant at == 0
+      or (@runs.last() is some(last)
+        and last.from + last.size == @old_size + next.runs[at - 1].from + next.runs[at - 1].size
+        and last.to + last.size == @new_size + next.runs[at - 1].to + next.runs[at - 1].size)
     invariant are_apart(@runs, @fills, 0) and are_apart(@runs, next.fills, @new_size)
 
     moved = Run { from: @old_size + run.from, to: @new_size + run.to, size: run.size }
