@@ -88,6 +88,7 @@ These hold for a model of any size, and cover the code that runs on several core
 
 **Exchanging:**
 - The exchanges fill every copy once, from the same cell and unknown in its owner's boundary. Each one's runs fill its `into` in order, and no two of them could be joined.
+- Two partitions that touch have one exchange each way, even while it's empty, and other partitions have none.
 - `refresh_copies` gives every copy its owner's value, and changes no owned value.
 
 **The inputs:**
@@ -106,7 +107,6 @@ The package is compared with a plain model (tests/model.tests) on random meshes,
 - A valid call doesn't panic, apart from the two lookups above, and a model that fits isn't refused as having too many cells.
 - `Mesh.box` connects exactly the cells that share a face, and `black_oil.schema()` has the right unknowns.
 - The cells within each span are in the order that NOTES.md gives.
-- Partitions that touch have an exchange even while it's empty, and other partitions have none.
 - What `apply_into` and `refresh_copies` allocate in all (tests/allocation.tests). The compiler does check that their helpers which move values never allocate, and it's proved that a small model doesn't share its work. The tests run parallel loops in order, so they don't count what Stet's runtime needs for its threads.
 
 No test has a model whose copies take it past 2^32 cells.

@@ -14,8 +14,18 @@ pub fn Layout.exchanges(self) -> List<Exchange> {
     are_received(result, receiver, copies.start, copies.end)
   }
 
+  // A receiver hears from just the owners of the cells that it copies, whatever their fluids are.
+  claim every receiver in 0..@partition_count() {
+    every sender in 0..@partition_count() {
+      has_exchange(result, sender, receiver) == @copies_from(receiver, sender)
+    }
+  } by {
+    links_join_neighbors(self, sender, receiver)
+  }
+
   var exchanges = List<Exchange>()
   for receiver, section in @offsets.sections {
+    invariant @are_linked(exchanges, @partitioning.link_bounds[receiver])
     invariant are_in_order(exchanges)
       and every each in exchanges { @is_exchange(each) and each.receiver < receiver }
 
@@ -25,6 +35,7 @@ pub fn Layout.exchanges(self) -> List<Exchange> {
     proof runs_fill_the_copies(self, receiver)
     while next < links.end {
       decreases links.end - next
+      invariant @are_linked(exchanges, next)
       invariant filled
         == if next < links.end { @offsets.link_runs[next].to } else { section.copies.end }
       invariant are_in_order(exchanges) and every each in exchanges {
@@ -64,6 +75,7 @@ fn Layout.first_exchange(self, receiver: Size, first: Size) -> (Exchange, Size) 
     and result.0.sender == links[first].sender
   claim first < result.1 <= limit
     and (result.1 == limit or links[result.1].sender > links[first].sender)
+  claim every at in first..result.1 { links[at].sender == links[first].sender }
   claim result.0.into.start == @offsets.link_runs[first].to
   claim result.0.into.end
     == @offsets.link_runs[result.1 - 1].to + @offsets.link_runs[result.1 - 1].size
@@ -145,6 +157,32 @@ pub spec fn Layout.is_exchange(self, exchange: Exchange) -> Bool {
         @is_sent(exchange.sender, to - run.to + run.from, to)
       }
     }
+}
+
+// Whether a partition copies any of another's cells, even if that's only rock.
+pub spec fn Layout.copies_from(self, receiver: Int, sender: Int) -> Bool {
+  0 <= receiver < @partition_count() and any cell in @copied_cells(receiver) { @owns(sender, cell) }
+}
+
+spec fn has_exchange(exchanges: [Exchange], sender: Int, receiver: Int) -> Bool {
+  any exchange in exchanges { exchange.sender == sender and exchange.receiver == receiver }
+}
+
+// Whether these exchanges are between just the partitions that the first `count` links join.
+spec fn Layout.are_linked(self, exchanges: [Exchange], count: Int) -> Bool {
+  every receiver in 0..@partition_count() {
+    every sender in 0..@partition_count() {
+      has_exchange(exchanges, sender, receiver) == @has_link(sender, receiver, count)
+    }
+  }
+}
+
+spec fn Layout.has_link(self, sender: Int, receiver: Int, count: Int) -> Bool {
+  require 0 <= receiver < @partition_count()
+
+  any at in @partitioning.link_bounds[receiver]..@partitioning.link_bounds[receiver + 1] {
+    at < count and @partitioning.links[at].sender == sender
+  }
 }
 
 spec fn Layout.is_sent(self, sender: Int, from: Int, to: Int) -> Bool {

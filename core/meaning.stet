@@ -207,6 +207,17 @@ pub proof fn still_follows(before: Layout, after: Layout, mesh: Mesh, owners: [u
   claim after.follows(mesh, owners)
 }
 
+// Two partitions copy from each other just if they touch. So they have an exchange each way or
+// none, and neither is left waiting for a message that the other doesn't send.
+pub proof fn neighbors_copy_each_other(layout: Layout, mesh: Mesh, owners: [u32], a: Int, b: Int) {
+  require layout.follows(mesh, owners) and owners.size == mesh.cell_count
+  require 0 <= a < layout.partition_count() and 0 <= b < layout.partition_count()
+  claim layout.copies_from(a, b)
+    == (a != b and any (one, other) in mesh.connections {
+      (owners[one] == a and owners[other] == b) or (owners[one] == b and owners[other] == a)
+    })
+}
+
 // A run brings each value that survives, and there's a fill for each one that's new.
 pub proof fn is_kept_or_filled(remap: Remap, before: Layout, after: Layout, entry: Entry, to: Int) {
   require after.has_same_cells(before)
