@@ -95,7 +95,7 @@ These hold for a model of any size, and cover the code that runs on several core
 - A mesh connects only cells that it has, and `connect` adds just the connection that you give it.
 - `Mesh.box` connects exactly the cells that share a face, and refuses only a box of 2^32 cells or more.
 - `update`, `apply`, `apply_into` and `refresh_copies` refuse just the calls that have a wrong size, and then change nothing.
-- `Layout.new` refuses wrong sizes, and owners that don't exist. Its only other refusal is `too_many_cells`.
+- `Layout.new` refuses wrong sizes, and owners that don't exist. Its only other refusal is `too_many_cells`, which it never gives while the number of cells plus twice the number of connections is below 2^32. That's any box of up to 613 million cells.
 
 ### Where the proofs stop
 - They cover calls that return. Indexes and sums are checked at run time.
@@ -105,9 +105,9 @@ These hold for a model of any size, and cover the code that runs on several core
 
 ## What's only tested
 The package is compared with a plain model (tests/model.tests) on random meshes, partitions and schemas. Work that's cut up for several cores is compared with the same work done whole. Remapped values are also checked on a million cells, and the simulation's totals on 10 million. These rest on tests alone:
-- A valid call doesn't panic, apart from the two lookups above, and a model that fits isn't refused as having too many cells.
+- A valid call doesn't panic, apart from the two lookups above.
 - `black_oil.schema()` has the right unknowns. That's tested for every mix of fluids.
 - The cells within each span are in the order that NOTES.md gives.
 - What `apply_into` and `refresh_copies` allocate in all (tests/allocation.tests). The compiler does check that their helpers which move values never allocate, and it's proved that a small model doesn't share its work. The tests run parallel loops in order, so they don't count what Stet's runtime needs for its threads.
 
-No test has a model whose copies take it past 2^32 cells.
+No test has a model that's anywhere near 2^32 cells and copies.

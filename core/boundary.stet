@@ -35,6 +35,7 @@ fn receiver_of(each: Crossing) -> u32 { u32(each & 0xffff_ffff) }
 
 internal fn find_boundaries(mesh: Mesh, owners: [u32], partition_count: u32) -> List<Boundary> {
   claim result.size == partition_count
+  claim result.sum(each => total_sent(each.sends)) <= 2 * mesh.connections.size
   claim every owner, boundary in result {
     boundary.is_tidy() and every cell: u32 {
       every receiver: u32 {
@@ -58,12 +59,15 @@ internal fn find_boundaries(mesh: Mesh, owners: [u32], partition_count: u32) -> 
     boundary.is_made_of(before[bounds[owner]..bounds[owner + 1]])
   }
 
+  proof sends_are_few(boundaries, bounds, boundaries.size)
+
   boundaries
 }
 
 // Brings each owner's crossings together.
 fn gather_crossings(mesh: Mesh, owners: [u32], partition_count: u32) -> Groups<Crossing> {
   claim are_bounds(result.bounds, partition_count, result.items.size)
+  claim result.items.size <= 2 * mesh.connections.size
   claim every owner in 0..partition_count {
     every cell: u32 {
       every receiver: u32 {
@@ -80,6 +84,7 @@ fn gather_crossings(mesh: Mesh, owners: [u32], partition_count: u32) -> Groups<C
     is_found(batch, owners, a, b) and is_found(batch, owners, b, a)
   }
 
+  proof crossings_are_few(found, mesh.connections.size, found.size)
   groups =
     group(found, partition_count, u64(0), batch => batch[..], each => each.0, (_, each) => each.1)
 
@@ -99,7 +104,7 @@ fn gather_crossings(mesh: Mesh, owners: [u32], partition_count: u32) -> Groups<C
 
 // Each crossing comes with its cell's owner.
 fn find_crossings(connections: [(u32, u32)], batch: Span, owners: [u32]) -> List<(u32, Crossing)> {
-  claim are_crossings(result, connections, owners)
+  claim are_crossings(result, connections, owners) and result.size <= 2 * batch.size()
   claim every at, (a, b) in connections {
     if batch.has(at) {
       is_found(result, owners, a, b) and is_found(result, owners, b, a)
@@ -120,7 +125,7 @@ fn find_crossings(connections: [(u32, u32)], batch: Span, owners: [u32]) -> List
 type BoundaryCell { cell: u32, receivers: [u32] }
 
 fn Boundary.new(edit crossings: [Crossing]) -> Boundary {
-  claim result.is_made_of(old crossings)
+  claim result.is_made_of(old crossings) and total_sent(result.sends) <= crossings.size
 
   numbers.sort_u64s(edit crossings)
   var distinct = copy crossings
@@ -142,7 +147,7 @@ fn Boundary.new(edit crossings: [Crossing]) -> Boundary {
 
 fn Boundary.of_cells(cells: [BoundaryCell], crossings: ProofOnly<List<Crossing>>) -> Boundary {
   proved require are_cells_of(cells, crossings)
-  claim result.is_made_of(crossings)
+  claim result.is_made_of(crossings) and total_sent(result.sends) == total_received(cells)
 
   Boundary { cells: cells.map(each => each.cell), sends: find_sends(cells) }
 }
@@ -154,14 +159,14 @@ fn find_cells(crossings: [Crossing], receivers: [u32]) -> List<BoundaryCell> {
     every i in 0..j { crossings[i] < later }
   }
 
-  claim are_cells_of(result, crossings)
+  claim are_cells_of(result, crossings) and total_received(result) == crossings.size
 
   var cells = List<BoundaryCell>(), start = 0
   for at, each in crossings {
     invariant 0 <= start <= at
       and (start == at
         or (at < crossings.size and cell_of(crossings[start]) == cell_of(crossings[at])))
-    invariant are_cells_of(cells, crossings[..start])
+    invariant are_cells_of(cells, crossings[..start]) and total_received(cells) == start
     invariant start == crossings.size
       or every earlier in cells { earlier.cell < cell_of(crossings[start]) }
 
@@ -176,9 +181,11 @@ fn find_cells(crossings: [Crossing], receivers: [u32]) -> List<BoundaryCell> {
 fn find_sends(cells: [BoundaryCell]) -> List<Send> {
   proved require every each in cells { is_rising(each.receivers) }
   claim are_sends_of(result, cells, cells.size) and are_in_order(result)
+  claim total_sent(result) == total_received(cells)
 
   var pieces = find_pieces(cells)
   pieces.sort_by_int(piece => piece.receiver)
+  prove are_sends_of(pieces, cells, cells.size)
   join_pieces(pieces)
 }
 
@@ -186,17 +193,22 @@ fn find_sends(cells: [BoundaryCell]) -> List<Send> {
 fn find_pieces(cells: [BoundaryCell]) -> List<Send> {
   proved require every each in cells { is_rising(each.receivers) }
   claim are_sends_of(result, cells, cells.size) and rise_for_each_receiver(result)
+  claim total_sent(result) == total_received(cells)
 
   var pieces = List<Send>(), start: u32 = 0
   for at, each in cells {
     invariant start <= at and (start == at or at < cells.size)
     invariant every i in start..at { cells[i].receivers == cells[at].receivers }
     invariant are_sends_of(pieces, cells, start) and rise_for_each_receiver(pieces)
+    invariant total_sent(pieces) == total_received(cells[..start])
+    invariant at == cells.size
+      or total_received(cells[..at]) == total_sent(pieces) + (at - start) * cells[at].receivers.size
 
     if at + 1 < cells.size and cells[at + 1].receivers == each.receivers { continue }
     size = u32(at + 1 - start)
     spec before = pieces
     for done, receiver in each.receivers {
+      invariant total_sent(pieces) == total_sent(before) + done * size
       invariant pieces.size == before.size + done
         and every i, piece in before { pieces[i] == piece }
       invariant every i in before.size..pieces.size {
@@ -214,7 +226,7 @@ fn find_pieces(cells: [BoundaryCell]) -> List<Send> {
 
 fn join_pieces(pieces: [Send]) -> List<Send> {
   proved require are_in_order(pieces)
-  claim are_in_order(result)
+  claim are_in_order(result) and total_sent(result) == total_sent(pieces)
   claim every receiver: u32 {
     every at: Size { covers(result, receiver, at) == covers(pieces, receiver, at) }
   }
@@ -222,6 +234,7 @@ fn join_pieces(pieces: [Send]) -> List<Send> {
   var sends = List<Send>()
   for done, piece in pieces {
     invariant done == pieces.size or every send in sends { send.is_before(pieces[done]) }
+    invariant total_sent(sends) == total_sent(pieces[..done])
 
     if edit sends.last() is some(last)
         and last.receiver == piece.receiver

@@ -24,6 +24,7 @@ internal inline fn group<Batch, Item, T: Plain>(
   spec keys = batches.map(batch => items_of(batch).map(item => key_of(item)))
 
   claim are_bounds(result.bounds, key_count, result.items.size)
+  claim result.items.size == batches.sum(batch => items_of(batch).size)
   claim result.origins.size == result.items.size
   claim are_placed(keys, result.origins, result.bounds, result.bounds[1..], batches.size, 0)
   claim every at, origin in result.origins {
@@ -38,9 +39,11 @@ internal inline fn group<Batch, Item, T: Plain>(
   var bounds = List.filled(key_count + 1, 0)
   for number, batch in batches {
     invariant are_counts(bounds, keys, number, 0)
+    invariant bounds.sum() == batches[..number].sum(each => items_of(each).size)
 
     for at, item in items_of(batch) {
       invariant are_counts(bounds, keys, number, at)
+      invariant bounds.sum() == batches[..number].sum(each => items_of(each).size) + at
 
       bounds[Int(key_of(item)) + 1] += 1
     }
@@ -93,8 +96,13 @@ fn add_up(edit counts: [Int]) {
   proved require counts.size > 0 and counts[0] == 0 and every count in counts { count >= 0 }
   claim are_bounds(counts, counts.size - 1, counts[counts.size - 1])
   claim every at in 1..counts.size { counts[at] == counts[at - 1] + (old counts)[at] }
+  claim counts[counts.size - 1] == (old counts).sum()
 
-  for at in 1..counts.size { counts[at] += counts[at - 1] }
+  for at in 1..counts.size {
+    invariant counts[at - 1] == (old counts)[..at].sum()
+
+    counts[at] += counts[at - 1]
+  }
 }
 
 // Whether these cut `total` items into `count` groups.

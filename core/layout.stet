@@ -47,7 +47,8 @@ pub fn Layout.new(
   claim if fluids.size == mesh.cell_count
       and owners.size == mesh.cell_count
       and owners.all(owner => owner < partition_count) {
-    succeeds or fails :too_many_cells
+    // A connection makes two copies at most.
+    succeeds or (fails :too_many_cells and mesh.cell_count + 2 * mesh.connections.size >= 1 << 32)
   } else {
     fails
   }

@@ -48,7 +48,7 @@ internal fn Link.source(self) -> Span { Span { start: @from, end: @from + @size 
 internal fn Partitioning.new(mesh: Mesh, owners: [u32], partition_count: u32) -> Partitioning
     fails Problem {
   claim if owners.size == mesh.cell_count and owners.all(owner => owner < partition_count) {
-    succeeds or fails :too_many_cells
+    succeeds or (fails :too_many_cells and mesh.cell_count + 2 * mesh.connections.size >= 1 << 32)
   } else {
     fails
   }

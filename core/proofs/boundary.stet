@@ -74,3 +74,28 @@ spec fn rise_for_each_receiver(sends: [Send]) -> Bool {
     }
   }
 }
+
+// These two count the copies that a boundary makes, by its sends and by its cells.
+spec fn total_sent(sends: [Send]) -> Int { sends.sum(send => Int(send.size)) }
+
+spec fn total_received(cells: [BoundaryCell]) -> Int { cells.sum(each => each.receivers.size) }
+
+proof fn crossings_are_few(found: [List<(u32, Crossing)>], total: Int, count: Int) {
+  require 0 <= count <= found.size and total >= 0
+  require every at, batch in found {
+    batch.size
+      <= 2 * (min((at + 1) * connections_per_batch, total) - min(at * connections_per_batch, total))
+  }
+
+  claim found[..count].sum(batch => batch.size) <= 2 * min(count * connections_per_batch, total)
+
+  if count > 0 { crossings_are_few(found, total, count - 1) }
+}
+
+proof fn sends_are_few(boundaries: [Boundary], bounds: [Int], count: Int) {
+  require 0 <= count <= boundaries.size < bounds.size
+  require every at, each in boundaries { total_sent(each.sends) <= bounds[at + 1] - bounds[at] }
+  claim boundaries[..count].sum(each => total_sent(each.sends)) <= bounds[count] - bounds[0]
+
+  if count > 0 { sends_are_few(boundaries, bounds, count - 1) }
+}
