@@ -106,6 +106,7 @@ These hold for a model of any size, and cover the code that runs on several core
 ## What's only tested
 The package is compared with a plain model (tests/model.tests) on random meshes, partitions and schemas. Work that's cut up for several cores is compared with the same work done whole. Remapped values are also checked on a million cells, and the simulation's totals on 10 million. These rest on tests alone:
 - A valid call doesn't panic, apart from the two lookups above.
+- Past the size that's proved to be accepted, a model is refused only if its cells and copies really are too many. That's tested with a lower limit.
 - `black_oil.schema()` has the right unknowns. That's tested for every mix of fluids.
 - The cells within each span are in the order that NOTES.md gives.
 - What `apply_into` and `refresh_copies` allocate in all (tests/allocation.tests). The compiler does check that their helpers which move values never allocate, and it's proved that a small model doesn't share its work. The tests run parallel loops in order, so they don't count what Stet's runtime needs for its threads.

@@ -45,10 +45,15 @@ internal data Link { sender: u32, from: u32, to: u32, size: u32 }
 
 internal fn Link.source(self) -> Span { Span { start: @from, end: @from + @size } }
 
-internal fn Partitioning.new(mesh: Mesh, owners: [u32], partition_count: u32) -> Partitioning
-    fails Problem {
+// Only a test lowers `max_slots`, since a model that just fits the real limit takes over 50 GB.
+internal fn Partitioning.new(
+  mesh: Mesh,
+  owners: [u32],
+  partition_count: u32,
+  max_slots: u32 = u32.max_value(),
+) -> Partitioning fails Problem {
   claim if owners.size == mesh.cell_count and owners.all(owner => owner < partition_count) {
-    succeeds or (fails :too_many_cells and mesh.cell_count + 2 * mesh.connections.size >= 1 << 32)
+    succeeds or (fails :too_many_cells and mesh.cell_count + 2 * mesh.connections.size > max_slots)
   } else {
     fails
   }
@@ -70,7 +75,7 @@ internal fn Partitioning.new(mesh: Mesh, owners: [u32], partition_count: u32) ->
   boundaries = find_boundaries(mesh, owners, partition_count)
   proof boundaries_fit(mesh, owners, boundaries)
   copy_count = boundaries.sum(each => each.sends.sum(send => Int(send.size)))
-  if owners.size + copy_count > u32.max_value() { fail :too_many_cells }
+  if owners.size + copy_count > max_slots { fail :too_many_cells }
 
   stretches = Stretches.new(owners, boundaries)
   Groups { items: sends, bounds: link_bounds, .. } = take gather_sends(boundaries)

@@ -1,3 +1,6 @@
+import random
+import ../tests/model { random_world }
+
 test "each partition has its interior, then its boundary, and then its copies" {
   partitioning = Partitioning.new(Mesh.box(6, 1, 1), [1, 1, 1, 0, 0, 0], 2)
   expect partitioning.cells == [4, 5, 3, 2, 0, 1, 2, 3]
@@ -41,5 +44,18 @@ test "each cell is in its home slot, wherever its stretch starts or ends in a wo
   for cell, owner in owners {
     slot = partitioning.home_slot(u32(cell))
     expect partitioning.cells[slot] == cell and partitioning.sections[owner].owned().has(slot)
+  }
+}
+
+test "a model is refused just when its cells and their copies are more than the limit" (seed: u32) {
+  var rng = random.new(seed)
+  world = random_world(edit rng)
+  count = u32(world.partition_count)
+  var slots = u32(world.owners.size)
+  for partition in 0..count { slots += u32(world.cells(partition).copies.size) }
+
+  expect Partitioning.new(world.mesh(), world.owners, count, slots).cells.size == slots
+  if slots > 0 {
+    expect Partitioning.new(world.mesh(), world.owners, count, slots - 1) fails :too_many_cells
   }
 }

@@ -1,5 +1,5 @@
-// A slow and plain version of the package, written from the spec's words. Only `layout` calls the
-// real one, and it's only there to set up what the model is compared with.
+// A slow and plain version of the package, written from the spec's words. Only `mesh` and `layout`
+// call the real one, and they're only there to set up what the model is compared with.
 
 import cellpack { Entry, Fluids, Layout, Mesh, Run, Schema }
 import random
@@ -57,11 +57,15 @@ pub fn World.stir(edit self, edit rng: random.Rng) {
   }
 }
 
-pub fn World.layout(self) -> Layout {
+pub fn World.mesh(self) -> Mesh {
   var mesh = Mesh.new(@owners.size)
   for (a, b) in @connections { mesh.connect(a, b) }
+  mesh
+}
+
+pub fn World.layout(self) -> Layout {
   schema = Schema.new(u32(@unknown_count), (fluids, unknown) => @needs.has((fluids, unknown)))
-  Layout.new(mesh, @owners, u32(@partition_count), schema, @fluids)
+  Layout.new(@mesh(), @owners, u32(@partition_count), schema, @fluids)
 }
 
 // For each cell, the other partitions that own a cell that it touches.
