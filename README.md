@@ -99,7 +99,7 @@ These hold for a model of any size, and cover the code that runs on several core
 
 ### Where the proofs stop
 - They cover calls that return. Indexes and sums are checked at run time.
-- Those about values are checked for vectors of F64 and of u64. Stet counts all of F64's NaNs as one value, so if you need to tell NaNs apart, keep a vector of u64.
+- Those about values are checked for vectors of F64 and of u64. Stet counts all of F64's NaNs as one value, so if you need a proof that tells NaNs apart, keep a vector of u64.
 - That `Schema.new` follows your rule is checked for the rules in this package, such as black oil's. The rest holds for any schema.
 - A parallel loop is proved as if its passes ran in order, which Stet promises gives the same result.
 
@@ -108,7 +108,8 @@ The package is compared with a plain model (tests/model.tests) on random meshes,
 - A valid call doesn't panic, apart from the two lookups above.
 - Past the size that's proved to be accepted, a model is refused only if its cells and copies really are too many. That's tested with a lower limit.
 - `black_oil.schema()` has the right unknowns. That's tested for every mix of fluids.
+- A NaN that C puts in a vector of F64 keeps its own bits through `apply`, `apply_into` and `refresh_copies` (test/from_c.sh). Stet doesn't promise that, and Stet code can't see those bits.
 - The cells within each span are in the order that NOTES.md gives.
-- What `apply_into` and `refresh_copies` allocate in all (tests/allocation.tests). The compiler does check that their helpers which move values never allocate, and it's proved that a small model doesn't share its work. The tests run parallel loops in order, so they don't count what Stet's runtime needs for its threads.
+- What `apply_into` and `refresh_copies` allocate in all (tests/allocation.tests). The compiler does check that their helpers which move values never allocate, and it's proved that a small model doesn't share its work. test/from_c.sh also counts what they allocate on four threads, which is under 8 KB, apart from the threads' stacks.
 
 No test has a model that's anywhere near 2^32 cells and copies.
