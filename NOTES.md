@@ -7,6 +7,10 @@
   wants no copies across rock can leave those connections out of the mesh.
 - **Is there one vector in all, or one for each partition?** Taken as one in all, in which each
   partition has one unbroken section. A layout always describes the whole model.
+- **Should a stale vector be refused?** Taken as no, since the vector is the caller's own list and
+  only its size can be checked. So when an update keeps the size, a remap that's skipped or applied
+  twice gives wrong values and no error. To refuse that, the package would need a vector type that
+  knows which layout it's for.
 - **Which unknowns go with which fluids?** The spec doesn't say, so the caller does, in a schema.
 
 ## Rules that must always hold

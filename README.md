@@ -50,7 +50,7 @@ demo/main.stet is a longer example, which prints a labeled vector before and aft
 | `layout.exchanges()` | Lists each sender's runs for each receiver. They fill one span of the receiver's copies. |
 | `layout.refresh_copies(edit values)` | Carries out all of those exchanges within one vector. |
 
-After an update, apply its remap once to each vector that you keep, and ask again for any offsets and exchanges. A vector of the wrong size is refused, but a stale one of the right size can't be noticed. If a default depends on the cell, go through `remap.fills` afterward, since each has its position, cell and unknown. To retry a time step, keep a copy of the layout beside your copy of the vector.
+After an update, apply its remap once to each vector that you keep, and ask again for any offsets and exchanges. A vector of the wrong size is refused, but a stale one of the right size can't be noticed. So if an update leaves the size as it was, applying its remap twice spoils values with no error. If a default depends on the cell, go through `remap.fills` afterward, since each has its position, cell and unknown. To retry a time step, keep a copy of the layout beside your copy of the vector.
 
 Lists of the wrong size, and connections or owners that don't exist, fail with a `Problem` and change nothing. Looking up a cell, a partition or an unknown that doesn't exist panics, as a bad index does. Cells and their copies together have to number fewer than 2^32.
 
@@ -69,7 +69,7 @@ These times are for a black-oil simulation of 10 million cells and about 20 mill
 | `offset` for all of a cell's unknowns, and reading them | 5 ns |
 | `offset_in` for a neighbor's pressure, and reading it | 3 ns |
 
-On a large model, `Mesh.box`, `Layout.new`, `update`, `apply`, `apply_into` and `refresh_copies` use several cores, and give the same answers on any number. Set `STET_CORES` to limit that, as when each core already has a process of its own. `apply_into` allocates nothing below 131,072 values, and nor does `refresh_copies` below 16,384 copied cells. Above that, sharing the work takes a little, which doesn't grow with the model. `apply` may set aside up to a quarter of the vector if values move far. `refresh_copies` is fastest if partitions that touch have numbers that are close together.
+On a large model, `Mesh.box`, `Layout.new`, `update`, `apply`, `apply_into` and `refresh_copies` use several cores, and give the same answers on any number. Set `STET_CORES` to limit that, as when each core already has a process of its own. `apply_into` allocates nothing below 131,072 values, and nor does `refresh_copies` below 16,384 copied cells. Above that, sharing the work takes a little, which doesn't grow with the model. `apply` may set aside up to a quarter of the vector if values move far. And if the vector outgrows its list, the list doubles its capacity as usual, so reserve room first if you have a limit on address space. `refresh_copies` is fastest if partitions that touch have numbers that are close together.
 
 To time it yourself, run `stet build bench/simulation.stet -o tmp/simulation` and then `tmp/simulation 500`. bench/unusual.stet times tiny and odd models, and bench/main.stet one whose changes are scattered at random.
 
