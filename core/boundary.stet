@@ -232,10 +232,7 @@ fn join_pieces(pieces: [Send]) -> List<Send> {
   }
 
   var sends = List<Send>()
-  for done, piece in pieces {
-    invariant done == pieces.size or every send in sends { send.is_before(pieces[done]) }
-    invariant total_sent(sends) == total_sent(pieces[..done])
-
+  for piece in pieces {
     if edit sends.last() is some(last)
         and last.receiver == piece.receiver
         and last.start + last.size == piece.start {

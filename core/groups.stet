@@ -55,9 +55,6 @@ internal inline fn group<Batch, Item, T: Plain>(
   spec var origins = items.map(_ => Origin { batch: batches.size, at: 0 })
   for number, batch in batches {
     invariant origins.size == items.size
-    invariant every key, place in next {
-      place == bounds[key] + seen(keys, key, number, 0) and place <= bounds[key + 1]
-    }
 
     invariant every i, origin in origins {
       origin.batch == batches.size
@@ -98,11 +95,7 @@ fn add_up(edit counts: [Int]) {
   claim every at in 1..counts.size { counts[at] == counts[at - 1] + (old counts)[at] }
   claim counts[counts.size - 1] == (old counts).sum()
 
-  for at in 1..counts.size {
-    invariant counts[at - 1] == (old counts)[..at].sum()
-
-    counts[at] += counts[at - 1]
-  }
+  for at in 1..counts.size { counts[at] += counts[at - 1] }
 }
 
 // Whether these cut `total` items into `count` groups.

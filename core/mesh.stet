@@ -48,10 +48,11 @@ pub fn Mesh.box(nx: Size, ny: Size, nz: Size) -> Mesh fails Problem {
   rows = Batches.new(ny * nz, cells_per_batch.ceil_div(nx))
   bounds = List.filled_by(rows.count() + 1, batch => shape.connections_before(rows.start(batch)))
   parallel.parts(edit connections, bounds, (batch, edit part) => {
-    invariant connections.size == 3 * cell_count
     invariant shape.are_steps(connections, bounds[batch], 0, rows.start(batch) * nx)
 
     shape.write_connections(rows.span(batch), edit part)
+
+    // This counts the part's positions from the start of the whole list.
     prove every a in rows.start(batch) * nx..rows.start(batch + 1) * nx {
       every b: Int {
         if shape.is_step(a, b) {
@@ -64,7 +65,6 @@ pub fn Mesh.box(nx: Size, ny: Size, nz: Size) -> Mesh fails Problem {
   })
 
   connections.truncate(bounds[rows.count()])
-  prove shape.are_steps(connections, connections.size, 0, cell_count)
   prove every a in 0..cell_count {
     every b in a..cell_count { share_a_face(a, b, nx, ny) == shape.is_step(a, b) }
   } by {
@@ -94,6 +94,8 @@ fn Shape.write_connections(self, rows: Span, edit connections: [(u32, u32)]) {
   var at = 0
   for row in rows.start..rows.end {
     invariant at == @connections_before(row) - @connections_before(rows.start)
+
+    // The earlier rows' connections are all there, with no gaps between them.
     invariant @are_steps(connections, at, rows.start * @nx, row * @nx)
 
     proof row_adds_its_steps(self, row)

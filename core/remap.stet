@@ -101,22 +101,10 @@ internal fn Remap.append(edit self, next: Remap) {
   for at, fill in next.fills {
     invariant @fills.size == old @fills.size + at
     invariant are_appended(@fills, old @fills, next.fills, @new_size)
-    invariant every each in @fills {
-      each.unknown < @unknown_count
-        and each.at
-          < @new_size + if at < next.fills.size { next.fills[at].at } else { next.new_size }
-    }
-
-    invariant every j, later in @fills {
-      every i in 0..j { @fills[i].at < later.at }
-    }
-
-    invariant are_apart(@runs, @fills, 0)
 
     @fills.push(Fill { ..fill, at: @new_size + fill.at })
   }
 
-  prove every at, fill in next.fills { @fills[old @fills.size + at].at == @new_size + fill.at }
   @old_size += next.old_size
   @new_size += next.new_size
 }

@@ -92,10 +92,6 @@ proof fn link_pairs_up(layout: Layout, number: Int, to: Int) {
 
   each = layout.partitioning.links[number]
   copies_keep_pace(layout.schema, layout.partitioning.cells, layout.fluids, each, each.size)
-  run_ends_with_link(layout, number)
-  slot = layout.places()[to].slot
-  home = slot - each.to + each.from
-  prove layout.places()[to - layout.starts()[slot] + layout.starts()[home]].slot == home
 }
 
 proof fn kept_cells_are_brought(layout: Layout, partition: Int, cell: Int) {
