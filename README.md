@@ -95,7 +95,7 @@ These hold for a model of any size, and cover the code that runs on several core
 - A mesh connects only cells that it has, and `connect` adds just the connection that you give it.
 - `Mesh.box` connects exactly the cells that share a face, and refuses only a box of 2^32 cells or more.
 - `update`, `apply`, `apply_into` and `refresh_copies` refuse just the calls that have a wrong size, and then change nothing.
-- `Layout.new` refuses wrong sizes, and owners that don't exist. Its only other refusal is `too_many_cells`, which it never gives while the number of cells plus twice the number of connections is below 2^32. That's any box of up to 613 million cells.
+- `Layout.new` refuses wrong sizes, and owners that don't exist. Its only other refusal is `too_many_cells`, which it never gives while the number of cells plus twice the number of connections is below 2^32. That covers any `Mesh.box` of up to 613 million cells.
 
 ### Where the proofs stop
 - They cover calls that return. Indexes and sums are checked at run time.

@@ -24,7 +24,10 @@ pub fn Mesh.new(cell_count: Size) -> Mesh fails Problem {
 // A box of cells that touch at their faces. The one at (x, y, z) is number x + nx * (y + ny * z).
 pub fn Mesh.box(nx: Size, ny: Size, nz: Size) -> Mesh fails Problem {
   claim fails == (nx * ny * nz >= 1 << 32)
-  claim if succeeds { result.cell_count == nx * ny * nz }
+  claim if succeeds {
+    result.cell_count == nx * ny * nz and result.connections.size <= 3 * result.cell_count
+  }
+
   claim if succeeds {
     every (a, b) in result.connections { share_a_face(a, b, nx, ny) }
   }
