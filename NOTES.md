@@ -1,17 +1,7 @@
 # Notes
 
 ## Open questions about the spec
-- **Does rock count as touching?** Taken literally: yes. Only the mesh says which cells touch, so a
-  partition gets a copy of an outside cell even if that cell touches nothing of its own but rock, and
-  a copy of rock is an empty record. So no change of fluids can alter who copies whom. A caller who
-  wants no copies across rock can leave those connections out of the mesh.
-- **Is there one vector in all, or one for each partition?** Taken as one in all, in which each
-  partition has one unbroken section. A layout always describes the whole model.
-- **Should a stale vector be refused?** Taken as no, since the vector is the caller's own list and
-  only its size can be checked. So when an update keeps the size, a remap that's skipped or applied
-  twice gives wrong values and no error. To refuse that, the package would need a vector type that
-  knows which layout it's for.
-- **Which unknowns go with which fluids?** The spec doesn't say, so the caller does, in a schema.
+None.
 
 ## Rules that must always hold
 1. Every unknown that a cell needs has exactly one owner, and rock has no unknowns.
@@ -23,6 +13,13 @@
 7. A call that's refused changes nothing.
 8. `apply_into` and `refresh_copies` allocate nothing on a small model. On a large one they may
    allocate a little to share the work among cores, which mustn't grow with the model.
+9. Local layouts that update together and trade their messages hold, bit for bit, what the whole
+   layout's sections would after the same update and refresh.
+10. Among one model's local layouts, an accepted message never puts a value on a different cell or
+    unknown from the one it came from.
+11. A local layout's memory, and the time of each call on it, depend on its own cells and copies, and
+    not on the model's size or partition count.
+12. Unpacking allocates nothing, and nor does packing into a reused message that has room.
 
 ## Other rules
 - Sections are in order of partition, and a partition may own nothing.
@@ -34,3 +31,11 @@
   schema are fixed for the life of a layout.
 - Touching goes both ways. A repeated connection, or one from a cell to itself, has no effect.
 - Two partitions that touch have an exchange each way, even while it has no values to carry.
+- Rock counts as touching. Only the mesh says which cells touch, so no change of fluids can alter who
+  copies whom, and a copy of rock is an empty record.
+- A local layout refuses to make a notice or a message for a partition that doesn't exist, as for any
+  other that isn't its neighbor. It doesn't panic.
+- A notice or a message with several faults is refused for the first of these: its receiver, its
+  sender, being repeated, its number of cells, its fluids, its number of values. So a missed update
+  is always reported as different fluids. A fault in the caller's own list or vector comes before
+  those, and a missing notice comes last.
