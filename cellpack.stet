@@ -5,6 +5,7 @@ pub module
 
 import ./core/fluids
 import ./core/layout
+import ./core/local_layout
 import ./core/mesh
 import ./core/problem
 import ./core/ranges
@@ -18,6 +19,7 @@ pub type Schema = schema.Schema
 
 // Where the values are.
 pub type Layout = layout.Layout
+pub type LocalLayout = local_layout.LocalLayout
 pub type Entry = layout.Entry
 pub type Section = ranges.Section
 pub type Span = ranges.Span

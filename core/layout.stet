@@ -2,6 +2,7 @@ part exchanges, meaning, proofs/layout
 
 import ./changes { Change }
 import ./fluids { Fluids }
+import ./local_layout { LocalLayout }
 import ./mesh { Mesh, is_next_to }
 import ./offsets { Offsets, offset_is_read }
 import ./packing { Place, copies_keep_pace, packed_places, packed_starts }
@@ -132,6 +133,14 @@ fn copy_fluids(edit fluids: [Fluids], source: [Fluids], batch_size: Size) {
   fluids.parallel_chunks(batch_size, (start, edit batch) => {
     batch.copy_from(source[start..start + batch.size])
   })
+}
+
+// One partition's part of the layout as it is now, for a process that holds just that partition.
+// From then on the two are independent.
+pub fn Layout.local(self, partition: Int) -> LocalLayout {
+  require 0 <= partition < @partition_count()
+
+  LocalLayout.new(@partitioning.value, partition, @schema, @fluids)
 }
 
 // The number of values in the vector, counting copies.

@@ -1,0 +1,99 @@
+import ./fluids { Fluids }
+import ./layout { Entry }
+import ./partitioning { Partitioning }
+import ./ranges { Section, Span }
+import ./schema { Schema }
+import ./subdomain { Subdomain }
+
+// Says where each value is in one partition's own vector, which is its section counted from 0. A
+// cell's *place* is its index in `cells()`. Asking about a cell that the model doesn't have, or a
+// place, a position or an unknown that doesn't exist, panics as a bad index does.
+pub type LocalLayout {
+  pub readonly schema: Schema,
+  pub readonly fluids: List<Fluids>,  // What the cell in each place holds.
+  subdomain: Frozen<Subdomain>,
+  starts: List<Size>,  // Where each place's record starts, and then where the last one ends.
+}
+
+// `model_fluids` has an item for each of the model's cells.
+internal fn LocalLayout.new(
+  partitioning: Partitioning,
+  partition: Size,
+  take schema: Schema,
+  model_fluids: [Fluids],
+) -> LocalLayout {
+  subdomain = Subdomain.new(partitioning, partition)
+  fluids = subdomain.cells.map(cell => model_fluids[cell])
+  starts = add_up_widths(schema, fluids)
+  LocalLayout { schema, fluids, subdomain: Frozen.of(subdomain), starts }
+}
+
+fn add_up_widths(schema: Schema, fluids: [Fluids]) -> List<Size> {
+  var starts = List<Size>.filled(fluids.size + 1, 0)
+  for place, mix in fluids { starts[place + 1] = starts[place] + schema.width(mix) }
+
+  starts
+}
+
+pub fn LocalLayout.partition(self) -> Int { @subdomain.partition }
+
+// The number of values in the vector, counting copies.
+pub fn LocalLayout.size(self) -> Size { @starts[@fluids.size] }
+
+// The vector's three spans.
+pub fn LocalLayout.section(self) -> Section {
+  [interior, boundary, copies, end] = @subdomain.places.bounds()
+  Section.between([@starts[interior], @starts[boundary], @starts[copies], @starts[end]])
+}
+
+// The model's numbers for the cells, rock included, in the order of their records. The next four
+// are pieces of this list.
+pub fn LocalLayout.cells(self) -> [u32] { @subdomain.cells }
+
+pub fn LocalLayout.owned_cells(self) -> [u32] { @subdomain.cells_in(@subdomain.places.owned()) }
+
+pub fn LocalLayout.interior_cells(self) -> [u32] { @subdomain.cells_in(@subdomain.places.interior) }
+
+pub fn LocalLayout.boundary_cells(self) -> [u32] { @subdomain.cells_in(@subdomain.places.boundary) }
+
+pub fn LocalLayout.copied_cells(self) -> [u32] { @subdomain.cells_in(@subdomain.places.copies) }
+
+// Searches for a cell's place, which no update changes. That's none if the partition neither owns
+// nor copies the cell.
+pub fn LocalLayout.place_of(self, cell: Int) -> Int? {
+  require 0 <= cell < @subdomain.model_cell_count
+
+  @subdomain.place_of(cell)
+}
+
+// Where a cell's values are, or none if it isn't kept here. For rock, that's an empty span.
+pub fn LocalLayout.record(self, cell: Int) -> Span? { @record_by_place(try @place_of(cell)) }
+
+// Where one of a cell's unknowns is, or none if the cell isn't kept here or doesn't need it now.
+pub fn LocalLayout.offset(self, cell: Int, unknown: Int) -> Int? {
+  require 0 <= unknown < @schema.unknown_count
+
+  @offset_by_place(try @place_of(cell), unknown)
+}
+
+// These two don't search, so they suit inner loops.
+pub inline fn LocalLayout.record_by_place(self, place: Int) -> Span {
+  require 0 <= place < @fluids.size
+
+  Span { start: @starts[place], end: @starts[place + 1] }
+}
+
+pub inline fn LocalLayout.offset_by_place(self, place: Int, unknown: Int) -> Int? {
+  require 0 <= place < @fluids.size, 0 <= unknown < @schema.unknown_count
+
+  @schema.offset_from(@starts[place], @fluids[place], unknown)
+}
+
+// The reverse of `offset`.
+pub fn LocalLayout.entry_at(self, offset: Int) -> Entry {
+  require 0 <= offset < @size()
+
+  place = @starts.partition_point(start => start <= offset) - 1
+  unknown = @schema.unknowns(@fluids[place])[offset - @starts[place]]
+  Entry { partition: @partition(), cell: @cells()[place], unknown }
+}

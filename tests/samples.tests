@@ -1,0 +1,16 @@
+// Two small models that the tests of local layouts share.
+
+import cellpack { Fluids, Layout, Mesh }
+import ../black_oil
+
+pub const defaults: List<F64> = [200.0, 0.05, 0.01, 80.0, 0.0]
+
+pub fn row() -> Layout {
+  Layout.new(Mesh.box(4, 1, 1), [0, 0, 1, 1], 2, black_oil.schema(), [:water, :oil, :oil, :rock])
+}
+
+// Each of its three partitions touches both of the others.
+pub fn block() -> Layout {
+  water = List.filled(6, Fluids.water)
+  Layout.new(Mesh.box(3, 2, 1), [2, 0, 0, 2, 1, 1], 3, black_oil.schema(), water)
+}
