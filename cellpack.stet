@@ -29,5 +29,6 @@ pub type Remap = remap.Remap
 pub type Fill = remap.Fill
 pub type Exchange = ranges.Exchange
 pub type Run = ranges.Run
+pub type Notice = local_layout.Notice
 
 pub type Problem = problem.Problem

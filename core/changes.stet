@@ -215,7 +215,7 @@ fn Change.plan_batch(self, changed: [u64], slots: Span) -> (Remap, List<Resize>)
     spec earlier = remap
     remap.keep(record.start - origin - remap.old_size)
     proof keeps_a_row(self, earlier, remap, resizes, slots.start, done, record.slot)
-    @remap_record(edit remap, record, proof_only(slots.start))
+    remap.change_record(@schema, record.cell, record.before, record.after)
     growth = @schema.width(record.after) - @schema.width(record.before)
     proof adds_a_resize(self, resizes, slots.start, Resize { slot: record.slot, growth })
     if growth != 0 { resizes.push(Resize { slot: record.slot, growth }) }
@@ -302,30 +302,6 @@ fn Change.gather(self, changed: [u64], slots: Span) -> List<ChangedRecord> {
   }
 
   records
-}
-
-// Adds one record to a remap, by merging the unknowns that it had with those that it needs.
-fn Change.remap_record(self, edit remap: Remap, record: ChangedRecord, first: ProofOnly<Size>) {
-  proved require @is_sound() and @is_record(record) and @is_remap(remap, first, record.slot)
-  claim @is_remap(remap, first, record.slot + 1)
-
-  var done = 0
-  for at, unknown in @schema.unknowns(record.after) {
-    invariant remap.old_size == old remap.old_size + done
-      and remap.new_size == old remap.new_size + at
-
-    spec to = @new_starts()[record.slot] + at
-    prove @new_places()[to].slot == record.slot
-    if @schema.position(record.before, unknown) is some(position) {
-      remap.discard(position - done)
-      remap.keep(1)
-      done = position + 1
-    } else {
-      remap.add(record.cell, unknown)
-    }
-  }
-
-  remap.discard(@schema.width(record.before) - done)
 }
 
 internal spec fn Change.old_starts(self) -> List<Int> {

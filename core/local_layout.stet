@@ -1,7 +1,11 @@
+part messages
+
 import ./fluids { Fluids }
 import ./layout { Entry }
 import ./partitioning { Partitioning }
+import ./problem { Problem }
 import ./ranges { Section, Span }
+import ./remap { Remap }
 import ./schema { Schema }
 import ./subdomain { Subdomain }
 
@@ -35,7 +39,33 @@ fn add_up_widths(schema: Schema, fluids: [Fluids]) -> List<Size> {
   starts
 }
 
+// Changes the layout to suit new fluids, and returns the remap that brings a vector along. `fluids`
+// has an item for each of `owned_cells()`, and `notices` has one from each neighbor, in any order.
+pub fn LocalLayout.update(edit self, fluids: [Fluids], notices: [Notice]) -> Remap fails Problem {
+  after = @gather_fluids(fluids, notices)
+  remap = @plan_remap(after)
+  @starts = add_up_widths(@schema, after)
+  @fluids = after
+  remap
+}
+
+fn LocalLayout.plan_remap(self, after: [Fluids]) -> Remap {
+  var remap = Remap.new(@schema.unknown_count)
+  for place, before in @fluids {
+    if before == after[place] { continue }
+
+    remap.keep(@starts[place] - remap.old_size)
+    remap.change_record(@schema, @cells()[place], before, after[place])
+  }
+
+  remap.keep(@size() - remap.old_size)
+  remap
+}
+
 pub fn LocalLayout.partition(self) -> Int { @subdomain.partition }
+
+// The partitions that touch this one, even if only through rock, in rising order.
+pub fn LocalLayout.neighbors(self) -> [Int] { @subdomain.neighbors }
 
 // The number of values in the vector, counting copies.
 pub fn LocalLayout.size(self) -> Size { @starts[@fluids.size] }

@@ -126,6 +126,16 @@ internal fn Partitioning.links_into(self, receiver: Int) -> Span {
   Span { start: @link_bounds[receiver], end: @link_bounds[receiver + 1] }
 }
 
+// Which of those come from one sender.
+internal fn Partitioning.links_between(self, sender: Int, receiver: Int) -> Span {
+  all = @links_into(receiver)
+  links = @links[all.start..all.end]
+  Span {
+    start: all.start + links.partition_point(link => link.sender < sender),
+    end: all.start + links.partition_point(link => link.sender <= sender),
+  }
+}
+
 // Which link is the first to fill this slot or a later one. If none does, that's the number of
 // links.
 internal fn Partitioning.first_link_past(self, slot: Int) -> Int {

@@ -8,6 +8,12 @@ pub type Problem =
   | wrong_fluids_count(Size, Size)
   | wrong_vector_size(Size, Size)
   | wrong_default_count(Size, Size)
+  // The rest are for notices and messages. Each holds the other partition first.
+  | not_a_neighbor(Int)
+  | wrong_receiver(Int, Int)  // Then the partition that it's addressed to.
+  | missing_notice(Int)
+  | repeated_notice(Int)
+  | wrong_cells_sent(Int, Size, Size)
 
 pub Problem is Shown {
   fn text(self) -> Text {
@@ -19,6 +25,13 @@ pub Problem is Shown {
       :wrong_fluids_count(given, needed) => "there are fluids for {given} cells, and not {needed}"
       :wrong_vector_size(given, needed) => "the vector has {given} values, and not {needed}"
       :wrong_default_count(given, needed) => "there are {given} defaults for {needed} unknowns"
+      :not_a_neighbor(other) => "partition {other} isn't a neighbor"
+      :wrong_receiver(sender, receiver) => "partition {sender} sent this to partition {receiver}"
+      :missing_notice(sender) => "there's no notice from partition {sender}"
+      :repeated_notice(sender) => "there's more than one notice from partition {sender}"
+      :wrong_cells_sent(sender, given, needed) => {
+        "partition {sender} sent fluids for {given} cells, and not {needed}"
+      }
     }
   }
 }

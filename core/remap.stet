@@ -2,8 +2,10 @@ part moves, proofs/moves
 
 import parallel
 import ./batches { Batches }
+import ./fluids { Fluids }
 import ./problem { Problem }
 import ./ranges { Run, Span, add_run, are_longest, is_landed_on, joins }
+import ./schema { Schema }
 
 // A shorter vector is remapped on one core.
 const min_values_to_share = 1 << 17
@@ -59,6 +61,28 @@ internal fn Remap.add(edit self, cell: u32, unknown: u32) {
 
   @fills.push(Fill { at: @new_size, cell, unknown })
   @new_size += 1
+}
+
+// Adds one cell's record, by merging the unknowns that it had with those that it needs.
+internal fn Remap.change_record(
+  edit self,
+  schema: Schema,
+  cell: u32,
+  before: Fluids,
+  after: Fluids,
+) {
+  var done = 0
+  for unknown in schema.unknowns(after) {
+    if schema.position(before, unknown) is some(position) {
+      @discard(position - done)
+      @keep(1)
+      done = position + 1
+    } else {
+      @add(cell, unknown)
+    }
+  }
+
+  @discard(schema.width(before) - done)
 }
 
 // Carries on with the remap of the next part of the vector.

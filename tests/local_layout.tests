@@ -12,6 +12,7 @@ test "a local layout counts from 0, whatever happens to the whole layout afterwa
   if each(false, true) { _ = whole.update([:gas, :rock, :water, :oil_gas_water]) }
 
   expect local.size() == 4 and local.cells() == [3, 2, 1] and local.fluids == [:rock, :oil, :oil]
+  expect local.neighbors() == [0]
   expect local.section().interior == Span { start: 0, end: 0 }
   expect local.section().boundary == Span { start: 0, end: 2 }
   expect local.section().copies == Span { start: 2, end: 4 }
@@ -63,6 +64,7 @@ test "a local layout agrees with the model, even if it's taken after an update" 
     cells = world.cells(partition)
     all = cells.interior + cells.boundary + cells.copies
     expect local.partition() == partition
+    expect local.neighbors() == world.neighbors_of(partition)
     expect local.cells() == all and local.fluids == all.map(cell => world.fluids[cell])
     expect local.interior_cells() == cells.interior and local.boundary_cells() == cells.boundary
     expect local.copied_cells() == cells.copies

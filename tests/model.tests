@@ -96,6 +96,20 @@ pub fn World.cells(self, partition: Int) -> Cells {
   }
 }
 
+// The cells of one partition that another copies, in the order of those copies.
+pub fn World.cells_sent(self, sender: Int, receiver: Int) -> List<u32> {
+  @cells(receiver).copies.filter(cell => @owners[cell] == sender)
+}
+
+pub fn World.neighbors_of(self, partition: Int) -> List<Int> {
+  List.filled_by(@partition_count, other => other).filter(other => {
+    other != partition and @connections.any(((a, b)) => {
+      (@owners[a] == partition and @owners[b] == other)
+        or (@owners[a] == other and @owners[b] == partition)
+    })
+  })
+}
+
 pub fn World.entries_of(self, partition: Int, cells: [u32]) -> List<Entry> {
   var entries = List<Entry>()
   for cell in cells {

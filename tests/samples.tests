@@ -14,3 +14,8 @@ pub fn block() -> Layout {
   water = List.filled(6, Fluids.water)
   Layout.new(Mesh.box(3, 2, 1), [2, 0, 0, 2, 1, 1], 3, black_oil.schema(), water)
 }
+
+// Partition 1 owns only rock, and partition 2 owns nothing.
+pub fn pair() -> Layout {
+  Layout.new(Mesh.box(2, 1, 1), [0, 1], 3, black_oil.schema(), [:water, :rock])
+}
