@@ -30,5 +30,6 @@ pub type Fill = remap.Fill
 pub type Exchange = ranges.Exchange
 pub type Run = ranges.Run
 pub type Notice = local_layout.Notice
+pub type Message<T: Plain> = local_layout.Message<T>
 
 pub type Problem = problem.Problem

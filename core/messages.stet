@@ -6,6 +6,9 @@ part of local_layout
 // The new fluids of the sender's cells that the receiver copies, in the order of those copies.
 pub data Notice { sender: Int, receiver: Int, fluids: List<Fluids> }
 
+// The present fluids and values of the same cells.
+pub data Message<T: Plain> { sender: Int, receiver: Int, fluids: List<Fluids>, values: List<T> }
+
 // Tells a neighbor about an update. `fluids` is the list that `update` will be given.
 pub fn LocalLayout.notice_for(self, neighbor: Int, fluids: [Fluids]) -> Notice fails Problem {
   @check_own_fluids(fluids)
@@ -34,6 +37,54 @@ fn LocalLayout.gather_fluids(self, own: [Fluids], notices: [Notice]) -> List<Flu
   if has_heard.find(false) is some(border) { fail :missing_notice(@neighbors()[border]) }
 
   fluids
+}
+
+// Gathers the values that a neighbor copies.
+pub fn LocalLayout.pack<T: Plain>(self, neighbor: Int, values: [T]) -> Message<T> fails Problem {
+  var message = Message<T> { sender: @partition(), receiver: neighbor, fluids: [], values: [] }
+  @pack_into(neighbor, values, edit message)
+  message
+}
+
+// Like `pack`, but replaces all that's in a message, and allocates nothing if its lists have room.
+pub fn LocalLayout.pack_into<T: Plain>(self, neighbor: Int, values: [T], edit message: Message<T>)
+    fails Problem {
+  @check_vector_size(values.size)
+  border = @subdomain.borders[@subdomain.border_with(neighbor)]
+  message.sender = @partition()
+  message.receiver = neighbor
+  message.fluids.clear()
+  message.values.clear()
+  for places in border.sent {
+    message.fluids.extend(@fluids[places.start..places.end])
+    message.values.extend(values[@starts[places.start]..@starts[places.end]])
+  }
+}
+
+// Sets the copies of the sender's cells, and nothing else.
+pub fn LocalLayout.unpack<T: Plain>(self, message: Message<T>, edit values: [T]) fails Problem {
+  claim never allocates
+
+  @check_vector_size(values.size)
+  places = @subdomain.borders[@border_crossed(message.sender, message.receiver)].received
+  check_cell_count(message.sender, message.fluids, places)
+
+  // Equal sizes aren't enough, since other fluids may have as many unknowns but different ones.
+  for at, mix in message.fluids {
+    place = places.start + at
+    if mix != @fluids[place] { fail :different_fluids(message.sender, @cells()[place]) }
+  }
+
+  edit copies = values[@starts[places.start]..@starts[places.end]]
+  if message.values.size != copies.size {
+    fail :wrong_values_sent(message.sender, message.values.size, copies.size)
+  }
+
+  copies.copy_from(message.values)
+}
+
+fn LocalLayout.check_vector_size(self, size: Size) fails Problem {
+  if size != @size() { fail :wrong_vector_size(size, @size()) }
 }
 
 fn LocalLayout.check_own_fluids(self, fluids: [Fluids]) fails Problem {

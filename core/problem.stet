@@ -14,6 +14,8 @@ pub type Problem =
   | missing_notice(Int)
   | repeated_notice(Int)
   | wrong_cells_sent(Int, Size, Size)
+  | wrong_values_sent(Int, Size, Size)
+  | different_fluids(Int, Int)  // Then the first cell that they disagree on.
 
 pub Problem is Shown {
   fn text(self) -> Text {
@@ -31,6 +33,12 @@ pub Problem is Shown {
       :repeated_notice(sender) => "there's more than one notice from partition {sender}"
       :wrong_cells_sent(sender, given, needed) => {
         "partition {sender} sent fluids for {given} cells, and not {needed}"
+      }
+      :wrong_values_sent(sender, given, needed) => {
+        "partition {sender} sent {given} values, and not {needed}"
+      }
+      :different_fluids(sender, cell) => {
+        "partition {sender} has other fluids in cell {cell}, so one side has missed an update"
       }
     }
   }

@@ -1,0 +1,143 @@
+import cellpack { Fluids, LocalLayout, Message, Problem }
+import ./samples { block, defaults, pair, row }
+
+test "messages bring the copies up to date after an update" {
+  var left = row().local(0), right = row().local(1)
+  var left_values: List<F64> = [10.0, 20.0, 21.0, 7.0, 8.0]
+  var right_values: List<F64> = [30.0, 31.0, 5.0, 6.0]
+  to_right = left.notice_for(1, [:water, :oil_water])
+  to_left = right.notice_for(0, [:rock, :oil])
+  left.update([:water, :oil_water], [to_left]).apply(edit left_values, defaults)
+  right.update([:rock, :oil], [to_right]).apply(edit right_values, defaults)
+
+  right.unpack(left.pack(1, left_values), edit right_values)
+  left.unpack(right.pack(0, right_values), edit left_values)
+  expect left_values == [10.0, 20.0, 0.05, 21.0, 30.0, 31.0]
+  expect right_values == [30.0, 31.0, 20.0, 0.05, 21.0]
+}
+
+test "a process that missed an update finds out, even though the sizes agree" {
+  var left = row().local(0), right = row().local(1)
+  var left_values: List<F64> = [10.0, 20.0, 21.0, 7.0, 8.0]
+  var right_values: List<F64> = [30.0, 31.0, 5.0, 6.0]
+  to_right = left.notice_for(1, [:water, :gas])
+  left.update([:water, :gas], [right.notice_for(0, [:rock, :oil])])
+    .apply(edit left_values, defaults)
+  expect left_values == [10.0, 20.0, 0.0, 7.0, 8.0]
+
+  message = left.pack(1, left_values)
+  expect message.fluids == [:gas] and message.values == [20.0, 0.0]
+  expect right.unpack(message, edit right_values) fails :different_fluids(0, 1)
+  expect right_values == [30.0, 31.0, 5.0, 6.0]
+
+  right.update([:rock, :oil], [to_right]).apply(edit right_values, defaults)
+  right.unpack(message, edit right_values)
+  expect right_values == [30.0, 31.0, 20.0, 0.0]
+}
+
+// In the block, each owned cell's pressure is 100 plus its number, and every copy is 0.
+fn pressures(local: LocalLayout) -> List<Int> {
+  local.owned_cells().map(cell => 100 + Int(cell)) + local.copied_cells().map(_ => 0)
+}
+
+fn block_message(sender: Int, receiver: Int) -> Message<Int> {
+  local = block().local(sender)
+  local.pack(receiver, pressures(local))
+}
+
+// Turns a message into plain numbers and back, as a caller would to carry it.
+fn rebuilt(message: Message<Int>) -> Message<Int> {
+  codes = message.fluids.map(fluids => u8(Int(fluids)))
+  Message {
+    sender: message.sender,
+    receiver: message.receiver,
+    fluids: codes.map(code => Fluids.all[code]),
+    values: message.values,
+  }
+}
+
+test "a message sets just its sender's copies, in the receiver's order" {
+  expect block().local(0).owned_cells() == [2, 1]
+  expect block_message(0, 1).values == [102, 101] and block_message(0, 2).values == [101]
+
+  local = block().local(1)
+  expect local.cells() == [5, 4, 2, 1, 3]
+
+  var values = pressures(local), messages = [block_message(2, 1), block_message(0, 1)]
+  if each(false, true) { messages = [rebuilt(messages[0]), rebuilt(messages[1])] }
+  local.unpack(messages[0], edit values)
+  expect values == [105, 104, 0, 0, 103]
+
+  local.unpack(messages[1], edit values)
+  expect values == [105, 104, 102, 101, 103]
+}
+
+// Why the block's partition 1 refuses a message, which has to leave its vector as it was.
+fn refusal(message: Message<Int>, size: Size = 5) -> Problem? {
+  var values = List.filled(size, 7)
+  block().local(1).unpack(message, edit values) catch problem {
+    expect values == List.filled(size, 7)
+    return problem
+  }
+
+  none
+}
+
+test "a message is refused if any part of it is wrong, or the vector is" {
+  good = block_message(0, 1)
+  expect refusal(good) is none
+  expect refusal(good, 4) == :wrong_vector_size(4, 5)
+  expect refusal(good, 6) == :wrong_vector_size(6, 5)
+
+  misaddressed = block_message(2, 0)
+  expect refusal(misaddressed) == :wrong_receiver(2, 0)
+  expect refusal(Message { ..misaddressed, receiver: 1 }) is none
+  for sender in [1, 3, -1, 1 << 32] {
+    expect refusal(Message { ..good, sender }) == :not_a_neighbor(sender)
+  }
+
+  expect refusal(Message { ..good, values: [1] }) == :wrong_values_sent(0, 1, 2)
+  expect refusal(Message { ..good, values: [1, 2, 3] }) == :wrong_values_sent(0, 3, 2)
+  expect refusal(Message { ..good, fluids: [:water] }) == :wrong_cells_sent(0, 1, 2)
+  expect refusal(Message { ..good, fluids: [:water, :water, :rock] }) == :wrong_cells_sent(0, 3, 2)
+  expect refusal(Message { ..good, fluids: [:rock, :oil] }) == :different_fluids(0, 2)
+  expect refusal(Message { ..good, fluids: [:water, :oil], values: [1, 2, 3] })
+    == :different_fluids(0, 1)
+}
+
+test "neighbors that share only rock still trade messages" {
+  message = pair().local(1).pack(0, [5])
+  expect message == Message<Int> { sender: 1, receiver: 0, fluids: [:rock], values: [] }
+
+  var values = [9]
+  pair().local(0).unpack(message, edit values)
+  expect values == [9]
+}
+
+test "a message is only packed for a neighbor, and a reused one survives a refusal" {
+  local = pair().local(0)
+  var message = block_message(2, 0)
+  for other in [0, 2, 3, -1] {
+    expect local.pack(other, [9]) fails :not_a_neighbor(other)
+    expect local.pack_into(other, [9], edit message) fails :not_a_neighbor(other)
+  }
+
+  expect local.pack(1, List<Int>()) fails :wrong_vector_size(0, 1)
+  expect local.pack_into(1, [9, 9], edit message) fails :wrong_vector_size(2, 1)
+  expect message == block_message(2, 0)
+
+  local.pack_into(1, [9], edit message)
+  expect message == Message<Int> { sender: 0, receiver: 1, fluids: [:water], values: [9] }
+}
+
+fn describe(problem: Problem) -> Text { "{problem}" }
+
+test describe {
+  :not_a_neighbor(3)          => "partition 3 isn't a neighbor"
+  :wrong_receiver(2, 0)       => "partition 2 sent this to partition 0"
+  :missing_notice(2)          => "there's no notice from partition 2"
+  :repeated_notice(2)         => "there's more than one notice from partition 2"
+  :wrong_cells_sent(0, 3, 2)  => "partition 0 sent fluids for 3 cells, and not 2"
+  :wrong_values_sent(0, 3, 2) => "partition 0 sent 3 values, and not 2"
+  :different_fluids(0, 1)     => "partition 0 has other fluids in cell 1, so one side has missed an update"
+}
