@@ -215,7 +215,9 @@ fn Change.plan_batch(self, changed: [u64], slots: Span) -> (Remap, List<Resize>)
     spec earlier = remap
     remap.keep(record.start - origin - remap.old_size)
     proof keeps_a_row(self, earlier, remap, resizes, slots.start, done, record.slot)
+    spec kept = remap
     remap.change_record(@schema, record.cell, record.before, record.after)
+    proof changes_a_record(self, kept, remap, slots.start, record)
     growth = @schema.width(record.after) - @schema.width(record.before)
     proof adds_a_resize(self, resizes, slots.start, Resize { slot: record.slot, growth })
     if growth != 0 { resizes.push(Resize { slot: record.slot, growth }) }

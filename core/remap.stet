@@ -71,8 +71,15 @@ internal fn Remap.change_record(
   before: Fluids,
   after: Fluids,
 ) {
+  claim @old_size == old @old_size + schema.width(before)
+    and @new_size == old @new_size + schema.width(after)
+  claim @has_changed(old self, schema, cell, before, after)
+
   var done = 0
-  for unknown in schema.unknowns(after) {
+  for at, unknown in schema.unknowns(after) {
+    invariant @old_size == old @old_size + done and @new_size == old @new_size + at
+    invariant @has_changed(old self, schema, cell, before, after)
+
     if schema.position(before, unknown) is some(position) {
       @discard(position - done)
       @keep(1)
@@ -280,6 +287,40 @@ internal spec fn Remap.has_kept(self, earlier: Remap, size: Int) -> Bool {
           joins(earlier.runs, from, to)
             or (earlier.new_size <= to < @new_size and to - from == @new_size - @old_size)
         }
+      }
+    }
+}
+
+// Whether all that's been added to an earlier remap is for one record. Runs join the same unknown,
+// and fills are for the unknowns that it didn't have.
+internal spec fn Remap.has_changed(
+  self,
+  earlier: Remap,
+  schema: Schema,
+  cell: u32,
+  before: Fluids,
+  after: Fluids,
+) -> Bool {
+  (had, has) = (schema.unknowns(before), schema.unknowns(after))
+  @unknown_count == earlier.unknown_count
+    and (every from: Size {
+      every to: Size {
+        if joins(@runs, from, to) {
+          joins(earlier.runs, from, to)
+            or (0 <= from - earlier.old_size < had.size
+              and 0 <= to - earlier.new_size < has.size
+              and had[from - earlier.old_size] == has[to - earlier.new_size])
+        }
+      }
+    })
+    and every number, fill in @fills {
+      if number < earlier.fills.size {
+        fill == earlier.fills[number]
+      } else {
+        fill.cell == cell
+          and 0 <= fill.at - earlier.new_size < has.size
+          and has[fill.at - earlier.new_size] == fill.unknown
+          and not schema.needs(before, fill.unknown)
       }
     }
 }

@@ -67,6 +67,30 @@ proof fn keeps_a_row(
   }
 }
 
+proof fn changes_a_record(
+  change: Change,
+  earlier: Remap,
+  remap: Remap,
+  first: Int,
+  record: ChangedRecord,
+) {
+  require change.is_sound()
+    and change.is_record(record)
+    and change.is_remap(earlier, first, record.slot)
+  require remap.old_size == earlier.old_size + change.schema.width(record.before)
+    and remap.new_size == earlier.new_size + change.schema.width(record.after)
+    and remap.has_changed(earlier, change.schema, record.cell, record.before, record.after)
+  claim change.is_remap(remap, first, record.slot + 1)
+
+  prove every at in change.old_starts()[record.slot]..change.old_starts()[record.slot + 1] {
+    change.old_places()[at].slot == record.slot
+  }
+
+  prove every at in change.new_starts()[record.slot]..change.new_starts()[record.slot + 1] {
+    change.new_places()[at].slot == record.slot
+  }
+}
+
 proof fn adds_a_resize(change: Change, resizes: [Resize], first: Int, resize: Resize) {
   require change.are_resizes(resizes, first, resize.slot)
     and resize.slot < change.partitioning.cells.size
