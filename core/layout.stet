@@ -1,11 +1,11 @@
-part exchanges, meaning, proofs/layout
+part exchanges, meaning, local_laws, proofs/layout, proofs/local_laws
 
 import ./changes { Change }
 import ./fluids { Fluids }
 import ./local_layout { LocalLayout }
 import ./mesh { Mesh, is_next_to }
 import ./offsets { Offsets, offset_is_read }
-import ./packing { Place, copies_keep_pace, packed_places, packed_starts }
+import ./packing { Place, copies_keep_pace, keep_pace, packed_places, packed_starts }
 import ./partitioning { Partitioning, is_among, is_home_or_copy, is_owned_or_linked, slots_differ }
 import ./problem { Problem }
 import ./ranges { Exchange, Run, Section, Span, add_run, are_longest, is_landed_on, joins }
@@ -139,6 +139,7 @@ fn copy_fluids(edit fluids: [Fluids], source: [Fluids], batch_size: Size) {
 // From then on the two are independent.
 pub fn Layout.local(self, partition: Int) -> LocalLayout {
   require 0 <= partition < @partition_count()
+  claim result.partition() == partition and @agrees_with(result)
 
   LocalLayout.new(@partitioning.value, partition, @schema, @fluids)
 }

@@ -1,7 +1,8 @@
-part messages
+part messages, local_meaning
 
 import ./fluids { Fluids }
 import ./layout { Entry }
+import ./packing { Place, record_places, record_starts }
 import ./partitioning { Partitioning }
 import ./problem { Problem }
 import ./ranges { Section, Span }
@@ -15,9 +16,13 @@ import ./subdomain { Subdomain }
 pub type LocalLayout {
   pub readonly schema: Schema,
   pub readonly fluids: List<Fluids>,  // What the cell in each place holds.
-  subdomain: Frozen<Subdomain>,
-  starts: List<Size>,  // Where each place's record starts, and then where the last one ends.
+  internal readonly subdomain: Frozen<Subdomain>,
+  // Where each place's record starts, and then where the last one ends.
+  internal readonly starts: List<Size>,
 }
+  claim @fluids.size == @subdomain.cells.size
+  // The vector has no gaps.
+  claim @starts == record_starts(@schema, @fluids)
 
 // `model_fluids` has an item for each of the model's cells.
 internal fn LocalLayout.new(
@@ -26,6 +31,10 @@ internal fn LocalLayout.new(
   take schema: Schema,
   model_fluids: [Fluids],
 ) -> LocalLayout {
+  claim result.partition() == partition and result.subdomain.is_part_of(partitioning)
+  claim identical(result.schema, schema)
+  claim every place, cell in result.cells() { model_fluids.get(cell) == result.fluids[place] }
+
   subdomain = Subdomain.new(partitioning, partition)
   fluids = subdomain.cells.map(cell => model_fluids[cell])
   starts = add_up_widths(schema, fluids)
@@ -33,6 +42,8 @@ internal fn LocalLayout.new(
 }
 
 fn add_up_widths(schema: Schema, fluids: [Fluids]) -> List<Size> {
+  claim result == record_starts(schema, fluids)
+
   var starts = List<Size>.filled(fluids.size + 1, 0)
   for place, mix in fluids { starts[place + 1] = starts[place] + schema.width(mix) }
 
@@ -92,16 +103,25 @@ pub fn LocalLayout.copied_cells(self) -> [u32] { @subdomain.cells_in(@subdomain.
 // nor copies the cell.
 pub fn LocalLayout.place_of(self, cell: Int) -> Int? {
   require 0 <= cell < @subdomain.model_cell_count
+  claim (result is not none) == @keeps(cell)
+  claim if result is some(place) { @cells()[place] == cell }
 
   @subdomain.place_of(cell)
 }
 
 // Where a cell's values are, or none if it isn't kept here. For rock, that's an empty span.
-pub fn LocalLayout.record(self, cell: Int) -> Span? { @record_by_place(try @place_of(cell)) }
+pub fn LocalLayout.record(self, cell: Int) -> Span? {
+  claim (result is not none) == @keeps(cell)
+  claim if result is some(span) { @is_record(span, cell) }
+
+  @record_by_place(try @place_of(cell))
+}
 
 // Where one of a cell's unknowns is, or none if the cell isn't kept here or doesn't need it now.
 pub fn LocalLayout.offset(self, cell: Int, unknown: Int) -> Int? {
   require 0 <= unknown < @schema.unknown_count
+  claim (result is not none) == @needs(cell, unknown)
+  claim if result is some(at) { @holds(at, cell, unknown) }
 
   @offset_by_place(try @place_of(cell), unknown)
 }
@@ -109,12 +129,16 @@ pub fn LocalLayout.offset(self, cell: Int, unknown: Int) -> Int? {
 // These two don't search, so they suit inner loops.
 pub inline fn LocalLayout.record_by_place(self, place: Int) -> Span {
   require 0 <= place < @fluids.size
+  claim @is_record(result, @cells()[place])
 
   Span { start: @starts[place], end: @starts[place + 1] }
 }
 
 pub inline fn LocalLayout.offset_by_place(self, place: Int, unknown: Int) -> Int? {
   require 0 <= place < @fluids.size, 0 <= unknown < @schema.unknown_count
+  claim never panics
+  claim (result is not none) == @schema.needs(@fluids[place], unknown)
+  claim if result is some(at) { @holds(at, @cells()[place], unknown) }
 
   @schema.offset_from(@starts[place], @fluids[place], unknown)
 }
@@ -122,6 +146,7 @@ pub inline fn LocalLayout.offset_by_place(self, place: Int, unknown: Int) -> Int
 // The reverse of `offset`.
 pub fn LocalLayout.entry_at(self, offset: Int) -> Entry {
   require 0 <= offset < @size()
+  claim result.partition == @partition() and @holds(offset, result.cell, result.unknown)
 
   place = @starts.partition_point(start => start <= offset) - 1
   unknown = @schema.unknowns(@fluids[place])[offset - @starts[place]]

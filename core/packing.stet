@@ -70,3 +70,51 @@ internal proof fn copies_keep_pace(
 
   if count > 0 { copies_keep_pace(schema, cells, fluids, link, count - 1) }
 }
+
+// Like `packed_starts`, but given the fluids of each record in turn.
+internal spec fn record_starts(schema: Schema, fluids: [Fluids]) -> List<Int> {
+  opaque
+
+  claim result.size == fluids.size + 1 and result[0] == 0
+  claim every at, mix in fluids { result[at + 1] == result[at] + schema.width(mix) }
+  claim every j, later in result {
+    every i in 0..j { result[i] <= later }
+  }
+
+  mix = fluids.last() else return [0]
+  earlier = record_starts(schema, fluids[..fluids.size - 1])
+  earlier + [earlier[fluids.size - 1] + schema.width(mix)]
+}
+
+// The same for `packed_places`.
+internal spec fn record_places(schema: Schema, fluids: [Fluids]) -> List<Place> {
+  opaque
+  spec starts = record_starts(schema, fluids)
+
+  claim result.size == starts[fluids.size]
+  claim every at, place in result {
+    0 <= place.slot < fluids.size
+      and starts[place.slot] <= at < starts[place.slot + 1]
+      and place.unknown == schema.unknowns(fluids[place.slot])[at - starts[place.slot]]
+  }
+
+  bounds = record_starts(schema, fluids)
+  range_list(0, bounds[fluids.size]).map(at => {
+    slot = slot_at(bounds, fluids.size, at)
+    Place { slot, unknown: schema.unknowns(fluids[slot])[at - bounds[slot]] }
+  })
+}
+
+// Two rows of `count` records that have the same widths are spaced alike.
+internal proof fn keep_pace(a: [Int], a_first: Int, b: [Int], b_first: Int, count: Int) {
+  require 0 <= count and 0 <= a_first < a.size - count and 0 <= b_first < b.size - count
+  require every at in a_first..a_first + count {
+    a[at + 1] - a[at] == b[at - a_first + b_first + 1] - b[at - a_first + b_first]
+  }
+
+  claim every at in a_first..=a_first + count {
+    a[at] - a[a_first] == b[at - a_first + b_first] - b[b_first]
+  }
+
+  if count > 0 { keep_pace(a, a_first, b, b_first, count - 1) }
+}
