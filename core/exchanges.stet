@@ -191,12 +191,6 @@ spec fn Layout.is_sent(self, sender: Int, from: Int, to: Int) -> Bool {
     and @is_copy_of(to, from)
 }
 
-spec fn fill_in_order(runs: [Run], start: Int, end: Int) -> Bool {
-  (runs.first()?.to else end) == start and every at, run in runs {
-    run.size > 0 and run.to + run.size == if at + 1 < runs.size { runs[at + 1].to } else { end }
-  }
-}
-
 // They're in order of receiver and then of sender, and no two fill the same position.
 spec fn are_in_order(exchanges: [Exchange]) -> Bool {
   every j, later in exchanges {

@@ -8,7 +8,9 @@ import ./offsets { Offsets, offset_is_read }
 import ./packing { Place, copies_keep_pace, keep_pace, packed_places, packed_starts }
 import ./partitioning { Partitioning, is_among, is_home_or_copy, is_owned_or_linked, slots_differ }
 import ./problem { Problem }
-import ./ranges { Exchange, Run, Section, Span, add_run, are_longest, is_landed_on, joins }
+import ./ranges {
+  Exchange, Run, Section, Span, add_run, are_longest, fill_in_order, is_landed_on, joins,
+}
 import ./refresh { Schedule, are_carried_out, are_independent, refresh_on_one_core }
 import ./remap { Remap }
 import ./schema { Schema }

@@ -14,7 +14,7 @@ pub fn LocalLayout.notice_for(self, neighbor: Int, fluids: [Fluids]) -> Notice f
   @check_own_fluids(fluids)
   border = @subdomain.borders[@subdomain.border_with(neighbor)]
   var notice = Notice { sender: @partition(), receiver: neighbor, fluids: [] }
-  for places in border.sent { notice.fluids.extend(fluids[places.start..places.end]) }
+  for run in border.sent { notice.fluids.extend(fluids[run.from..run.from + run.size]) }
 
   notice
 }
@@ -55,7 +55,8 @@ pub fn LocalLayout.pack_into<T: Plain>(self, neighbor: Int, values: [T], edit me
   message.receiver = neighbor
   message.fluids.clear()
   message.values.clear()
-  for places in border.sent {
+  for run in border.sent {
+    places = run.source()
     message.fluids.extend(@fluids[places.start..places.end])
     message.values.extend(values[@starts[places.start]..@starts[places.end]])
   }

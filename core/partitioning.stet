@@ -1,7 +1,7 @@
 // Puts the records in order. Each cell, and each copy of one, gets a *slot*, which is the place of
 // its record in that order. Slots don't depend on the fluids, so they're worked out only once.
 
-part homes, links, proofs/partitioning, proofs/homes, proofs/links
+part homes, links, borders, proofs/partitioning, proofs/homes, proofs/links, proofs/borders
 
 import parallel
 import ./boundary { Boundary, covers, find_boundaries }
@@ -124,16 +124,6 @@ internal fn Partitioning.partition_at(self, slot: Int) -> Int {
 // Which of the links fill a partition's copies.
 internal fn Partitioning.links_into(self, receiver: Int) -> Span {
   Span { start: @link_bounds[receiver], end: @link_bounds[receiver + 1] }
-}
-
-// Which of those come from one sender.
-internal fn Partitioning.links_between(self, sender: Int, receiver: Int) -> Span {
-  all = @links_into(receiver)
-  links = @links[all.start..all.end]
-  Span {
-    start: all.start + links.partition_point(link => link.sender < sender),
-    end: all.start + links.partition_point(link => link.sender <= sender),
-  }
 }
 
 // Which link is the first to fill this slot or a later one. If none does, that's the number of

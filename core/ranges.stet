@@ -134,6 +134,12 @@ internal spec fn joins(runs: [Run], from: Int, to: Int) -> Bool {
   any run in runs { run.joins(from, to) }
 }
 
+internal spec fn fill_in_order(runs: [Run], start: Int, end: Int) -> Bool {
+  (runs.first()?.to else end) == start and every at, run in runs {
+    run.size > 0 and run.to + run.size == if at + 1 < runs.size { runs[at + 1].to } else { end }
+  }
+}
+
 // No run carries on from the one before it, so no two could be made into one.
 internal spec fn are_longest(runs: [Run]) -> Bool {
   every at in 1..runs.size {

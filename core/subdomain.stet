@@ -2,9 +2,9 @@
 // a *place*, which is its slot counted from the start of the section.
 
 import arrays
-import ./partitioning { Partitioning, slots_differ }
+import ./partitioning { Partitioning, sent_cells_are_together, slots_differ }
 import ./problem { Problem }
-import ./ranges { Section, Span }
+import ./ranges { Run, Section, Span, fill_in_order }
 
 internal type Subdomain {
   internal readonly partition: Size,
@@ -20,9 +20,26 @@ internal type Subdomain {
     every i in 0..j { @cells[i] != later }
   }
   claim are_sorted_places(@by_number, @cells)
+  claim @borders.size == @neighbors.size
+  claim every j, border in @borders {
+    border.is_within(@places) and every i in 0..j {
+      @neighbors[i] < @neighbors[j] and every place in border.received.start..border.received.end {
+        not @borders[i].received.has(place)
+      }
+    }
+  }
 
-// The places that a neighbor copies, in the order of its copies, and the places of its cells here.
-internal data Border { sent: List<Span>, received: Span }
+// What goes to one neighbor, and what comes from it.
+internal type Border {
+  internal readonly sent: List<Run>,  // Each is from some places here to part of a message's cells.
+  internal readonly sent_places: ProofOnly<List<Int>>,  // The same, one cell at a time.
+  internal readonly received: Span,  // The places of the neighbor's cells.
+}
+  claim fill_in_order(@sent, 0, @sent_places.size)
+  claim every run in @sent {
+    run.to + run.size <= @sent_places.size
+      and every at in run.to..run.to + run.size { @sent_places[at] == at - run.to + run.from }
+  }
 
 internal fn Subdomain.new(partitioning: Partitioning, partition: Size) -> Subdomain {
   claim result.partition == partition and result.is_part_of(partitioning)
@@ -35,7 +52,7 @@ internal fn Subdomain.new(partitioning: Partitioning, partition: Size) -> Subdom
     slots_differ(partitioning, partition, slots.interior.start + i, slots.interior.start + j)
   }
 
-  neighbors = find_neighbors(partitioning, partition)
+  neighbors = partitioning.neighbors_of(partition)
   Subdomain {
     partition,
     model_cell_count: partitioning.cell_count,
@@ -47,27 +64,24 @@ internal fn Subdomain.new(partitioning: Partitioning, partition: Size) -> Subdom
   }
 }
 
-// Touching goes both ways, so the partitions that it copies from are also those that copy from it.
-fn find_neighbors(partitioning: Partitioning, partition: Size) -> List<Int> {
-  links = partitioning.links_into(partition)
-  var neighbors = List<Int>()
-  for link in partitioning.links[links.start..links.end] {
-    if neighbors.last() != link.sender { neighbors.push(link.sender) }
-  }
-
-  neighbors
-}
-
 fn Border.new(partitioning: Partitioning, partition: Size, neighbor: Int) -> Border {
+  require partition < partitioning.sections.size, 0 <= neighbor < partitioning.sections.size
+  claim result.is_between(partitioning, partition, neighbor)
+
   origin = partitioning.sections[partition].interior.start
-  outgoing = partitioning.links_between(partition, neighbor)
-  incoming = partitioning.links_between(neighbor, partition)
-  (first, last) = (partitioning.links[incoming.start], partitioning.links[incoming.end - 1])
+  outgoing = partitioning.slots_between(partition, neighbor)
+  incoming = partitioning.slots_between(neighbor, partition)
+  links = partitioning.links_between(partition, neighbor)
+  proof sent_cells_are_together(partitioning, partition, neighbor, outgoing)
+  proof sent_cells_are_together(partitioning, neighbor, partition, incoming)
   Border {
-    sent: partitioning.links[outgoing.start..outgoing.end].map(link => {
-      Span { start: link.from - origin, end: link.from + link.size - origin }
+    sent: partitioning.links[links.start..links.end].map(link => {
+      Run { from: link.from - origin, to: link.to - outgoing.start, size: link.size }
     }),
-    received: Span { start: first.to - origin, end: last.to + last.size - origin },
+    sent_places: proof_only(
+      partitioning.cells[outgoing.start..outgoing.end].map(cell => partitioning.home(cell) - origin)
+    ),
+    received: Span { start: incoming.start - origin, end: incoming.end - origin },
   }
 }
 
@@ -92,6 +106,12 @@ internal fn Subdomain.place_of(self, cell: Int) -> Int? {
 
 // Where a neighbor is in `neighbors` and `borders`.
 internal fn Subdomain.border_with(self, neighbor: Int) -> Size fails Problem {
+  claim if @neighbors.has(neighbor) {
+    succeeds and result < @neighbors.size and @neighbors[result] == neighbor
+  } else {
+    fails :not_a_neighbor(neighbor)
+  }
+
   border = @neighbors.partition_point(each => each < neighbor)
   if @neighbors.get(border) != neighbor { fail :not_a_neighbor(neighbor) }
 
@@ -110,7 +130,8 @@ spec fn are_sorted_places(places: [u32], cells: [u32]) -> Bool {
     }
 }
 
-// Whether it has just the cells of its partition's section, in the same spans and order.
+// Whether it has just the cells of its partition's section, in the same spans and order, and a
+// border with each partition that it copies from.
 internal spec fn Subdomain.is_part_of(self, partitioning: Partitioning) -> Bool {
   slots = partitioning.sections.get(@partition) else return false
   origin = slots.interior.start
@@ -118,5 +139,41 @@ internal spec fn Subdomain.is_part_of(self, partitioning: Partitioning) -> Bool 
     and @places.boundary.start == slots.boundary.start - origin
     and @places.copies.start == slots.copies.start - origin
     and @places.copies.end == slots.copies.end - origin
-    and every place, cell in @cells { cell == partitioning.cells[origin + place] }
+    and (every place, cell in @cells { cell == partitioning.cells[origin + place] })
+    and (every other in 0..partitioning.sections.size {
+      @neighbors.has(other) == partitioning.copies_from(@partition, other)
+    })
+    and every at, neighbor in @neighbors {
+      0 <= neighbor < partitioning.sections.size
+        and @borders[at].is_between(partitioning, @partition, neighbor)
+    }
+}
+
+spec fn Border.is_within(self, places: Section) -> Bool {
+  places.copies.start <= @received.start
+    and @received.end <= places.copies.end
+    and every place in @sent_places { places.boundary.has(place) }
+}
+
+// Whether it sends just the cells that the neighbor copies, and receives just those that it owns.
+internal spec fn Border.is_between(
+  self,
+  partitioning: Partitioning,
+  partition: Int,
+  neighbor: Int,
+) -> Bool {
+  slots = partitioning.sections.get(partition) else return false
+  origin = slots.interior.start
+  sent = partitioning.cells_sent(partition, neighbor)
+  @sent_places.size == sent.size
+    and (every at, place in @sent_places {
+      slots.boundary.has(origin + place) and partitioning.cells[origin + place] == sent[at]
+    })
+    and slots.copies.start <= origin + @received.start
+    and origin + @received.end <= slots.copies.end
+    and partitioning.cells[origin + @received.start..origin + @received.end]
+      == partitioning.cells_sent(neighbor, partition)
+    and every slot in slots.copies.start..slots.copies.end {
+      @received.has(slot - origin) == partitioning.owns(neighbor, partitioning.cells[slot])
+    }
 }
