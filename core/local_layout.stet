@@ -1,11 +1,11 @@
-part messages, local_meaning
+part messages, local_meaning, proofs/local_layout
 
 import ./fluids { Fluids }
 import ./layout { Entry }
-import ./packing { Place, record_places, record_starts }
+import ./packing { Place, keep_pace, record_places, record_starts }
 import ./partitioning { Partitioning }
 import ./problem { Problem }
-import ./ranges { Section, Span }
+import ./ranges { Section, Span, joins }
 import ./remap { Remap }
 import ./schema { Schema }
 import ./subdomain { Subdomain }
@@ -53,23 +53,47 @@ fn add_up_widths(schema: Schema, fluids: [Fluids]) -> List<Size> {
 // Changes the layout to suit new fluids, and returns the remap that brings a vector along. `fluids`
 // has an item for each of `owned_cells()`, and `notices` has one from each neighbor, in any order.
 pub fn LocalLayout.update(edit self, fluids: [Fluids], notices: [Notice]) -> Remap fails Problem {
+  claim succeeds == (old self).can_update(fluids, notices)
+  claim if fails { identical(self, old self) }
+  claim if succeeds {
+    @has_same_cells(old self) and @are_gathered(@fluids, fluids, notices)
+  }
+
+  claim if succeeds { @is_reached_by(result, old self) }
+
   after = @gather_fluids(fluids, notices)
   remap = @plan_remap(after)
   @starts = add_up_widths(@schema, after)
   @fluids = after
+  proof plan_is_remap(remap, old self, self)
   remap
 }
 
 fn LocalLayout.plan_remap(self, after: [Fluids]) -> Remap {
+  require after.size == @fluids.size
+  claim @is_plan(result, after, after.size)
+
   var remap = Remap.new(@schema.unknown_count)
+  spec var done = 0
   for place, before in @fluids {
+    // The plan is right up to the end of the last record that changed.
+    invariant done <= place and @is_plan(remap, after, done)
+    invariant every each in done..place { @fluids[each] == after[each] }
+
     if before == after[place] { continue }
 
+    spec earlier = remap
     remap.keep(@starts[place] - remap.old_size)
+    proof keeps_records(self, after, earlier, remap, done, place)
+    spec kept = remap
     remap.change_record(@schema, @cells()[place], before, after[place])
+    proof changes_record(self, after, kept, remap, place)
+    spec done = place + 1
   }
 
+  spec earlier = remap
   remap.keep(@size() - remap.old_size)
+  proof keeps_records(self, after, earlier, remap, done, after.size)
   remap
 }
 

@@ -11,20 +11,43 @@ pub data Message<T: Plain> { sender: Int, receiver: Int, fluids: List<Fluids>, v
 
 // Tells a neighbor about an update. `fluids` is the list that `update` will be given.
 pub fn LocalLayout.notice_for(self, neighbor: Int, fluids: [Fluids]) -> Notice fails Problem {
+  claim succeeds == (@neighbors().has(neighbor) and fluids.size == @owned_cells().size)
+  claim if succeeds {
+    result.receiver == neighbor and @is_notice_of(result, fluids)
+  }
+
   @check_own_fluids(fluids)
   border = @subdomain.borders[@subdomain.border_with(neighbor)]
   var notice = Notice { sender: @partition(), receiver: neighbor, fluids: [] }
-  for run in border.sent { notice.fluids.extend(fluids[run.from..run.from + run.size]) }
+  for done, run in border.sent {
+    invariant notice.fluids.size == (border.sent.get(done)?.to else border.sent_places.size)
+    invariant every at, mix in notice.fluids { fluids.get(border.sent_places[at]) == mix }
+
+    notice.fluids.extend(fluids[run.from..run.from + run.size])
+  }
 
   notice
 }
 
 // The fluids for every place, given those of the partition's own cells and its neighbors' notices.
 fn LocalLayout.gather_fluids(self, own: [Fluids], notices: [Notice]) -> List<Fluids> fails Problem {
+  claim succeeds == @can_update(own, notices)
+  claim if succeeds { @are_gathered(result, own, notices) }
+
   @check_own_fluids(own)
   var fluids = copy @fluids, has_heard = List.filled(@neighbors().size, false)
   fluids[..own.size].copy_from(own)
-  for notice in notices {
+  for done, notice in notices {
+    invariant has_heard.size == @neighbors().size and every at, neighbor in @neighbors() {
+      has_heard[at] == any i in 0..done { notices[i].sender == neighbor }
+    }
+
+    invariant every j in 0..done {
+      @expects(notices[j]) and every i in 0..j { notices[i].sender != notices[j].sender }
+    }
+
+    invariant @are_gathered(fluids, own, notices[..done])
+
     border = @border_crossed(notice.sender, notice.receiver)
     if has_heard[border] { fail :repeated_notice(notice.sender) }
 

@@ -1,0 +1,84 @@
+// Terms and lemmas for the steps of a local update.
+
+part of local_layout
+
+// Whether a remap is right for the places before `end`.
+spec fn LocalLayout.is_plan(self, remap: Remap, after: [Fluids], end: Int) -> Bool {
+  new_places = record_places(@schema, after)
+  0 <= end <= @fluids.size
+    and after.size == @fluids.size
+    and remap.old_size == @starts[end]
+    and remap.new_size == record_starts(@schema, after)[end]
+    and remap.unknown_count == @schema.unknown_count
+    and (every fill in remap.fills {
+      fill.at < new_places.size
+        and fill.cell == @subdomain.cells[new_places[fill.at].slot]
+        and fill.unknown == new_places[fill.at].unknown
+        and not @schema.needs(@fluids[new_places[fill.at].slot], fill.unknown)
+    })
+    and every from: Size {
+      every to: Size {
+        if joins(remap.runs, from, to) {
+          from < @places().size and to < new_places.size and @places()[from] == new_places[to]
+        }
+      }
+    }
+}
+
+proof fn keeps_records(
+  local: LocalLayout,
+  after: [Fluids],
+  earlier: Remap,
+  remap: Remap,
+  start: Int,
+  end: Int,
+) {
+  require local.is_plan(earlier, after, start) and start <= end <= after.size
+  require every place in start..end { local.fluids[place] == after[place] }
+  require remap.has_kept(earlier, local.starts[end] - local.starts[start])
+  claim local.is_plan(remap, after, end)
+
+  (new_starts, new_places) =
+    (record_starts(local.schema, after), record_places(local.schema, after))
+  keep_pace(new_starts, start, local.starts, start, end - start)
+  prove every to in new_starts[start]..new_starts[end] {
+    local.places()[to - new_starts[start] + local.starts[start]] == new_places[to]
+  } by {
+    prove start <= new_places[to].slot < end
+    prove local.places()[to - new_starts[start] + local.starts[start]].slot == new_places[to].slot
+  }
+}
+
+proof fn changes_record(
+  local: LocalLayout,
+  after: [Fluids],
+  earlier: Remap,
+  remap: Remap,
+  place: Int,
+) {
+  spec schema = local.schema
+
+  require local.is_plan(earlier, after, place) and place < after.size
+  require remap.old_size == earlier.old_size + schema.width(local.fluids[place])
+    and remap.new_size == earlier.new_size + schema.width(after[place])
+    and remap.has_changed(earlier, schema, local.cells()[place], local.fluids[place], after[place])
+
+  claim local.is_plan(remap, after, place + 1)
+
+  prove every at in earlier.old_size..remap.old_size { local.places()[at].slot == place }
+  prove every at in earlier.new_size..remap.new_size {
+    record_places(local.schema, after)[at].slot == place
+  }
+}
+
+proof fn plan_is_remap(remap: Remap, before: LocalLayout, after: LocalLayout) {
+  require after.has_same_cells(before) and before.is_plan(remap, after.fluids, after.fluids.size)
+  claim after.is_reached_by(remap, before)
+
+  prove every run in remap.runs {
+    every to in run.to..run.to + run.size {
+      joins(remap.runs, to - run.to + run.from, to)
+        and before.places()[to - run.to + run.from] == after.places()[to]
+    }
+  }
+}
