@@ -2,10 +2,10 @@ part exchanges, meaning, local_laws, proofs/layout, proofs/local_laws
 
 import ./changes { Change }
 import ./fluids { Fluids }
-import ./local_layout { LocalLayout }
+import ./local_layout { LocalLayout, Message }
 import ./mesh { Mesh, is_next_to }
 import ./offsets { Offsets, offset_is_read }
-import ./packing { Place, copies_keep_pace, keep_pace, packed_places, packed_starts }
+import ./packing { Place, copies_keep_pace, keep_pace, packed_places, packed_starts, record_starts }
 import ./partitioning { Partitioning, is_among, is_home_or_copy, is_owned_or_linked, slots_differ }
 import ./problem { Problem }
 import ./ranges {

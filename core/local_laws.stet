@@ -13,6 +13,30 @@ pub spec fn Layout.agrees_with(self, local: LocalLayout) -> Bool {
     and every place, cell in local.subdomain.cells { @fluids.get(cell) == local.fluids[place] }
 }
 
+// Each of the receiver's copies of the sender's cells has the sender's value for the same cell and
+// unknown, and every other position is as it was.
+pub spec fn Layout.is_delivered<T: Exact>(
+  self,
+  sender: LocalLayout,
+  source: [T],
+  receiver: LocalLayout,
+  before: [T],
+  after: [T],
+) -> Bool {
+  before.size == receiver.size()
+    and after.size == receiver.size()
+    and every at, place in receiver.places() {
+      cell = receiver.cells()[place.slot]
+      if @owns(sender.partition(), cell) {
+        any from, value in source {
+          sender.holds(from, cell, place.unknown) and identical(after[at], value)
+        }
+      } else {
+        identical(after[at], before[at])
+      }
+    }
+}
+
 // A local layout's vector is exactly its partition's section, counted from 0.
 pub proof fn is_its_section(whole: Layout, local: LocalLayout) {
   spec partition = local.partition()
@@ -35,4 +59,66 @@ pub proof fn is_its_section(whole: Layout, local: LocalLayout) {
   }
 
   places_match(whole, local)
+}
+
+// An accepted message never puts a value on a different cell or unknown, even if one of the two has
+// missed an update.
+pub proof fn values_arrive_in_place<T: Plain>(
+  whole: Layout,
+  sender: LocalLayout,
+  source: [T],
+  message: Message<T>,
+  receiver: LocalLayout,
+  before: [T],
+  after: [T],
+) {
+  require whole.is_source_of(sender) and whole.is_source_of(receiver)
+  require sender.is_message_of(message, source)
+  require receiver.can_unpack(message) and receiver.is_unpacked(message, before, after)
+  claim whole.is_delivered(sender, source, receiver, before, after)
+
+  sent = sender.border(message.receiver).sent_places
+  received = receiver.border(message.sender).received
+  starts = record_starts(sender.schema, sent.map(place => sender.fluids.get(place) else :rock))
+  borders_match(whole, sender, receiver)
+  keep_pace(receiver.starts, received.start, starts, 0, received.size())
+  prove every at, place in receiver.places() {
+    cell = receiver.cells()[place.slot]
+    if whole.owns(sender.partition(), cell) {
+      any from, value in source {
+        sender.holds(from, cell, place.unknown) and identical(after[at], value)
+      }
+    } else {
+      identical(after[at], before[at])
+    }
+  } by {
+    if received.has(place.slot) {
+      original = sent[place.slot - received.start]
+      from = sender.starts[original] + at - receiver.starts[place.slot]
+      prove sender.places()[from].slot == original
+      prove sender.holds(from, receiver.cells()[place.slot], place.unknown)
+      prove identical(after[at], source[from])
+    }
+  }
+}
+
+// A neighbor's message is accepted if neither has missed an update.
+pub proof fn is_accepted<T: Plain>(
+  whole: Layout,
+  sender: LocalLayout,
+  source: [T],
+  message: Message<T>,
+  receiver: LocalLayout,
+) {
+  require whole.agrees_with(sender) and whole.agrees_with(receiver)
+  require sender.is_message_of(message, source) and message.receiver == receiver.partition()
+  require receiver.neighbors().has(sender.partition())
+  claim receiver.can_unpack(message)
+
+  sent = sender.border(message.receiver).sent_places
+  received = receiver.border(message.sender).received
+  starts = record_starts(sender.schema, sent.map(place => sender.fluids.get(place) else :rock))
+  borders_match(whole, sender, receiver)
+  prove message.fluids == receiver.fluids[received.start..received.end]
+  keep_pace(receiver.starts, received.start, starts, 0, received.size())
 }

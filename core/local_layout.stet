@@ -5,10 +5,10 @@ import ./layout { Entry }
 import ./packing { Place, keep_pace, record_places, record_starts }
 import ./partitioning { Partitioning }
 import ./problem { Problem }
-import ./ranges { Section, Span, joins }
+import ./ranges { Run, Section, Span, joins }
 import ./remap { Remap }
 import ./schema { Schema }
-import ./subdomain { Subdomain }
+import ./subdomain { Border, Subdomain }
 
 // Says where each value is in one partition's own vector, which is its section counted from 0. A
 // cell's *place* is its index in `cells()`. Asking about a cell that the model doesn't have, or a

@@ -31,6 +31,12 @@ pub spec fn LocalLayout.has_same_cells(self, other: LocalLayout) -> Bool {
   identical(@schema, other.schema) and identical(@subdomain, other.subdomain)
 }
 
+internal spec fn LocalLayout.border(self, neighbor: Int) -> Border {
+  require @subdomain.neighbors.has(neighbor)
+
+  @subdomain.borders[@subdomain.neighbors.find(neighbor) else 0]
+}
+
 // Whether a notice has these fluids for just the cells that its receiver copies.
 pub spec fn LocalLayout.is_notice_of(self, notice: Notice, fluids: [Fluids]) -> Bool {
   notice.sender == @subdomain.partition and any at, border in @subdomain.borders {
@@ -93,4 +99,58 @@ pub spec fn LocalLayout.is_reached_by(self, remap: Remap, before: LocalLayout) -
     and every fill in remap.fills {
       @holds(fill.at, fill.cell, fill.unknown) and not before.needs(fill.cell, fill.unknown)
     }
+}
+
+// Whether a message has the fluids and values of just the cells that its receiver copies.
+pub spec fn LocalLayout.is_message_of<T: Plain>(self, message: Message<T>, values: [T]) -> Bool {
+  message.sender == @subdomain.partition and any at, border in @subdomain.borders {
+    @subdomain.neighbors[at] == message.receiver
+      and message.fluids.size == border.sent_places.size
+      and @has_records(message.fluids, message.values, border.sent_places, values)
+  }
+}
+
+// Whether these are the fluids of the first few of `places`, and their records end to end.
+internal spec fn LocalLayout.has_records<T: Exact>(
+  self,
+  fluids: [Fluids],
+  records: [T],
+  places: [Int],
+  values: [T],
+) -> Bool {
+  require fluids.size <= places.size
+
+  starts = record_starts(@schema, places.map(place => @fluids.get(place) else :rock))
+  values.size == @size() and records.size == starts[fluids.size] and every i, mix in fluids {
+    @fluids.get(places[i]) == mix and every at in starts[i]..starts[i + 1] {
+      identical(records[at], values[at - starts[i] + @starts[places[i]]])
+    }
+  }
+}
+
+// Whether a message is for this partition and from a neighbor, with the fluids that its copies of
+// that neighbor's cells have, and a value for each of their unknowns.
+pub spec fn LocalLayout.can_unpack<T: Plain>(self, message: Message<T>) -> Bool {
+  message.receiver == @subdomain.partition and any at, border in @subdomain.borders {
+    places = border.received
+    @subdomain.neighbors[at] == message.sender
+      and message.fluids == @fluids[places.start..places.end]
+      and message.values.size == @starts[places.end] - @starts[places.start]
+  }
+}
+
+// Whether the sender's copies now have a message's values, and nothing else has changed.
+pub spec fn LocalLayout.is_unpacked<T: Plain>(
+  self,
+  message: Message<T>,
+  before: [T],
+  after: [T],
+) -> Bool {
+  before.size == @size() and after.size == @size() and any number, border in @subdomain.borders {
+    start = @starts[border.received.start]
+    @subdomain.neighbors[number] == message.sender and every at, value in after {
+      is_sent = 0 <= at - start < message.values.size
+      identical(value, if is_sent { message.values[at - start] } else { before[at] })
+    }
+  }
 }

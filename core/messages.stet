@@ -64,6 +64,11 @@ fn LocalLayout.gather_fluids(self, own: [Fluids], notices: [Notice]) -> List<Flu
 
 // Gathers the values that a neighbor copies.
 pub fn LocalLayout.pack<T: Plain>(self, neighbor: Int, values: [T]) -> Message<T> fails Problem {
+  claim succeeds == (@neighbors().has(neighbor) and values.size == @size())
+  claim if succeeds {
+    result.receiver == neighbor and @is_message_of(result, values)
+  }
+
   var message = Message<T> { sender: @partition(), receiver: neighbor, fluids: [], values: [] }
   @pack_into(neighbor, values, edit message)
   message
@@ -72,13 +77,23 @@ pub fn LocalLayout.pack<T: Plain>(self, neighbor: Int, values: [T]) -> Message<T
 // Like `pack`, but replaces all that's in a message, and allocates nothing if its lists have room.
 pub fn LocalLayout.pack_into<T: Plain>(self, neighbor: Int, values: [T], edit message: Message<T>)
     fails Problem {
+  claim succeeds == (@neighbors().has(neighbor) and values.size == @size())
+  claim if fails { identical(message, old message) }
+  claim if succeeds {
+    message.receiver == neighbor and @is_message_of(message, values)
+  }
+
   @check_vector_size(values.size)
   border = @subdomain.borders[@subdomain.border_with(neighbor)]
   message.sender = @partition()
   message.receiver = neighbor
   message.fluids.clear()
   message.values.clear()
-  for run in border.sent {
+  for done, run in border.sent {
+    invariant message.fluids.size == (border.sent.get(done)?.to else border.sent_places.size)
+    invariant @has_records(message.fluids, message.values, border.sent_places, values)
+
+    proof packs_a_run(self, values, border.sent_places, run, message.fluids, message.values)
     places = run.source()
     message.fluids.extend(@fluids[places.start..places.end])
     message.values.extend(values[@starts[places.start]..@starts[places.end]])
@@ -87,6 +102,13 @@ pub fn LocalLayout.pack_into<T: Plain>(self, neighbor: Int, values: [T], edit me
 
 // Sets the copies of the sender's cells, and nothing else.
 pub fn LocalLayout.unpack<T: Plain>(self, message: Message<T>, edit values: [T]) fails Problem {
+  claim succeeds == (values.size == @size() and @can_unpack(message))
+  claim if succeeds {
+    @is_unpacked(message, old values, values)
+  } else {
+    identical(values, old values)
+  }
+
   claim never allocates
 
   @check_vector_size(values.size)

@@ -82,3 +82,27 @@ proof fn plan_is_remap(remap: Remap, before: LocalLayout, after: LocalLayout) {
     }
   }
 }
+
+// Packing a run's records carries on from the ones before it.
+proof fn packs_a_run<T: Exact>(
+  local: LocalLayout,
+  values: [T],
+  places: [Int],
+  run: Run,
+  fluids: [Fluids],
+  records: [T],
+) {
+  require run.to == fluids.size and run.to + run.size <= places.size
+  require run.from + run.size <= local.fluids.size
+  require every at in run.to..run.to + run.size { places[at] == at - run.to + run.from }
+  require local.has_records(fluids, records, places, values)
+  claim local.has_records(
+    fluids + local.fluids[run.from..run.from + run.size],
+    records + values[local.starts[run.from]..local.starts[run.from + run.size]],
+    places,
+    values,
+  )
+
+  starts = record_starts(local.schema, places.map(place => local.fluids.get(place) else :rock))
+  keep_pace(starts, run.to, local.starts, run.from, run.size)
+}
