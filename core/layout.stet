@@ -1,8 +1,8 @@
-part exchanges, meaning, local_laws, proofs/layout, proofs/local_laws
+part exchanges, meaning, local_laws, proofs/layout, proofs/local_laws, proofs/local_steps
 
 import ./changes { Change }
 import ./fluids { Fluids }
-import ./local_layout { LocalLayout, Message }
+import ./local_layout { LocalLayout, Message, Notice }
 import ./mesh { Mesh, is_next_to }
 import ./offsets { Offsets, offset_is_read }
 import ./packing { Place, copies_keep_pace, keep_pace, packed_places, packed_starts, record_starts }

@@ -13,6 +13,59 @@ pub spec fn Layout.agrees_with(self, local: LocalLayout) -> Bool {
     and every place, cell in local.subdomain.cells { @fluids.get(cell) == local.fluids[place] }
 }
 
+// Whether a local layout and its vector are, bit for bit, their section of the whole.
+pub spec fn Layout.is_mirrored<T: Exact>(
+  self,
+  values: [T],
+  local: LocalLayout,
+  vector: [T],
+) -> Bool {
+  @lines_up(values.size, local, vector.size)
+    and every at, value in vector { identical(value, values[@origin(local) + at]) }
+}
+
+// The same, for just the cells that some partitions own.
+pub spec fn Layout.is_mirrored_for<T: Exact>(
+  self,
+  owners: [Int],
+  values: [T],
+  local: LocalLayout,
+  vector: [T],
+) -> Bool {
+  @lines_up(values.size, local, vector.size) and every at, place in local.places() {
+    every owner in owners {
+      if @owns(owner, local.cells()[place.slot]) {
+        identical(vector[at], values[@origin(local) + at])
+      }
+    }
+  }
+}
+
+spec fn Layout.lines_up(self, whole_size: Int, local: LocalLayout, local_size: Int) -> Bool {
+  @agrees_with(local)
+    and whole_size == @size()
+    and local_size == local.size()
+    and @origin(local) + local_size <= whole_size
+}
+
+// Where a local layout's section starts in the whole vector.
+spec fn Layout.origin(self, local: LocalLayout) -> Int {
+  @offsets.sections.get(local.subdomain.partition)?.interior.start else 0
+}
+
+// Whether a list has the fluids that a partition's own cells have here.
+pub spec fn Layout.are_own_fluids(self, local: LocalLayout, own: [Fluids]) -> Bool {
+  own.size == local.owned_cells().size
+    and every place, cell in local.owned_cells() { @fluids.get(cell) == own[place] }
+}
+
+// Whether a notice has the fluids that its receiver's copies of its sender's cells have here.
+pub spec fn Layout.is_told_by(self, notice: Notice) -> Bool {
+  cells = @partitioning.cells_sent(notice.sender, notice.receiver)
+  notice.fluids.size == cells.size
+    and every at, cell in cells { @fluids.get(cell) == notice.fluids[at] }
+}
+
 // Each of the receiver's copies of the sender's cells has the sender's value for the same cell and
 // unknown, and every other position is as it was.
 pub spec fn Layout.is_delivered<T: Exact>(
@@ -59,6 +112,32 @@ pub proof fn is_its_section(whole: Layout, local: LocalLayout) {
   }
 
   places_match(whole, local)
+}
+
+// A partition's neighbors are just those that touch it, so it's a neighbor of each of them.
+pub proof fn neighbors_touch(
+  whole: Layout,
+  mesh: Mesh,
+  owners: [u32],
+  local: LocalLayout,
+  other: Int,
+) {
+  spec own = local.partition()
+
+  require whole.follows(mesh, owners)
+    and owners.size == mesh.cell_count
+    and whole.is_source_of(local)
+
+  claim local.neighbors().has(other)
+    == (own != other and any (a, b) in mesh.connections {
+      (owners[a] == own and owners[b] == other) or (owners[a] == other and owners[b] == own)
+    })
+
+  if 0 <= other < whole.partition_count() {
+    neighbors_copy_each_other(whole, mesh, owners, local.partition(), other)
+    prove whole.copies_from(local.partition(), other)
+      == whole.partitioning.copies_from(local.partition(), other)
+  }
 }
 
 // An accepted message never puts a value on a different cell or unknown, even if one of the two has

@@ -44,3 +44,50 @@ proof fn borders_match(whole: Layout, sender: LocalLayout, receiver: LocalLayout
     received.has(place) == whole.owns(sender.partition(), cell)
   }
 }
+
+spec fn Layout.owner_of(self, cell: Int) -> Int {
+  claim if 0 <= cell < @fluids.size { @owns(result, cell) }
+
+  @partitioning.sections.find_where(section => section.owns(@partitioning.home(cell))) else 0
+}
+
+proof fn is_own_or_neighbors(whole: Layout, local: LocalLayout, place: Int, owner: Int) {
+  require whole.is_source_of(local) and 0 <= place < local.cells().size
+  require whole.owns(owner, local.cells()[place])
+  claim if place < local.owned_cells().size {
+    owner == local.partition()
+  } else {
+    local.neighbors().has(owner)
+  }
+
+  slot = whole.partitioning.sections[local.partition()].interior.start + place
+  prove whole.partitioning.cells[slot] == local.cells()[place]
+  if place >= local.owned_cells().size {
+    prove whole.partitioning.copies_from(local.partition(), owner)
+  }
+}
+
+// If one partition holds at `at` what its owner holds at `from`, the whole layout pairs the two.
+proof fn is_copy_in_the_whole(
+  whole: Layout,
+  local: LocalLayout,
+  at: Int,
+  owner: LocalLayout,
+  from: Int,
+) {
+  spec place = local.places()[at]
+  spec cell = local.cells()[place.slot]
+
+  require whole.agrees_with(local) and whole.agrees_with(owner) and 0 <= at < local.size()
+  require whole.owns(owner.partition(), cell) and owner.holds(from, cell, place.unknown)
+
+  claim whole.is_copy_of(whole.origin(local) + at, whole.origin(owner) + from)
+
+  places_match(whole, local)
+  places_match(whole, owner)
+  is_owned_or_linked(
+    whole.partitioning.value,
+    owner.partition(),
+    whole.places()[whole.origin(owner) + from].slot,
+  )
+}
