@@ -85,7 +85,6 @@ fn update_process<T: Plain>(
   }
 
   own = own_fluids(model, process.local)
-  prove if is_ready { process.local.can_update(own, notices) }
   local_remap = process.local.update(own, notices)
   local_remap.apply(edit process.vector, defaults)
   prove if is_ready { model.is_mirrored(values, process.local, process.vector) } by {
@@ -169,6 +168,8 @@ fn refresh_process<T: Plain>(
   for done, sender in process.senders {
     invariant heard.has(process.local.partition())
       and every at in 0..done { heard.has(process.senders[at]) }
+
+    // Its own values are right, and so are those of each neighbor that it has heard from.
     invariant if is_ready {
       model.is_mirrored_for(heard, values, process.local, process.vector)
     }
@@ -255,7 +256,6 @@ proof fn are_mutual(model: Layout, cluster: Cluster, sender: Int, receiver: Loca
   claim cluster.locals[sender].neighbors().has(receiver.partition())
 
   neighbors_touch(model, cluster.mesh, cluster.owners, receiver, sender)
-  neighbors_touch(model, cluster.mesh, cluster.owners, cluster.locals[sender], receiver.partition())
 }
 
 spec fn Cluster.is_of(self, model: Layout) -> Bool {

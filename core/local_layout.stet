@@ -65,7 +65,6 @@ pub fn LocalLayout.update(edit self, fluids: [Fluids], notices: [Notice]) -> Rem
   remap = @plan_remap(after)
   @starts = add_up_widths(@schema, after)
   @fluids = after
-  proof plan_is_remap(remap, old self, self)
   remap
 }
 
@@ -78,16 +77,13 @@ fn LocalLayout.plan_remap(self, after: [Fluids]) -> Remap {
   for place, before in @fluids {
     // The plan is right up to the end of the last record that changed.
     invariant done <= place and @is_plan(remap, after, done)
-    invariant every each in done..place { @fluids[each] == after[each] }
 
     if before == after[place] { continue }
 
     spec earlier = remap
     remap.keep(@starts[place] - remap.old_size)
     proof keeps_records(self, after, earlier, remap, done, place)
-    spec kept = remap
     remap.change_record(@schema, @cells()[place], before, after[place])
-    proof changes_record(self, after, kept, remap, place)
     spec done = place + 1
   }
 

@@ -42,10 +42,12 @@ fn LocalLayout.gather_fluids(self, own: [Fluids], notices: [Notice]) -> List<Flu
       has_heard[at] == any i in 0..done { notices[i].sender == neighbor }
     }
 
+    // The notices so far were all good, and their fluids are in place.
     invariant every j in 0..done {
       @expects(notices[j]) and every i in 0..j { notices[i].sender != notices[j].sender }
     }
 
+    // No later notice writes over them, since borders don't overlap.
     invariant @are_gathered(fluids, own, notices[..done])
 
     border = @border_crossed(notice.sender, notice.receiver)

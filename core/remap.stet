@@ -78,7 +78,6 @@ internal fn Remap.change_record(
   var done = 0
   for at, unknown in schema.unknowns(after) {
     invariant @old_size == old @old_size + done and @new_size == old @new_size + at
-    invariant @has_changed(old self, schema, cell, before, after)
 
     if schema.position(before, unknown) is some(position) {
       @discard(position - done)

@@ -82,10 +82,6 @@ proof fn changes_a_record(
     and remap.has_changed(earlier, change.schema, record.cell, record.before, record.after)
   claim change.is_remap(remap, first, record.slot + 1)
 
-  prove every at in change.old_starts()[record.slot]..change.old_starts()[record.slot + 1] {
-    change.old_places()[at].slot == record.slot
-  }
-
   prove every at in change.new_starts()[record.slot]..change.new_starts()[record.slot + 1] {
     change.new_places()[at].slot == record.slot
   }

@@ -59,12 +59,6 @@ proof fn is_own_or_neighbors(whole: Layout, local: LocalLayout, place: Int, owne
   } else {
     local.neighbors().has(owner)
   }
-
-  slot = whole.partitioning.sections[local.partition()].interior.start + place
-  prove whole.partitioning.cells[slot] == local.cells()[place]
-  if place >= local.owned_cells().size {
-    prove whole.partitioning.copies_from(local.partition(), owner)
-  }
 }
 
 // If one partition holds at `at` what its owner holds at `from`, the whole layout pairs the two.

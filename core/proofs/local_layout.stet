@@ -1,4 +1,4 @@
-// Terms and lemmas for the steps of a local update.
+// Terms and lemmas for the steps of a local update, and of packing.
 
 part of local_layout
 
@@ -44,42 +44,7 @@ proof fn keeps_records(
   prove every to in new_starts[start]..new_starts[end] {
     local.places()[to - new_starts[start] + local.starts[start]] == new_places[to]
   } by {
-    prove start <= new_places[to].slot < end
     prove local.places()[to - new_starts[start] + local.starts[start]].slot == new_places[to].slot
-  }
-}
-
-proof fn changes_record(
-  local: LocalLayout,
-  after: [Fluids],
-  earlier: Remap,
-  remap: Remap,
-  place: Int,
-) {
-  spec schema = local.schema
-
-  require local.is_plan(earlier, after, place) and place < after.size
-  require remap.old_size == earlier.old_size + schema.width(local.fluids[place])
-    and remap.new_size == earlier.new_size + schema.width(after[place])
-    and remap.has_changed(earlier, schema, local.cells()[place], local.fluids[place], after[place])
-
-  claim local.is_plan(remap, after, place + 1)
-
-  prove every at in earlier.old_size..remap.old_size { local.places()[at].slot == place }
-  prove every at in earlier.new_size..remap.new_size {
-    record_places(local.schema, after)[at].slot == place
-  }
-}
-
-proof fn plan_is_remap(remap: Remap, before: LocalLayout, after: LocalLayout) {
-  require after.has_same_cells(before) and before.is_plan(remap, after.fluids, after.fluids.size)
-  claim after.is_reached_by(remap, before)
-
-  prove every run in remap.runs {
-    every to in run.to..run.to + run.size {
-      joins(remap.runs, to - run.to + run.from, to)
-        and before.places()[to - run.to + run.from] == after.places()[to]
-    }
   }
 }
 
