@@ -104,6 +104,9 @@ pub proof fn is_its_section(whole: Layout, local: LocalLayout) {
   claim local.interior_cells() == whole.interior_cells(partition)
     and local.boundary_cells() == whole.boundary_cells(partition)
     and local.copied_cells() == whole.copied_cells(partition)
+  claim local.section().interior.start == 0 and local.section().copies.end == local.size()
+  claim local.owned_cells() == local.interior_cells() + local.boundary_cells()
+    and local.cells() == local.owned_cells() + local.copied_cells()
   claim every at in 0..local.size() {
     every entry: Entry {
       whole.holds(origin + at, entry)
