@@ -37,5 +37,5 @@ None.
   other that isn't its neighbor. It doesn't panic.
 - A notice or a message with several faults is refused for the first of these: its receiver, its
   sender, being repeated, its number of cells, its fluids, its number of values. So a missed update
-  is always reported as different fluids. A fault in the caller's own list or vector comes before
-  those, and a missing notice comes last.
+  is reported as different fluids, even if it changed the number of values. A fault in the caller's
+  own list or vector comes before those, and a missing notice comes last.

@@ -1,5 +1,5 @@
 # cellpack
-Packs a reservoir model's per-cell unknowns into one dense vector, and remaps that vector as oil, gas and water appear or vanish. It also gives the ranges that neighboring partitions have to exchange.
+Packs a reservoir model's per-cell unknowns into one dense vector, and remaps that vector as oil, gas and water appear or vanish. It also gives the ranges that neighboring partitions have to exchange. If each partition has a process of its own, that process can hold [just its own part](#a-process-for-each-partition).
 
     |          partition 0           |          partition 1           | ...
     | interior | boundary |  copies  | interior | boundary |  copies  |
@@ -54,6 +54,74 @@ After an update, apply its remap once to each vector that you keep, and ask agai
 
 Lists of the wrong size, and connections or owners that don't exist, fail with a `Problem` and change nothing. Looking up a cell, a partition or an unknown that doesn't exist panics, as a bad index does. Cells and their copies together have to number fewer than 2^32.
 
+## A process for each partition
+`layout.local(partition)` takes a *local layout*, at any time. Its vector is just that partition's section, counted from 0. From then on it's independent of the whole layout, which you can drop. Neighbors keep in step by *notices* of new fluids and *messages* of values, which you carry between them.
+
+Here is a whole step for two partitions. In a real simulation, `left` and `right` would be in different processes.
+
+```stet
+import local/cellpack { Fluids, Layout, Mesh }
+import local/cellpack/black_oil
+
+const defaults: List<F64> = [200.0, 0.05, 0.01, 80.0, 0.0]
+
+fn main() {
+  whole =
+    Layout.new(Mesh.box(4, 1, 1), [0, 0, 1, 1], 2, black_oil.schema(), [:water, :oil, :oil, :rock])
+  var left = whole.local(0)   // It owns cells 0 and 1, and copies 2.
+  var right = whole.local(1)  // It owns cells 3 and 2, in that order, and copies 1.
+  var left_values: List<F64> = [10.0, 20.0, 21.0, 7.0, 8.0]
+  var right_values: List<F64> = [30.0, 31.0, 5.0, 6.0]
+
+  // 1. Each lists new fluids for its `owned_cells()`, and makes a notice for each neighbor.
+  left_fluids: List<Fluids> = [:water, :oil_water]
+  right_fluids: List<Fluids> = [:rock, :oil]
+  notice_for_right = left.notice_for(1, left_fluids)
+  notice_for_left = right.notice_for(0, right_fluids)
+
+  // 2. Once it has every neighbor's notice, each updates, and remaps its vector.
+  left.update(left_fluids, [notice_for_left]).apply(edit left_values, defaults)
+  right.update(right_fluids, [notice_for_right]).apply(edit right_values, defaults)
+
+  // 3. Each packs a message for each neighbor, and unpacks those that arrive, in any order.
+  message_for_right = left.pack(1, left_values)
+  message_for_left = right.pack(0, right_values)
+  left.unpack(message_for_left, edit left_values)
+  right.unpack(message_for_right, edit right_values)
+
+  Console.print("{left_values}")   // [10, 20, 0.05, 21, 30, 31]
+  Console.print("{right_values}")  // [30, 31, 20, 0.05, 21]
+}
+```
+
+| Call | What it does |
+|-|-|
+| `local.partition()`, `size()`, `section()` | Gives its partition, its vector's size and its three spans. |
+| `local.cells()`, `local.fluids` | Lists its cells and their fluids in record order. A cell's *place* is its index here, which never changes. |
+| `local.owned_cells()`, `interior_cells`, `boundary_cells`, `copied_cells` | Gives pieces of that list. |
+| `local.neighbors()` | Lists the partitions that touch it, even if only through rock, in rising order. |
+| `local.offset(cell, unknown)`, `record(cell)`, `place_of(cell)` | Searches by the model's cell number, and gives none for a cell that it doesn't keep. |
+| `local.offset_by_place(place, unknown)`, `record_by_place(place)` | Finds the same without searching, for inner loops. |
+| `local.entry_at(offset)` | Says what a position holds. |
+| `local.notice_for(neighbor, fluids)` | Makes a `Notice { sender, receiver, fluids }` from the list that `update` will get. |
+| `local.update(fluids, notices)` | Takes one notice from each neighbor, in any order, and returns a `Remap` of the local vector. |
+| `local.pack(neighbor, values)` | Makes a `Message { sender, receiver, fluids, values }`. |
+| `local.pack_into(neighbor, values, edit message)` | Reuses a message, and allocates nothing if its lists have room. |
+| `local.unpack(message, edit values)` | Sets that sender's copies and nothing else, and allocates nothing. |
+
+Notices and messages list just the cells that the receiver copies, in the order of its copies. Their fields are public, so send them any way you like and build them again. `Int(fluids)` is a number below 8, and `Fluids.all[number]` turns it back.
+
+A list or a vector of the wrong size is refused, and so is a notice or a message that's for or from a partition that isn't a neighbor, is addressed to another, or has the wrong length. So is an update with a notice missing or repeated. A message whose fluids differ from the receiver's fails with `different_fluids`, even if the sizes agree, which is how a process finds out that one of them missed an update. Each refusal is a `Problem` that says what was wrong, and changes nothing.
+
+### What can't be noticed
+Notices and messages don't say which step, vector or model they're from. If your transport could mix those up, send a number of your own with each.
+- **An old message whose fluids still agree** is accepted, and sets the copies to old values. So is one that was packed from another of your vectors.
+- **A message that never comes** leaves its copies as they were. Nothing counts messages, so wait for one from each of `neighbors()`.
+- **A missed update** only shows if it changed the fluids of a cell in the message, and that cell hasn't changed back since.
+- **An old notice,** or one made from a different list than its sender updates with, is accepted. If its fluids were wrong, that sender's messages are then refused until an update puts them right.
+- **A notice or a message from another model or schema** is accepted if it happens to fit.
+- **A stale vector of the right size** is accepted, as by a whole layout. If you update and forget to remap, its values are packed as if they were for the new fluids.
+
 ## Speed
 These times are for a black-oil simulation of 10 million cells and about 20 million values in 256 partitions, on four cores of an EPYC. In most steps 1 cell in 200 changes, and in every tenth 1 in 5. Its 50 steps take 5.8 s, or 9.5 s on one core. It peaks at 940 MB, of which about 150 MB is the layout.
 
@@ -71,10 +139,12 @@ These times are for a black-oil simulation of 10 million cells and about 20 mill
 
 On a large model, `Mesh.box`, `Layout.new`, `update`, `apply`, `apply_into` and `refresh_copies` use several cores, and give the same answers on any number. Set `STET_CORES` to limit that, as when each core already has a process of its own. `apply_into` allocates nothing below 131,072 values, and nor does `refresh_copies` below 16,384 copied cells. Above that, sharing the work takes a little, which doesn't grow with the model. `apply` may set aside up to a quarter of the vector if values move far. And if the vector outgrows its list, the list doubles its capacity as usual, so reserve room first if you have a limit on address space. `refresh_copies` is fastest if partitions that touch have numbers that are close together.
 
+A local layout takes 17 bytes for each of its cells and copies, and a little for its schema and its borders, whatever the size of the model. For one of those 256 partitions, `local` takes about 0.7 ms and `update` 0.1 ms. Packing for all of its neighbors takes 0.01 ms, and so does unpacking. bench/processes.stet times those.
+
 To time it yourself, run `stet build bench/simulation.stet -o tmp/simulation` and then `tmp/simulation 500`. bench/unusual.stet times tiny and odd models, and bench/main.stet one whose changes are scattered at random.
 
 ## What's proved
-These hold for a model of any size, and cover the code that runs on several cores. core/meaning.stet has the terms that the claims use, and proved.stet has the claims that span several calls.
+These hold for a model of any size, and cover the code that runs on several cores. core/meaning.stet, core/local_meaning.stet and core/local_laws.stet have the terms that the claims use, and proved.stet and proved_processes.stet have the claims that span several calls.
 
 **The layout,** when it's new and after any updates:
 - Each cell has the one owner that you gave it, and just the unknowns that its schema asks for. Rock has none.
@@ -91,6 +161,15 @@ These hold for a model of any size, and cover the code that runs on several core
 - Two partitions that touch have one exchange each way, even while it's empty, and other partitions have none.
 - `refresh_copies` gives every copy its owner's value, and changes no owned value.
 
+**Local layouts:**
+- When it's taken, one has the cells, fluids, spans and positions of its partition's section. Its neighbors are just the partitions that touch it, in rising order.
+- Its lookups give the right answer, and give none only for what isn't there. `offset_by_place` never panics on a place and an unknown that exist.
+- A notice or a message has just the cells that its receiver copies from its sender, in the order of those copies.
+- A local remap's runs join positions of the same cell and unknown, and its fills are just the new unknowns. Together they cover each new position once, and no two runs could be joined.
+- A process whose vector equals its section of the whole still does after both are updated and remapped, with its neighbors' notices in any order. If the processes all have the whole layout's fluids and owned values, then one that unpacks each neighbor's message, in any order, equals its section after `refresh_copies`. None of those calls is refused if your own lists have the right sizes.
+- Among one model's local layouts, an accepted message gives each copy of the sender's cells the value at the sender's position for the same cell and unknown, and changes nothing else. That holds whatever updates either has missed, for a message that arrives as it was packed.
+- `notice_for`, `update`, `pack`, `pack_into` and `unpack` refuse just the calls that are listed above, and then change nothing. The compiler checks that `unpack` never allocates.
+
 **The inputs:**
 - A mesh connects only cells that it has, and `connect` adds just the connection that you give it.
 - `Mesh.box` connects exactly the cells that share a face, and refuses only a box of 2^32 cells or more.
@@ -104,11 +183,14 @@ These hold for a model of any size, and cover the code that runs on several core
 - A parallel loop is proved as if its passes ran in order, which Stet promises gives the same result.
 
 ## What's only tested
-The package is compared with a plain model (tests/model.tests) on random meshes, partitions and schemas. Work that's cut up for several cores is compared with the same work done whole. Remapped values are also checked on a million cells, and the simulation's totals on 10 million. These rest on tests alone:
-- A valid call doesn't panic, apart from the two lookups above.
+The package is compared with a plain model (tests/model.tests) on random meshes, partitions and schemas. Work that's cut up for several cores is compared with the same work done whole. Remapped values are also checked on a million cells, and the simulation's totals on 10 million, where 256 local layouts are also compared with the whole one. These rest on tests alone:
+- A valid call doesn't panic, apart from the three lookups above.
+- Which `Problem` a refused call on a local layout gives, and that asking it about what doesn't exist panics.
+- `pack_into` allocates nothing if the message has room.
+- A local layout's cost doesn't depend on the model. test/local_cost.sh finds the same bytes in use, and about the same time for a step, with 10,000 cells in 2 partitions and 10 million in 10,000.
 - Past the size that's proved to be accepted, a model is refused only if its cells and copies really are too many. That's tested with a lower limit.
 - `black_oil.schema()` has the right unknowns. That's tested for every mix of fluids.
-- A NaN that C puts in a vector of F64 keeps its own bits through `apply`, `apply_into` and `refresh_copies` (test/from_c.sh). Stet doesn't promise that, and Stet code can't see those bits.
+- A NaN that C puts in a vector of F64 keeps its own bits through `apply`, `apply_into` and `refresh_copies` (test/from_c.sh), and through a message (test/local_cost.sh). Stet doesn't promise that, and Stet code can't see those bits.
 - The cells within each span are in the order that NOTES.md gives.
 - What `apply_into` and `refresh_copies` allocate in all (tests/allocation.tests). The compiler does check that their helpers which move values never allocate, and it's proved that a small model doesn't share its work. test/from_c.sh also counts what they allocate on four threads, which is under 8 KB, apart from the threads' stacks.
 
