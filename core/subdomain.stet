@@ -1,7 +1,6 @@
 // What one partition needs to know of a partitioning, and no more. Each of its cells and copies has
 // a *place*, which is its slot counted from the start of the section.
 
-import arrays
 import ./partitioning { Partitioning, sent_cells_are_together, slots_differ }
 import ./problem { Problem }
 import ./ranges { Run, Section, Span, fill_in_order }
@@ -52,11 +51,12 @@ internal fn Subdomain.new(partitioning: Partitioning, partition: Size) -> Subdom
     slots_differ(partitioning, partition, slots.interior.start + i, slots.interior.start + j)
   }
 
+  [origin, boundary, copies, end] = slots.bounds()
   neighbors = partitioning.neighbors_of(partition)
   Subdomain {
     partition,
     model_cell_count: partitioning.cell_count,
-    places: Section.between(arrays.map(slots.bounds(), slot => slot - slots.interior.start)),
+    places: Section.between([0, boundary - origin, copies - origin, end - origin]),
     cells,
     by_number: sort_places(cells),
     neighbors,
