@@ -31,5 +31,6 @@ pub type Exchange = ranges.Exchange
 pub type Run = ranges.Run
 pub type Notice = local_layout.Notice
 pub type Message<T: Plain> = local_layout.Message<T>
+pub type UnknownMessage<T: Plain> = local_layout.UnknownMessage<T>
 
 pub type Problem = problem.Problem

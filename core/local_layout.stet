@@ -1,4 +1,4 @@
-part messages, local_meaning, proofs/local_layout
+part messages, unknown_messages, local_meaning, proofs/local_layout
 
 import ./fluids { Fluids }
 import ./layout { Entry }
