@@ -115,13 +115,7 @@ pub fn LocalLayout.unpack<T: Plain>(self, message: Message<T>, edit values: [T])
 
   @check_vector_size(values.size)
   places = @subdomain.borders[@border_crossed(message.sender, message.receiver)].received
-  check_cell_count(message.sender, message.fluids, places)
-
-  // Equal sizes aren't enough, since other fluids may have as many unknowns but different ones.
-  for at, mix in message.fluids {
-    place = places.start + at
-    if mix != @fluids[place] { fail :different_fluids(message.sender, @cells()[place]) }
-  }
+  @check_same_fluids(message.sender, message.fluids, places)
 
   edit copies = values[@starts[places.start]..@starts[places.end]]
   if message.values.size != copies.size {
@@ -145,6 +139,15 @@ fn LocalLayout.border_crossed(self, sender: Int, receiver: Int) -> Size fails Pr
   if receiver != @partition() { fail :wrong_receiver(sender, receiver) }
 
   @subdomain.border_with(sender)
+}
+
+// Equal sizes aren't enough, since other fluids may have as many unknowns but different ones.
+fn LocalLayout.check_same_fluids(self, sender: Int, fluids: [Fluids], places: Span) fails Problem {
+  check_cell_count(sender, fluids, places)
+  for at, mix in fluids {
+    place = places.start + at
+    if mix != @fluids[place] { fail :different_fluids(sender, @cells()[place]) }
+  }
 }
 
 fn check_cell_count(sender: Int, fluids: [Fluids], places: Span) fails Problem {

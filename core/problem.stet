@@ -15,7 +15,8 @@ pub type Problem =
   | repeated_notice(Int)
   | wrong_cells_sent(Int, Size, Size)
   | wrong_values_sent(Int, Size, Size)
-  | different_fluids(Int, Int)  // Then the first cell that they disagree on.
+  | different_fluids(Int, Int)    // Then the first cell that they disagree on.
+  | wrong_unknown(Int, Int, Int)  // Then the unknown that it sent, and the one that was named.
 
 pub Problem is Shown {
   fn text(self) -> Text {
@@ -39,6 +40,9 @@ pub Problem is Shown {
       }
       :different_fluids(sender, cell) => {
         "partition {sender} has other fluids in cell {cell}, so one side has missed an update"
+      }
+      :wrong_unknown(sender, given, needed) => {
+        "partition {sender} sent unknown {given}, and not {needed}"
       }
     }
   }

@@ -57,3 +57,34 @@ pub fn LocalLayout.pack_unknown_into<T: Plain>(
     }
   }
 }
+
+// Sets one unknown in the copies of the sender's cells, and nothing else.
+pub fn LocalLayout.unpack_unknown<T: Plain>(
+  self,
+  message: UnknownMessage<T>,
+  unknown: Int,
+  edit values: [T],
+) fails Problem {
+  require 0 <= unknown < @schema.unknown_count
+  claim never allocates
+
+  @check_vector_size(values.size)
+  places = @subdomain.borders[@border_crossed(message.sender, message.receiver)].received
+  if message.unknown != unknown {
+    fail :wrong_unknown(message.sender, message.unknown, unknown)
+  }
+
+  @check_same_fluids(message.sender, message.fluids, places)
+  needed = message.fluids.count(mix => @schema.position(mix, unknown) is not none)
+  if message.values.size != needed {
+    fail :wrong_values_sent(message.sender, message.values.size, needed)
+  }
+
+  var used = 0
+  for place in places.start..places.end {
+    if @offset_by_place(place, unknown) is some(at) {
+      values[at] = message.values[used]
+      used += 1
+    }
+  }
+}

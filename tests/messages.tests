@@ -139,5 +139,6 @@ test describe {
   :repeated_notice(2)         => "there's more than one notice from partition 2"
   :wrong_cells_sent(0, 3, 2)  => "partition 0 sent fluids for 3 cells, and not 2"
   :wrong_values_sent(0, 3, 2) => "partition 0 sent 3 values, and not 2"
+  :wrong_unknown(0, 3, 1)     => "partition 0 sent unknown 3, and not 1"
   :different_fluids(0, 1)     => "partition 0 has other fluids in cell 1, so one side has missed an update"
 }
