@@ -1,7 +1,7 @@
 // Runs the simulation's field with a local layout for each partition, one after another, and checks
 // them against the whole layout. Its one argument is the number of cells along a side of the field.
 
-import cellpack { Layout, LocalLayout, Message, Notice }
+import cellpack { Layout, LocalLayout, Message, Notice, UnknownMessage }
 import ../black_oil
 import ./field { Field }
 import ./times { Times }
@@ -34,13 +34,19 @@ fn run(side: Size) {
   for step in 1..=step_count {
     if step == step_count { model.cross_bubble_point() } else { model.move_fronts(step) }
     update_all(edit processes, model, edit times)
+    var in_turn = copy processes
     exchange_all(edit processes, edit times)
+    for unknown in 0..black_oil.unknown_count { trade_all(edit in_turn, unknown, edit times) }
 
     whole.update(model.fluids).apply(edit values, defaults)
     whole.refresh_copies(edit values)
     for partition, process in processes {
       if process.values != section_of(whole, partition, values) {
         panic("a process differs from its section")
+      }
+
+      if in_turn[partition].values != process.values {
+        panic("trading each unknown differs from trading whole records")
       }
     }
   }
@@ -81,6 +87,23 @@ fn exchange_all(edit processes: [Process], edit times: Times) {
 
       edit receiver = processes[neighbor]
       times.measure("unpack", () => receiver.local.unpack(message, edit receiver.values))
+    }
+  }
+}
+
+fn trade_all(edit processes: [Process], unknown: Int, edit times: Times) {
+  var message = UnknownMessage<F64> { sender: 0, receiver: 0, unknown, fluids: [], values: [] }
+  for sender in 0..processes.size {
+    for neighbor in copy processes[sender].local.neighbors() {
+      times.measure("pack unknown {unknown}", () => {
+        from = processes[sender]
+        from.local.pack_unknown_into(neighbor, unknown, from.values, edit message)
+      })
+
+      edit receiver = processes[neighbor]
+      times.measure("unpack unknown {unknown}", () => {
+        receiver.local.unpack_unknown(message, unknown, edit receiver.values)
+      })
     }
   }
 }

@@ -1,6 +1,6 @@
 // The process for the first 1,000 cells of a row of water, for process.c to measure.
 
-import cellpack { Fluids, Layout, LocalLayout, Mesh, Message, Notice, Problem }
+import cellpack { Fluids, Layout, LocalLayout, Mesh, Message, Notice, Problem, UnknownMessage }
 import ../../black_oil
 
 const own_count = 1000
@@ -28,4 +28,11 @@ export fn Process.step(edit self, edit values: List<F64>) fails Problem {
   notice = Notice { ..@local.notice_for(1, fluids), sender: 1, receiver: 0 }
   @local.update(fluids, [notice]).apply(edit values, defaults)
   @local.unpack(Message { ..@local.pack(1, values), sender: 1, receiver: 0 }, edit values)
+}
+
+// Trades pressure alone, with the same echo.
+export fn Process.trade_pressure(self, edit values: List<F64>) fails Problem {
+  sent = @local.pack_unknown(1, black_oil.pressure, values)
+  echo = UnknownMessage { ..sent, sender: 1, receiver: 0 }
+  @local.unpack_unknown(echo, black_oil.pressure, edit values)
 }
