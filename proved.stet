@@ -2,12 +2,13 @@
 // types that the package gives it, so these are called for F64, and for u64, which tells NaNs
 // apart.
 
-part proved_processes
+part proved_processes, proved_unknowns
 
 import ./cellpack { Fluids, Layout, LocalLayout, Mesh, Notice, Problem }
 import ./core/layout {
   is_accepted, is_its_section, message_refreshes, neighbors_touch, nothing_is_left, notice_is_true,
   own_values_stay, remapping_loses_nothing, remaps_agree, updates_agree, values_arrive_in_place,
+  unknown_arrives_in_place, unknown_is_accepted,
 }
 
 pub fn step_floats(edit model: Layout, fluids: [Fluids], edit values: List<F64>, defaults: [F64])

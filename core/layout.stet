@@ -1,11 +1,19 @@
-part exchanges, meaning, local_laws, proofs/layout, proofs/local_laws, proofs/local_steps
+part exchanges
+part meaning
+part local_laws
+part unknown_laws
+part proofs/layout
+part proofs/local_laws
+part proofs/local_steps
 
 import ./changes { Change }
 import ./fluids { Fluids }
-import ./local_layout { LocalLayout, Message, Notice }
+import ./local_layout { LocalLayout, Message, Notice, UnknownMessage }
 import ./mesh { Mesh, is_next_to }
 import ./offsets { Offsets, offset_is_read }
-import ./packing { Place, copies_keep_pace, keep_pace, packed_places, packed_starts, record_starts }
+import ./packing {
+  Place, copies_keep_pace, keep_pace, packed_places, packed_starts, record_starts, unknown_ranks,
+}
 import ./partitioning { Partitioning, is_among, is_home_or_copy, is_owned_or_linked, slots_differ }
 import ./problem { Problem }
 import ./ranges {

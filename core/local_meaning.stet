@@ -154,3 +154,97 @@ pub spec fn LocalLayout.is_unpacked<T: Plain>(
     }
   }
 }
+
+// Whether a message has the fluids of just the cells that its receiver copies, and a value for each
+// of those that needs its unknown.
+pub spec fn LocalLayout.is_unknown_message_of<T: Plain>(
+  self,
+  message: UnknownMessage<T>,
+  values: [T],
+) -> Bool {
+  message.sender == @subdomain.partition and any at, border in @subdomain.borders {
+    @subdomain.neighbors[at] == message.receiver
+      and message.fluids == @fluids_in(border.sent_places)
+      and @has_values_of(
+        message.unknown, message.values, border.sent_places, border.sent_places.size, values,
+      )
+  }
+}
+
+internal spec fn LocalLayout.fluids_in(self, places: [Int]) -> List<Fluids> {
+  places.map(place => @fluids.get(place) else :rock)
+}
+
+// Whether `picked` is one unknown's values in the first `count` of `places`, in order.
+internal spec fn LocalLayout.has_values_of<T: Exact>(
+  self,
+  unknown: Int,
+  picked: [T],
+  places: [Int],
+  count: Int,
+  values: [T],
+) -> Bool {
+  require 0 <= count <= places.size
+
+  ranks = unknown_ranks(@schema, @fluids_in(places), unknown)
+  values.size == @size() and picked.size == ranks[count] and every i in 0..count {
+    every from, place in @places() {
+      if place.slot == places[i] and place.unknown == unknown {
+        identical(picked[ranks[i]], values[from])
+      }
+    }
+  }
+}
+
+// Whether a message is for this partition and this unknown, and from a neighbor, with the fluids
+// that its copies of that neighbor's cells have, and a value for each of those that needs it.
+pub spec fn LocalLayout.can_unpack_unknown<T: Plain>(
+  self,
+  message: UnknownMessage<T>,
+  unknown: Int,
+) -> Bool {
+  message.receiver == @subdomain.partition
+    and message.unknown == unknown
+    and message.values.size == unknown_ranks(@schema, message.fluids, unknown)[message.fluids.size]
+    and any at, border in @subdomain.borders {
+      @subdomain.neighbors[at] == message.sender
+        and message.fluids == @fluids[border.received.start..border.received.end]
+    }
+}
+
+// Whether the sender's copies now have a message's values for its unknown, and nothing else has
+// changed.
+pub spec fn LocalLayout.is_unknown_unpacked<T: Plain>(
+  self,
+  message: UnknownMessage<T>,
+  before: [T],
+  after: [T],
+) -> Bool {
+  any at, border in @subdomain.borders {
+    @subdomain.neighbors[at] == message.sender
+      and @has_taken(message, border.received.start, border.received.end, before, after)
+  }
+}
+
+// The same for just the places from `start` up to `end`, where `start` is the message's first.
+spec fn LocalLayout.has_taken<T: Plain>(
+  self,
+  message: UnknownMessage<T>,
+  start: Int,
+  end: Int,
+  before: [T],
+  after: [T],
+) -> Bool {
+  ranks = unknown_ranks(@schema, message.fluids, message.unknown)
+  before.size == @size()
+    and after.size == @size()
+    and end - start <= message.fluids.size
+    and every at, place in @places() {
+      if start <= place.slot < end and place.unknown == message.unknown {
+        rank = ranks[place.slot - start]
+        rank < message.values.size and identical(after[at], message.values[rank])
+      } else {
+        identical(after[at], before[at])
+      }
+    }
+}

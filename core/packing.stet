@@ -105,6 +105,24 @@ internal spec fn record_places(schema: Schema, fluids: [Fluids]) -> List<Place> 
   })
 }
 
+// For each record, how many of those before it have this unknown, and then how many do in all.
+internal spec fn unknown_ranks(schema: Schema, fluids: [Fluids], unknown: Int) -> List<Int> {
+  opaque
+
+  claim result.size == fluids.size + 1 and result[0] == 0
+  claim every at, mix in fluids {
+    result[at + 1] == result[at] + Int(schema.needs(mix, unknown))
+  }
+
+  claim every j, later in result {
+    every i in 0..j { result[i] <= later }
+  }
+
+  mix = fluids.last() else return [0]
+  earlier = unknown_ranks(schema, fluids[..fluids.size - 1], unknown)
+  earlier + [earlier[fluids.size - 1] + Int(schema.needs(mix, unknown))]
+}
+
 // Two rows of `count` records that have the same widths are spaced alike.
 internal proof fn keep_pace(a: [Int], a_first: Int, b: [Int], b_first: Int, count: Int) {
   require 0 <= count and 0 <= a_first < a.size - count and 0 <= b_first < b.size - count

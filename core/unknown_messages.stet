@@ -19,6 +19,13 @@ pub fn LocalLayout.pack_unknown<T: Plain>(
   unknown: Int,
   values: [T],
 ) -> UnknownMessage<T> fails Problem {
+  claim succeeds == (@neighbors().has(neighbor) and values.size == @size())
+  claim if succeeds {
+    result.receiver == neighbor
+      and result.unknown == unknown
+      and @is_unknown_message_of(result, values)
+  }
+
   var message = UnknownMessage<T> {
     sender: @partition(),
     receiver: neighbor,
@@ -41,6 +48,13 @@ pub fn LocalLayout.pack_unknown_into<T: Plain>(
   edit message: UnknownMessage<T>,
 ) fails Problem {
   require 0 <= unknown < @schema.unknown_count
+  claim succeeds == (@neighbors().has(neighbor) and values.size == @size())
+  claim if fails { identical(message, old message) }
+  claim if succeeds {
+    message.receiver == neighbor
+      and message.unknown == unknown
+      and @is_unknown_message_of(message, values)
+  }
 
   @check_vector_size(values.size)
   border = @subdomain.borders[@subdomain.border_with(neighbor)]
@@ -49,10 +63,24 @@ pub fn LocalLayout.pack_unknown_into<T: Plain>(
   message.unknown = unknown
   message.fluids.clear()
   message.values.clear()
-  for run in border.sent {
+  for done, run in border.sent {
+    invariant message.fluids.size == (border.sent.get(done)?.to else border.sent_places.size)
+    invariant every i, mix in message.fluids { @fluids.get(border.sent_places[i]) == mix }
+    invariant @has_values_of(
+      unknown, message.values, border.sent_places, message.fluids.size, values,
+    )
+
     places = run.source()
     message.fluids.extend(@fluids[places.start..places.end])
     for place in places.start..places.end {
+      invariant @has_values_of(
+        unknown,
+        message.values,
+        border.sent_places,
+        place - run.from + run.to,
+        values,
+      )
+
       if @offset_by_place(place, unknown) is some(at) { message.values.push(values[at]) }
     }
   }
@@ -66,6 +94,13 @@ pub fn LocalLayout.unpack_unknown<T: Plain>(
   edit values: [T],
 ) fails Problem {
   require 0 <= unknown < @schema.unknown_count
+  claim succeeds == (values.size == @size() and @can_unpack_unknown(message, unknown))
+  claim if succeeds {
+    @is_unknown_unpacked(message, old values, values)
+  } else {
+    identical(values, old values)
+  }
+
   claim never allocates
 
   @check_vector_size(values.size)
@@ -75,16 +110,33 @@ pub fn LocalLayout.unpack_unknown<T: Plain>(
   }
 
   @check_same_fluids(message.sender, message.fluids, places)
-  needed = message.fluids.count(mix => @schema.position(mix, unknown) is not none)
+  needed = count_needing(@schema, message.fluids, unknown)
   if message.values.size != needed {
     fail :wrong_values_sent(message.sender, message.values.size, needed)
   }
 
   var used = 0
   for place in places.start..places.end {
+    invariant used == unknown_ranks(@schema, message.fluids, unknown)[place - places.start]
+    invariant @has_taken(message, places.start, place, old values, values)
+
     if @offset_by_place(place, unknown) is some(at) {
       values[at] = message.values[used]
       used += 1
     }
   }
+}
+
+fn count_needing(schema: Schema, fluids: [Fluids], unknown: Int) -> Size {
+  require 0 <= unknown < schema.unknown_count
+  claim result == unknown_ranks(schema, fluids, unknown)[fluids.size]
+
+  var count = 0
+  for at, mix in fluids {
+    invariant count == unknown_ranks(schema, fluids, unknown)[at]
+
+    if schema.position(mix, unknown) is not none { count += 1 }
+  }
+
+  count
 }
