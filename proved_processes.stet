@@ -148,11 +148,9 @@ fn refresh_process<T: Plain>(
       old process.local,
       old process.vector,
     )
-    and vectors.size == cluster.locals.size
-    and every partition, local in cluster.locals {
-      model.is_mirrored_for([partition], old values, local, vectors[partition])
-    }
+    and cluster.has_own_values(model, old values, vectors)
 
+  claim if succeeds { model.is_refreshed(old values, values) }
   claim if is_ready {
     succeeds and model.is_mirrored(values, process.local, process.vector)
   }
@@ -265,6 +263,19 @@ spec fn Cluster.is_of(self, model: Layout) -> Bool {
     and every partition, local in @locals {
       local.partition() == partition and model.is_source_of(local)
     }
+}
+
+// Whether each process has the whole layout's fluids, and the whole vector's values for its own
+// cells.
+spec fn Cluster.has_own_values<T: Exact>(
+  self,
+  model: Layout,
+  values: [T],
+  vectors: [List<T>],
+) -> Bool {
+  vectors.size == @locals.size and every partition, local in @locals {
+    model.is_mirrored_for([partition], values, local, vectors[partition])
+  }
 }
 
 spec fn Process.hears_each_neighbor_once(self) -> Bool {

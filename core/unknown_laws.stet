@@ -27,6 +27,24 @@ pub spec fn Layout.is_unknown_delivered<T: Exact>(
     }
 }
 
+// Each copy of this unknown has the value that it has in `fresh`, a refreshed whole vector, and
+// every other position is as it was.
+pub spec fn Layout.is_traded<T: Exact>(
+  self,
+  unknown: Int,
+  fresh: [T],
+  local: LocalLayout,
+  before: [T],
+  after: [T],
+) -> Bool {
+  @lines_up(fresh.size, local, after.size)
+    and before.size == after.size
+    and every at, place in local.places() {
+      is_set = place.unknown == unknown and place.slot >= local.owned_cells().size
+      identical(after[at], if is_set { fresh[@origin(local) + at] } else { before[at] })
+    }
+}
+
 // An accepted message never puts a value on a different cell or unknown, even if one of the two has
 // missed an update.
 pub proof fn unknown_arrives_in_place<T: Plain>(
