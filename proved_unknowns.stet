@@ -103,6 +103,8 @@ fn trade_unknown<T: Plain>(
 
   for done, sender in process.senders {
     invariant heard == process.senders[..done]
+
+    // The unknown is set in the copies from each neighbor that it has heard from, and nowhere else.
     invariant if is_ready {
       model.is_traded_with(heard, unknown, fresh, receiver, old vector, vector)
     }

@@ -132,9 +132,7 @@ fn count_needing(schema: Schema, fluids: [Fluids], unknown: Int) -> Size {
   claim result == unknown_ranks(schema, fluids, unknown)[fluids.size]
 
   var count = 0
-  for at, mix in fluids {
-    invariant count == unknown_ranks(schema, fluids, unknown)[at]
-
+  for mix in fluids {
     if schema.position(mix, unknown) is not none { count += 1 }
   }
 

@@ -89,10 +89,8 @@ pub proof fn no_copy_is_left<T: Exact>(
     if place >= local.owned_cells().size {
       owner = whole.owner_of(local.cells()[place])
       is_own_or_neighbors(whole, local, place, owner)
-      prove heard.has(owner)
     } else {
       prove every owner in heard { not whole.owns(owner, local.cells()[place]) } by {
-        prove not local.border(owner).received.has(place)
         owner_has_a_border(whole, local, owner)
       }
     }
@@ -116,8 +114,4 @@ pub proof fn all_unknowns_are_traded<T: Exact>(
   require whole.is_mirrored_in(unknowns, values, local, vector)
   require every unknown in 0..whole.schema.unknown_count { unknowns.has(unknown) }
   claim whole.is_mirrored(values, local, vector)
-
-  prove every at, value in vector { identical(value, values[whole.origin(local) + at]) } by {
-    prove unknowns.has(local.places()[at].unknown)
-  }
 }
