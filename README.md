@@ -113,6 +113,40 @@ Notices and messages list just the cells that the receiver copies, in the order 
 
 A list or a vector of the wrong size is refused, and so is a notice or a message that's for or from a partition that isn't a neighbor, is addressed to another, or has the wrong length. So is an update with a notice missing or repeated. A message whose fluids differ from the receiver's fails with `different_fluids`, even if the sizes agree, which is how a process finds out that one of them missed an update. Each refusal is a `Problem` that says what was wrong, and changes nothing.
 
+### Trading one unknown
+A solver that works on pressure alone needn't carry whole records.
+
+```stet
+import local/cellpack { Layout, Mesh }
+import local/cellpack/black_oil { pressure }
+
+fn main() {
+  mesh = Mesh.box(4, 1, 1)
+  whole = Layout.new(mesh, [0, 0, 1, 1], 2, black_oil.schema(), [:water, :oil_water, :oil, :rock])
+  (left, right) = (whole.local(0), whole.local(1))
+  var left_values: List<F64> = [10.0, 20.0, 0.3, 21.0, 7.0, 8.0]
+  var right_values: List<F64> = [30.0, 31.0, 4.0, 5.0, 6.0]
+
+  for_right = left.pack_unknown(1, pressure, left_values)   // Its values are [20].
+  for_left = right.pack_unknown(0, pressure, right_values)  // Its values are [30].
+  left.unpack_unknown(for_left, pressure, edit left_values)
+  right.unpack_unknown(for_right, pressure, edit right_values)
+
+  Console.print("{left_values}")   // [10, 20, 0.3, 21, 30, 8]
+  Console.print("{right_values}")  // [30, 31, 20, 5, 6]
+}
+```
+
+| Call | What it does |
+|-|-|
+| `local.pack_unknown(neighbor, unknown, values)` | Makes an `UnknownMessage { sender, receiver, unknown, fluids, values }`. |
+| `local.pack_unknown_into(neighbor, unknown, values, edit message)` | Reuses one, whichever unknown it held, and allocates nothing if its lists have room. |
+| `local.unpack_unknown(message, unknown, edit values)` | Sets that unknown in that sender's copies and nothing else, and allocates nothing. |
+
+Its `fluids` are those of every cell that the receiver copies, as in a `Message`. Its `values` have an item for each of those cells that needs the unknown, so there may be none. Carry all five fields. Such messages may arrive in any order, and between trades of whole records.
+
+These calls refuse what `pack` and `unpack` do. That includes a message with `different_fluids`, even where the difference doesn't affect its unknown. A message for another unknown than the receiver names fails with `wrong_unknown`. Naming an unknown that the schema doesn't have panics.
+
 ### What can't be noticed
 Notices and messages don't say which step, vector or model they're from. If your transport could mix those up, send a number of your own with each.
 - **An old message whose fluids still agree** is accepted, and sets the copies to old values. So is one that was packed from another of your vectors.
@@ -139,12 +173,12 @@ These times are for a black-oil simulation of 10 million cells and about 20 mill
 
 On a large model, `Mesh.box`, `Layout.new`, `update`, `apply`, `apply_into` and `refresh_copies` use several cores, and give the same answers on any number. Set `STET_CORES` to limit that, as when each core already has a process of its own. `apply_into` allocates nothing below 131,072 values, and nor does `refresh_copies` below 16,384 copied cells. Above that, sharing the work takes a little, which doesn't grow with the model. `apply` may set aside up to a quarter of the vector if values move far. And if the vector outgrows its list, the list doubles its capacity as usual, so reserve room first if you have a limit on address space. `refresh_copies` is fastest if partitions that touch have numbers that are close together.
 
-A local layout takes 17 bytes for each of its cells and copies, and a little for its schema and its borders, whatever the size of the model. For one of those 256 partitions, `local` takes about 0.7 ms and `update` 0.1 ms. Packing for all of its neighbors takes 0.01 ms, and so does unpacking. bench/processes.stet times those.
+A local layout takes 17 bytes for each of its cells and copies, and a little for its schema and its borders, whatever the size of the model. For one of those 256 partitions, `local` takes about 0.7 ms and `update` 0.1 ms. Packing for all of its neighbors takes 0.01 ms, and so does unpacking. One unknown's values have to be picked out cell by cell, so packing or unpacking pressures takes about twice as long as whole records do, and the saving is in what you carry. bench/processes.stet times those.
 
 To time it yourself, run `stet build bench/simulation.stet -o tmp/simulation` and then `tmp/simulation 500`. bench/unusual.stet times tiny and odd models, and bench/main.stet one whose changes are scattered at random.
 
 ## What's proved
-These hold for a model of any size, and cover the code that runs on several cores. core/meaning.stet, core/local_meaning.stet and core/local_laws.stet have the terms that the claims use, and proved.stet and proved_processes.stet have the claims that span several calls.
+These hold for a model of any size, and cover the code that runs on several cores. core/meaning.stet, core/local_meaning.stet, core/local_laws.stet and core/unknown_laws.stet have the terms that the claims use, and proved.stet, proved_processes.stet and proved_unknowns.stet have the claims that span several calls.
 
 **The layout,** when it's new and after any updates:
 - Each cell has the one owner that you gave it, and just the unknowns that its schema asks for. Rock has none.
@@ -166,9 +200,15 @@ These hold for a model of any size, and cover the code that runs on several core
 - Its lookups give the right answer, and give none only for what isn't there. `offset_by_place` never panics on a place and an unknown that exist.
 - A notice or a message has just the cells that its receiver copies from its sender, in the order of those copies.
 - A local remap's runs join positions of the same cell and unknown, and its fills are just the new unknowns. Together they cover each new position once, and no two runs could be joined.
-- A process whose vector equals its section of the whole still does after both are updated and remapped, with its neighbors' notices in any order. If the processes all have the whole layout's fluids and owned values, then one that unpacks each neighbor's message, in any order, equals its section after `refresh_copies`. None of those calls is refused if your own lists have the right sizes.
-- Among one model's local layouts, an accepted message gives each copy of the sender's cells the value at the sender's position for the same cell and unknown, and changes nothing else. That holds whatever updates either has missed, for a message that arrives as it was packed.
+- A process whose vector equals its section of the whole still does after both are updated and remapped, with its neighbors' notices in any order. If the processes all have the whole layout's fluids and owned values, then one that unpacks each neighbor's whole records, in any order, equals its section after `refresh_copies`. None of those calls is refused if your own lists have the right sizes.
+- Among one model's local layouts, an accepted message of whole records gives each copy of the sender's cells the value at the sender's position for the same cell and unknown, and changes nothing else. That holds whatever updates either has missed, for a message that arrives as it was packed.
 - `notice_for`, `update`, `pack`, `pack_into` and `unpack` refuse just the calls that are listed above, and then change nothing. The compiler checks that `unpack` never allocates.
+
+**Trading one unknown:**
+- A message has one value for each cell that its receiver copies from its sender and that needs the unknown, in the order of those copies.
+- Among one model's local layouts, an accepted message gives that unknown, in each copy of the sender's cells, the sender's value for the same cell and unknown, and changes nothing else. That holds whatever updates either has missed and whichever unknown each names, for a message that arrives as it was packed.
+- If the processes all have the whole layout's fluids and owned values, then one that unpacks an unknown from each neighbor, in any order, has the owner's value in each copy of it, and no other value changes. Doing that for every unknown, in any order, gives the same vector as trading whole records. None of those calls is refused.
+- `pack_unknown`, `pack_unknown_into` and `unpack_unknown` refuse just the calls that are listed above, and then change nothing. The compiler checks that `unpack_unknown` never allocates.
 
 **The inputs:**
 - A mesh connects only cells that it has, and `connect` adds just the connection that you give it.
@@ -183,14 +223,14 @@ These hold for a model of any size, and cover the code that runs on several core
 - A parallel loop is proved as if its passes ran in order, which Stet promises gives the same result.
 
 ## What's only tested
-The package is compared with a plain model (tests/model.tests) on random meshes, partitions and schemas. Work that's cut up for several cores is compared with the same work done whole. Remapped values are also checked on a million cells, and the simulation's totals on 10 million, where 256 local layouts are also compared with the whole one. These rest on tests alone:
+The package is compared with a plain model (tests/model.tests) on random meshes, partitions and schemas. Work that's cut up for several cores is compared with the same work done whole. Remapped values are also checked on a million cells, and the simulation's totals on 10 million, where 256 local layouts are also compared with the whole one, after trading whole records and after trading each unknown. These rest on tests alone:
 - A valid call doesn't panic, apart from the three lookups above.
 - Which `Problem` a refused call on a local layout gives, and that asking it about what doesn't exist panics.
-- `pack_into` allocates nothing if the message has room.
-- A local layout's cost doesn't depend on the model. test/local_cost.sh finds the same bytes in use, and about the same time for a step, with 10,000 cells in 2 partitions and 10 million in 10,000.
+- `pack_into` and `pack_unknown_into` allocate nothing if the message has room.
+- A local layout's cost doesn't depend on the model. test/local_cost.sh finds the same bytes in use, and about the same time for a step or a trade of pressures, with 10,000 cells in 2 partitions and 10 million in 10,000.
 - Past the size that's proved to be accepted, a model is refused only if its cells and copies really are too many. That's tested with a lower limit.
 - `black_oil.schema()` has the right unknowns. That's tested for every mix of fluids.
-- A NaN that C puts in a vector of F64 keeps its own bits through `apply`, `apply_into` and `refresh_copies` (test/from_c.sh), and through a message (test/local_cost.sh). Stet doesn't promise that, and Stet code can't see those bits.
+- A NaN that C puts in a vector of F64 keeps its own bits through `apply`, `apply_into` and `refresh_copies` (test/from_c.sh), and through either kind of message (test/local_cost.sh). Stet doesn't promise that, and Stet code can't see those bits.
 - The cells within each span are in the order that NOTES.md gives.
 - What `apply_into` and `refresh_copies` allocate in all (tests/allocation.tests). The compiler does check that their helpers which move values never allocate, and it's proved that a small model doesn't share its work. test/from_c.sh also counts what they allocate on four threads, which is under 8 KB, apart from the threads' stacks.
 
