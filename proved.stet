@@ -6,10 +6,10 @@ part proved_processes, proved_unknowns
 
 import ./cellpack { Fluids, Layout, LocalLayout, Mesh, Notice, Problem }
 import ./core/layout {
-  is_accepted, is_its_section, message_refreshes, neighbors_touch, nothing_is_left, notice_is_true,
-  own_values_stay, remapping_loses_nothing, remaps_agree, updates_agree, values_arrive_in_place,
-  unknown_arrives_in_place, unknown_is_accepted, unknown_refreshes, no_copy_is_left,
-  all_unknowns_are_traded,
+  all_unknowns_are_traded, is_accepted, is_its_section, message_refreshes, neighbors_touch,
+  no_copy_is_left, nothing_is_left, notice_is_true, own_values_stay, remapping_loses_nothing,
+  remaps_agree, unknown_arrives_in_place, unknown_is_accepted, unknown_refreshes, updates_agree,
+  values_arrive_in_place,
 }
 
 pub fn step_floats(edit model: Layout, fluids: [Fluids], edit values: List<F64>, defaults: [F64])

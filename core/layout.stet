@@ -4,7 +4,8 @@ part local_laws
 part unknown_laws
 part proofs/layout
 part proofs/local_laws
-part proofs/local_steps, proofs/unknown_steps
+part proofs/local_steps
+part proofs/unknown_steps
 
 import ./changes { Change }
 import ./fluids { Fluids }
