@@ -178,7 +178,7 @@ A local layout takes 17 bytes for each of its cells and copies, and a little for
 To time it yourself, run `stet build bench/simulation.stet -o tmp/simulation` and then `tmp/simulation 500`. bench/unusual.stet times tiny and odd models, and bench/main.stet one whose changes are scattered at random.
 
 ## What's proved
-These hold for a model of any size, and cover the code that runs on several cores. core/meaning.stet, core/local_meaning.stet, core/local_laws.stet and core/unknown_laws.stet have the terms that the claims use, and proved.stet, proved_processes.stet and proved_unknowns.stet have the claims that span several calls.
+These hold for a model of any size, and cover the code that runs on several cores. [Their limits](#where-the-proofs-stop) are below. core/meaning.stet, core/local_meaning.stet, core/local_laws.stet and core/unknown_laws.stet have the terms that the claims use, and proved.stet, proved_processes.stet and proved_unknowns.stet have the claims that span several calls.
 
 **The layout,** when it's new and after any updates:
 - Each cell has the one owner that you gave it, and just the unknowns that its schema asks for. Rock has none.
@@ -187,28 +187,32 @@ These hold for a model of any size, and cover the code that runs on several core
 - `offset`, `offset_in`, `record`, `record_in`, `owner` and `entry_at` give the right answer, and give none only for what isn't there. The first two never panic on a partition, a cell and an unknown that exist.
 
 **Remapping:**
-- The remap from `update` has the layout's old and new sizes. Each run joins positions of the same partition, cell and unknown, and the fills are just the new unknowns. Together they cover each new position once, and no two runs could be joined.
+- The remap from `update` has the layout's old and new sizes. Its runs keep each value with its partition, cell and unknown, and its fills are just the new unknowns. Together they cover each new position once, and no two runs could be merged.
 - After `apply` or `apply_into`, whatever you look up has the value that the same lookup found before the update, or your default if it found none.
 
 **Exchanging:**
-- The exchanges fill every copy once, from the same cell and unknown in its owner's boundary. Each one's runs fill its `into` in order, and no two of them could be joined.
+- The exchanges fill every copy once, from the same cell and unknown in its owner's boundary. An exchange's runs fill one span of copies, its `into`, in order, and no two of them could be merged.
 - Two partitions that touch have one exchange each way, even while it's empty, and other partitions have none.
 - `refresh_copies` gives every copy its owner's value, and changes no owned value.
 
 **Local layouts:**
-- When it's taken, one has the cells, fluids, spans and positions of its partition's section. Its neighbors are just the partitions that touch it, in rising order.
+- A new local layout has the cells, fluids, spans and positions of its partition's section. Its neighbors are just the partitions that touch it, in rising order.
 - Its lookups give the right answer, and give none only for what isn't there. `offset_by_place` never panics on a place and an unknown that exist.
 - A notice or a message has just the cells that its receiver copies from its sender, in the order of those copies.
-- A local remap's runs join positions of the same cell and unknown, and its fills are just the new unknowns. Together they cover each new position once, and no two runs could be joined.
-- A process whose vector equals its section of the whole still does after both are updated and remapped, with its neighbors' notices in any order. If the processes all have the whole layout's fluids and owned values, then one that unpacks each neighbor's whole records, in any order, equals its section after `refresh_copies`. None of those calls is refused if your own lists have the right sizes.
-- Among one model's local layouts, an accepted message of whole records gives each copy of the sender's cells the value at the sender's position for the same cell and unknown, and changes nothing else. That holds whatever updates either has missed, for a message that arrives as it was packed.
-- `notice_for`, `update`, `pack`, `pack_into` and `unpack` refuse just the calls that are listed above, and then change nothing. The compiler checks that `unpack` never allocates.
+- A local remap's runs keep each value with its cell and unknown, and its fills are just the new unknowns. Together they cover each new position once, and no two runs could be merged.
+- Updating and remapping do to a process's vector just what they do to its section of the whole, given the same fluids and defaults. Its neighbors' notices may come in any order.
+- Processes are *in step* if they all have the fluids of one whole layout. If they are, one that unpacks whole records from each neighbor, in any order, gets just what `refresh_copies` would give its section.
+- No call in such an update or trade is refused, if your own lists have the right sizes.
+- An accepted message of whole records gives each copy of the sender's cells the values that were packed for the same cell and unknown, and changes nothing else. That holds even if either side has missed updates.
+- `notice_for`, `update`, `pack`, `pack_into` and `unpack` refuse just the calls that [their section](#a-process-for-each-partition) lists, and then change nothing. The compiler checks that `unpack` never allocates.
 
 **Trading one unknown:**
 - A message has one value for each cell that its receiver copies from its sender and that needs the unknown, in the order of those copies.
-- Among one model's local layouts, an accepted message gives that unknown, in each copy of the sender's cells, the sender's value for the same cell and unknown, and changes nothing else. That holds whatever updates either has missed and whichever unknown each names, for a message that arrives as it was packed.
-- If the processes all have the whole layout's fluids and owned values, then one that unpacks an unknown from each neighbor, in any order, has the owner's value in each copy of it, and no other value changes. Doing that for every unknown, in any order, gives the same vector as trading whole records. None of those calls is refused.
-- `pack_unknown`, `pack_unknown_into` and `unpack_unknown` refuse just the calls that are listed above, and then change nothing. The compiler checks that `unpack_unknown` never allocates.
+- An accepted message sets that unknown, in each copy of the sender's cells, to the value that was packed for the same cell and unknown, and changes nothing else. That holds even if either side has missed updates.
+- If the processes are in step, one that unpacks an unknown from each neighbor, in any order, has the owner's value in each copy of it, and no other value changes.
+- Doing that for every unknown, in any order, gives the same vector as trading whole records.
+- No call in such a trade is refused, if your vectors have the right sizes.
+- `pack_unknown`, `pack_unknown_into` and `unpack_unknown` refuse just the calls that [their section](#trading-one-unknown) lists, and then change nothing. The compiler checks that `unpack_unknown` never allocates.
 
 **The inputs:**
 - A mesh connects only cells that it has, and `connect` adds just the connection that you give it.
@@ -217,15 +221,17 @@ These hold for a model of any size, and cover the code that runs on several core
 - `Layout.new` refuses wrong sizes, and owners that don't exist. Its only other refusal is `too_many_cells`, which it never gives while the number of cells plus twice the number of connections is below 2^32. That covers any `Mesh.box` of up to 613 million cells.
 
 ### Where the proofs stop
-- They cover calls that return. Indexes and sums are checked at run time.
-- Those about values are checked for vectors of F64 and of u64. Stet counts all of F64's NaNs as one value, so if you need a proof that tells NaNs apart, keep a vector of u64.
-- That `Schema.new` follows your rule is checked for the rules in this package, such as black oil's. The rest holds for any schema.
+- They cover calls that return, and don't rule out a panic unless they say so. Indexes and sums are checked at run time.
+- They assume that a notice or a message comes from the same model and arrives as it was made, and that you apply each remap once. Those about trading with every neighbor also assume that no owned value changes after it's packed. So "in any order" covers the messages of one trade, and not those of two passes of a solver. The package [can't notice](#what-cant-be-noticed) most such mistakes.
+- Those about values are proved for vectors of F64 and of u64. Other types use the same code, but have no proof. Stet counts all of F64's NaNs as one value, so if you need a proof that tells NaNs apart, keep a vector of u64.
+- `Schema.new` is proved to follow the rules that this package gives it, such as black oil's, but not a rule of your own. Everything else is proved for any schema.
 - A parallel loop is proved as if its passes ran in order, which Stet promises gives the same result.
 
 ## What's only tested
 The package is compared with a plain model (tests/model.tests) on random meshes, partitions and schemas. Work that's cut up for several cores is compared with the same work done whole. Remapped values are also checked on a million cells, and the simulation's totals on 10 million, where 256 local layouts are also compared with the whole one, after trading whole records and after trading each unknown. These rest on tests alone:
-- A valid call doesn't panic, apart from the three lookups above.
-- Which `Problem` a refused call on a local layout gives, and that asking it about what doesn't exist panics.
+- A valid call doesn't panic. That's proved only for a whole layout's `offset` and `offset_in`, and for `offset_by_place`.
+- A refused call gives the right `Problem`, whether it's on a mesh, a remap or either kind of layout.
+- Asking a local layout about what doesn't exist panics.
 - `pack_into` and `pack_unknown_into` allocate nothing if the message has room.
 - A local layout's cost doesn't depend on the model. test/local_cost.sh finds the same bytes in use, and about the same time for a step or a trade of pressures, with 10,000 cells in 2 partitions and 10 million in 10,000.
 - Past the size that's proved to be accepted, a model is refused only if its cells and copies really are too many. That's tested with a lower limit.
