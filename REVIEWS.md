@@ -24,3 +24,29 @@ README.md names each of these, and each gave wrong values with no error. The *ro
 
 ### Also noticed
 A local layout took 17.1 bytes for each cell and copy in a compact partition, as README.md says. With owners scattered at random it took 27.9, so there its borders take more than "a little".
+
+## 2027-01-08, at 98f716a
+**No bug was found.** This review looked where the one above didn't.
+
+### What was tried
+These ran in optimized builds of callers that aren't committed.
+- **A real vector of 5.1 billion values** (u8, with a million cells and 5,000 unknowns), through three updates that took it below 2^32 and back. Every value was checked after `apply`, `apply_into` and `refresh_copies`. A local layout of 4.6 billion values kept equal to its section through those updates and both kinds of trade.
+- **A model of 550 million cells** with few connections, through a refresh, an update and a remap, with every value and offset checked.
+- **Several callers at once.** 48 simulations from copies of one layout ran inside a parallel loop. From C, eight threads shared one, as did children that were forked while those ran. Each got what it gets alone.
+- **Other builds.** C, JavaScript and WebAssembly gave the same hash of the vector after four steps on 125,000 cells, and valgrind found no error in the first. In a project that adds the package, `stet prove deps` passes.
+- **A long run** of 20,000 steps on 4,096 cells, with every third step undone from kept copies. Local layouts kept equal to the whole one, and peak memory stayed at 1.7 MB.
+- **Ties and dense meshes:** 2,000 partitions that all touch, cells whose lists of 2,000 receivers differ only at the end, a million different lists of receivers, one connection repeated 8 million times, and 100 partitions in use among 400,000. Cells came in NOTES.md's order, and trading each unknown matched a refresh. `Layout.new` took 2 s at most.
+- **One value as two arguments,** as in `layout.update(layout.fluids)`, `apply_into` from a vector to itself, and packing a message's own values into it. Each was right, or didn't compile.
+- **Lookups of what doesn't exist,** on rock too, with one past the end, -1, ±2^32 and both ends of Int. All 147 panicked.
+
+Nothing near 2^32 *cells* was tried here either, for lack of memory.
+
+### Gaps for the owner to decide
+These use the row above after a trade, when its vectors are [10, 20, 0.3, 21, 30, 31] and [30, 31, 20, 0.3, 21]. README.md warns of the first two.
+
+1. **A message from another schema is accepted if it fits.** If partition 0's schema swaps the numbers of water saturation and dissolved gas, its whole records give partition 1's copy a saturation of 21 and a dissolved gas of 0.3, with no error. If messages get a tag, should it cover the schema?
+2. **A wrong notice leaves defaults in copies, even after it's put right.** Partition 0's notice says that cell 1 is rock, but it updates with no change. Its pressures are then refused, as promised. After a correct update they're accepted, and the copy is [20, 0.05, 80] against the owner's [20, 0.3, 21], until the other unknowns are traded too. Should README.md say to trade whole records after such a repair?
+3. **Fluids in order of cell number are accepted by a local update,** which needs the order of `owned_cells()`, as README.md says. Partition 1 owns [3, 2]. Listing its unchanged fluids as [oil, rock] turns cell 2 to rock, and loses its values 30 and 31. Should README.md list that under "What can't be noticed"?
+
+### Also noticed
+A remap takes 16 bytes for each new value, which README.md's account of memory leaves out. Updating 10 million cells from rock to all three fluids peaked at 860 MB before any vector was made, against 210 MB for no change. An update with about 2.5 billion new values didn't fit in 24 GB, though its vector of u8 did.
