@@ -1,8 +1,8 @@
 import cellpack { Entry, Span }
 import random
 import sim
-import tasks
 import ../black_oil
+import ./helpers { panics }
 import ./model { positions, random_world }
 import ./samples { row }
 
@@ -21,11 +21,6 @@ test "a local layout counts from 0, whatever happens to the whole layout afterwa
   expect local.entry_at(1) == Entry { partition: 1, cell: 2, unknown: black_oil.dissolved_gas }
   expect local.record(3) == Span { start: 0, end: 0 }
   expect local.record(0) is none and local.offset(0, black_oil.pressure) is none
-}
-
-fn panics<R: Copy + Owned>(ask: concurrent fn() -> R) -> Bool {
-  _ = tasks.isolated(() => ask()) catch _ { return true }
-  false
 }
 
 test "asking about what doesn't exist panics" {

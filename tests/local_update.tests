@@ -1,26 +1,25 @@
 import cellpack { Fill, Fluids, Notice, Problem, Run }
 import random
 import ../black_oil
+import ./helpers { defaults, update }
 import ./model { positions, random_world, runs_of }
-import ./samples { block, defaults, pair, row }
+import ./samples { block, pair, row_processes }
 
 test "notices carry the new fluids of copies, so a remap covers those too" {
-  var left = row().local(0), right = row().local(1)
-  to_right = left.notice_for(1, [:water, :oil_water])
-  to_left = right.notice_for(0, [:rock, :oil])
+  var (left, right) = row_processes()
+  to_right = left.local.notice_for(1, [:water, :oil_water])
+  to_left = right.local.notice_for(0, [:rock, :oil])
   expect to_right == Notice { sender: 0, receiver: 1, fluids: [:oil_water] }
   expect to_left == Notice { sender: 1, receiver: 0, fluids: [:oil] }
 
-  remap = left.update([:water, :oil_water], [to_left])
+  remap = left.local.update([:water, :oil_water], [to_left])
   expect remap.runs == [Run { from: 0, to: 0, size: 2 }, Run { from: 2, to: 3, size: 3 }]
   expect remap.fills == [Fill { at: 2, cell: 1, unknown: black_oil.water_saturation }]
 
-  var left_values: List<F64> = [10.0, 20.0, 21.0, 7.0, 8.0]
-  var right_values: List<F64> = [30.0, 31.0, 5.0, 6.0]
-  remap.apply(edit left_values, defaults)
-  right.update([:rock, :oil], [to_right]).apply(edit right_values, defaults)
-  expect left_values == [10.0, 20.0, 0.05, 21.0, 7.0, 8.0]
-  expect right_values == [30.0, 31.0, 5.0, 0.05, 6.0]
+  remap.apply(edit left.values, defaults)
+  update(edit right, [:rock, :oil], to_right)
+  expect left.values == [10.0, 20.0, 0.05, 21.0, 7.0, 8.0]
+  expect right.values == [30.0, 31.0, 5.0, 0.05, 6.0]
 }
 
 test "a local update leaves alone the whole layout, and a copy that was kept for a retry" {

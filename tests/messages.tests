@@ -1,75 +1,53 @@
-import cellpack { Fluids, LocalLayout, Message, Problem }
-import ./samples { block, defaults, pair, row }
+import cellpack { Message, Problem }
+import ./helpers { rebuilt, update, update_both }
+import ./samples { block, pair, process_of, row_processes }
 
 test "messages bring the copies up to date after an update" {
-  var left = row().local(0), right = row().local(1)
-  var left_values: List<F64> = [10.0, 20.0, 21.0, 7.0, 8.0]
-  var right_values: List<F64> = [30.0, 31.0, 5.0, 6.0]
-  to_right = left.notice_for(1, [:water, :oil_water])
-  to_left = right.notice_for(0, [:rock, :oil])
-  left.update([:water, :oil_water], [to_left]).apply(edit left_values, defaults)
-  right.update([:rock, :oil], [to_right]).apply(edit right_values, defaults)
+  var (left, right) = row_processes()
+  update_both(edit left, [:water, :oil_water], edit right, [:rock, :oil])
 
-  right.unpack(left.pack(1, left_values), edit right_values)
-  left.unpack(right.pack(0, right_values), edit left_values)
-  expect left_values == [10.0, 20.0, 0.05, 21.0, 30.0, 31.0]
-  expect right_values == [30.0, 31.0, 20.0, 0.05, 21.0]
+  right.unpack(left.pack(1))
+  left.unpack(right.pack(0))
+  expect left.values == [10.0, 20.0, 0.05, 21.0, 30.0, 31.0]
+  expect right.values == [30.0, 31.0, 20.0, 0.05, 21.0]
 }
 
 test "a process that missed an update finds out, even though the sizes agree" {
-  var left = row().local(0), right = row().local(1)
-  var left_values: List<F64> = [10.0, 20.0, 21.0, 7.0, 8.0]
-  var right_values: List<F64> = [30.0, 31.0, 5.0, 6.0]
-  to_right = left.notice_for(1, [:water, :gas])
-  left.update([:water, :gas], [right.notice_for(0, [:rock, :oil])])
-    .apply(edit left_values, defaults)
-  expect left_values == [10.0, 20.0, 0.0, 7.0, 8.0]
+  var (left, right) = row_processes()
+  to_right = left.local.notice_for(1, [:water, :gas])
+  update(edit left, [:water, :gas], right.local.notice_for(0, [:rock, :oil]))
+  expect left.values == [10.0, 20.0, 0.0, 7.0, 8.0]
 
-  message = left.pack(1, left_values)
+  message = left.pack(1)
   expect message.fluids == [:gas] and message.values == [20.0, 0.0]
-  expect right.unpack(message, edit right_values) fails :different_fluids(0, 1)
-  expect right_values == [30.0, 31.0, 5.0, 6.0]
+  expect right.unpack(message) fails :different_fluids(0, 1)
+  expect right.values == [30.0, 31.0, 5.0, 6.0]
 
-  right.update([:rock, :oil], [to_right]).apply(edit right_values, defaults)
-  right.unpack(message, edit right_values)
-  expect right_values == [30.0, 31.0, 20.0, 0.0]
-}
-
-// In the block, each owned cell's pressure is 100 plus its number, and every copy is 0.
-fn pressures(local: LocalLayout) -> List<Int> {
-  local.owned_cells().map(cell => 100 + Int(cell)) + local.copied_cells().map(_ => 0)
-}
-
-fn block_message(sender: Int, receiver: Int) -> Message<Int> {
-  local = block().local(sender)
-  local.pack(receiver, pressures(local))
-}
-
-// Turns a message into plain numbers and back, as a caller would to carry it.
-fn rebuilt(message: Message<Int>) -> Message<Int> {
-  codes = message.fluids.map(fluids => u8(Int(fluids)))
-  Message {
-    sender: message.sender,
-    receiver: message.receiver,
-    fluids: codes.map(code => Fluids.all[code]),
-    values: message.values,
-  }
+  update(edit right, [:rock, :oil], to_right)
+  right.unpack(message)
+  expect right.values == [30.0, 31.0, 20.0, 0.0]
 }
 
 test "a message sets just its sender's copies, in the receiver's order" {
-  expect block().local(0).owned_cells() == [2, 1]
-  expect block_message(0, 1).values == [102, 101] and block_message(0, 2).values == [101]
+  sender = process_of(block(), 0)
+  expect sender.local.owned_cells() == [2, 1]
+  expect sender.pack(1).values == [102, 101] and sender.pack(2).values == [101]
 
-  local = block().local(1)
-  expect local.cells() == [5, 4, 2, 1, 3]
+  var receiver = process_of(block(), 1)
+  expect receiver.local.cells() == [5, 4, 2, 1, 3]
 
-  var values = pressures(local), messages = [block_message(2, 1), block_message(0, 1)]
-  if each(false, true) { messages = [rebuilt(messages[0]), rebuilt(messages[1])] }
-  local.unpack(messages[0], edit values)
-  expect values == [105, 104, 0, 0, 103]
+  var messages = [process_of(block(), 2).pack(1), sender.pack(1)]
+  if each(false, true) {
+    for edit message in messages {
+      message = Message { ..message, fluids: rebuilt(message.fluids) }
+    }
+  }
 
-  local.unpack(messages[1], edit values)
-  expect values == [105, 104, 102, 101, 103]
+  receiver.unpack(messages[0])
+  expect receiver.values == [105, 104, 0, 0, 103]
+
+  receiver.unpack(messages[1])
+  expect receiver.values == [105, 104, 102, 101, 103]
 }
 
 // Why the block's partition 1 refuses a message, which has to leave its vector as it was.
@@ -84,12 +62,12 @@ fn refusal(message: Message<Int>, size: Size = 5) -> Problem? {
 }
 
 test "a message is refused if any part of it is wrong, or the vector is" {
-  good = block_message(0, 1)
+  good = process_of(block(), 0).pack(1)
   expect refusal(good) is none
   expect refusal(good, 4) == :wrong_vector_size(4, 5)
   expect refusal(good, 6) == :wrong_vector_size(6, 5)
 
-  misaddressed = block_message(2, 0)
+  misaddressed = process_of(block(), 2).pack(0)
   expect refusal(misaddressed) == :wrong_receiver(2, 0)
   expect refusal(Message { ..misaddressed, receiver: 1 }) is none
   for sender in [1, 3, -1, 1 << 32] {
@@ -116,7 +94,7 @@ test "neighbors that share only rock still trade messages" {
 
 test "a message is only packed for a neighbor, and a reused one survives a refusal" {
   local = pair().local(0)
-  var message = block_message(2, 0)
+  var message = process_of(block(), 2).pack(0)
   for other in [0, 2, 3, -1] {
     expect local.pack(other, [9]) fails :not_a_neighbor(other)
     expect local.pack_into(other, [9], edit message) fails :not_a_neighbor(other)
@@ -124,7 +102,7 @@ test "a message is only packed for a neighbor, and a reused one survives a refus
 
   expect local.pack(1, List<Int>()) fails :wrong_vector_size(0, 1)
   expect local.pack_into(1, [9, 9], edit message) fails :wrong_vector_size(2, 1)
-  expect message == block_message(2, 0)
+  expect message == process_of(block(), 2).pack(0)
 
   local.pack_into(1, [9], edit message)
   expect message == Message<Int> { sender: 0, receiver: 1, fluids: [:water], values: [9] }

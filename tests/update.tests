@@ -3,12 +3,12 @@ import random
 import ../black_oil
 import ./model { positions, random_world, runs_of }
 
-fn row(fluids: [Fluids]) -> Layout {
+fn one_partition(fluids: [Fluids]) -> Layout {
   Layout.new(Mesh.box(fluids.size, 1, 1), fluids.map(_ => u32(0)), 1, black_oil.schema(), fluids)
 }
 
 test "a record that keeps its size doesn't pass one unknown's value to another" {
-  var layout = row([:oil_water]), values: List<F64> = [200.0, 0.25, 90.0]
+  var layout = one_partition([:oil_water]), values: List<F64> = [200.0, 0.25, 90.0]
   layout.update([:oil_gas_water]).apply(edit values, [1.0, 2.0, 3.0, 4.0, 5.0])
   expect values == [200.0, 0.25, 3.0]
 
@@ -18,7 +18,7 @@ test "a record that keeps its size doesn't pass one unknown's value to another" 
 }
 
 test "one changed cell makes two runs, wherever it is" {
-  var fluids = List.filled(200, Fluids.water), layout = row(fluids)
+  var fluids = List.filled(200, Fluids.water), layout = one_partition(fluids)
   expect layout.update(fluids).runs == [Run { from: 0, to: 0, size: 200 }]
 
   cell = each(0..199)
@@ -33,14 +33,14 @@ test "one changed cell makes two runs, wherever it is" {
 
 test "odd floats survive with the same bits" {
   odd: List<F64> = [-0.0, F64.from_bits(1), -F64.infinity(), 0.0 / 0.0]
-  var layout = row([:rock, :water, :water, :water, :water]), values = copy odd
+  var layout = one_partition([:rock, :water, :water, :water, :water]), values = copy odd
   layout.update(List.filled(5, Fluids.water)).apply(edit values, [-0.0, 1.0, 1.0, 1.0, 1.0])
   expect values.map(value => value.bits()) == [u64(1) << 63] + odd.map(value => value.bits())
 }
 
 test "NaNs that are kept as u64 survive with their own payloads" {
   nans: List<u64> = [0x7ff8_0000_0000_0001, 0x7ff0_0000_0000_0002, 0xffff_ffff_ffff_ffff]
-  var layout = row([:rock, :water, :water]), values = copy nans[1..], target = [u64(0); 3]
+  var layout = one_partition([:rock, :water, :water]), values = copy nans[1..], target = [u64(0); 3]
   remap = layout.update([:water, :water, :water])
   remap.apply_into(values, edit target, [nans[0]; 5])
   remap.apply(edit values, [nans[0]; 5])
@@ -48,13 +48,13 @@ test "NaNs that are kept as u64 survive with their own payloads" {
 }
 
 test "an update with the wrong number of cells changes nothing" {
-  var layout = row([:oil, :oil])
+  var layout = one_partition([:oil, :oil])
   expect layout.update([:water]) fails :wrong_fluids_count(1, 2)
   expect layout.fluids == [:oil, :oil] and layout.size() == 4
 }
 
 test "a layout that was kept for a retry isn't disturbed by an update" {
-  var layout = row([:water, :oil])
+  var layout = one_partition([:water, :oil])
   kept = copy layout
   _ = layout.update([:oil_water, :oil])
   expect layout.offset(1, black_oil.pressure) == 3 and kept.offset(1, black_oil.pressure) == 1
