@@ -1,7 +1,10 @@
 import cellpack { Entry, Fluids, Layout, Mesh, Span }
 import random
+import sim
 import ../black_oil
+import ./helpers { panics }
 import ./model { positions, random_world }
+import ./samples { wet_row }
 
 test "records take only the room that their fluids need" {
   fluids: List<Fluids> = [:water, :rock, :oil_water, :oil_gas, :water]
@@ -26,6 +29,40 @@ test "every cell needs its fluids" {
     1,
     2,
   )
+}
+
+test "asking about what doesn't exist panics" {
+  sim.allow_panics(32)
+  layout = wet_row()
+  expect layout.size() == 11
+  for cell in [-1, 4] {
+    expect panics(() => layout.owner(cell))
+    expect panics(() => layout.record(cell))
+    expect panics(() => layout.record_in(0, cell))
+    expect panics(() => layout.offset(cell, 0))
+    expect panics(() => layout.offset_in(0, cell, 0))
+  }
+
+  for partition in [-1, 2] {
+    expect panics(() => layout.record_in(partition, 0))
+    expect panics(() => layout.offset_in(partition, 0, 0))
+    expect panics(() => layout.section(partition))
+    expect panics(() => layout.interior_cells(partition).size)
+    expect panics(() => layout.boundary_cells(partition).size)
+    expect panics(() => layout.copied_cells(partition).size)
+  }
+
+  // Cell 3 is rock, and partition 0 doesn't keep it, but that doesn't excuse a wrong unknown.
+  for unknown in [-1, 5] {
+    for cell in [0, 3] {
+      expect panics(() => layout.offset(cell, unknown))
+      expect panics(() => layout.offset_in(0, cell, unknown))
+    }
+  }
+
+  for offset in [-1, 11] { expect panics(() => layout.entry_at(offset)) }
+  expect layout.offset(3, 4) is none and layout.offset_in(0, 3, 4) is none
+  expect layout.entry_at(10) == Entry { partition: 1, cell: 1, unknown: black_oil.dissolved_gas }
 }
 
 test "the sections fill the vector with the model's cells, in its order" (seed: u32) {

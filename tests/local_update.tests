@@ -3,7 +3,7 @@ import random
 import ../black_oil
 import ./helpers { defaults, update }
 import ./model { positions, random_world, runs_of }
-import ./samples { block, pair, row_processes }
+import ./samples { block, pair, row_processes, wet_row }
 
 test "notices carry the new fluids of copies, so a remap covers those too" {
   var (left, right) = row_processes()
@@ -61,6 +61,19 @@ test "an update needs the right list, and just the right notice from each neighb
   for sender in [1, 3, -1, (1 << 32) + 2] {
     expect refusal(oil, [from_0, from_2, Notice { ..from_2, sender }]) == :not_a_neighbor(sender)
   }
+}
+
+test "an update with several faults is refused for the first" {
+  var local = wet_row().local(1), notice = Notice { sender: 1, receiver: 0, fluids: [] }
+  expect local.update([:rock], [notice]) fails :wrong_fluids_count(1, 2)
+  expect local.update([:rock, :oil], [notice]) fails :wrong_receiver(1, 0)
+  notice.receiver = 1
+  expect local.update([:rock, :oil], [notice]) fails :not_a_neighbor(1)
+  notice.sender = 0
+  expect local.update([:rock, :oil], [notice]) fails :wrong_cells_sent(0, 0, 1)
+
+  good = wet_row().local(0).notice_for(1, [:water, :oil_water])
+  expect local.update([:rock, :oil], [good, notice]) fails :repeated_notice(0)
 }
 
 test "a notice is only made for a neighbor, from a list of the right length" {

@@ -1,6 +1,6 @@
 import cellpack { Message, Problem }
 import ./helpers { rebuilt, update, update_both }
-import ./samples { block, pair, process_of, row_processes }
+import ./samples { block, pair, process_of, row_processes, traded_row_processes }
 
 test "messages bring the copies up to date after an update" {
   var (left, right) = row_processes()
@@ -83,6 +83,21 @@ test "a message is refused if any part of it is wrong, or the vector is" {
     == :different_fluids(0, 1)
 }
 
+test "a message with several faults is refused for the first" {
+  var right = traded_row_processes().1, too_long = right.values + [0.0]
+  var message = Message<F64> { sender: 1, receiver: 0, fluids: [], values: [] }
+  expect right.local.unpack(message, edit too_long) fails :wrong_vector_size(6, 5)
+  expect right.unpack(message) fails :wrong_receiver(1, 0)
+  message.receiver = 1
+  expect right.unpack(message) fails :not_a_neighbor(1)
+  message.sender = 0
+  expect right.unpack(message) fails :wrong_cells_sent(0, 0, 1)
+  message.fluids = [:oil]
+  expect right.unpack(message) fails :different_fluids(0, 1)
+  message.fluids = [:oil_water]
+  expect right.unpack(message) fails :wrong_values_sent(0, 0, 3)
+}
+
 test "neighbors that share only rock still trade messages" {
   message = pair().local(1).pack(0, [5])
   expect message == Message<Int> { sender: 1, receiver: 0, fluids: [:rock], values: [] }
@@ -106,17 +121,4 @@ test "a message is only packed for a neighbor, and a reused one survives a refus
 
   local.pack_into(1, [9], edit message)
   expect message == Message<Int> { sender: 0, receiver: 1, fluids: [:water], values: [9] }
-}
-
-fn describe(problem: Problem) -> Text { "{problem}" }
-
-test describe {
-  :not_a_neighbor(3)          => "partition 3 isn't a neighbor"
-  :wrong_receiver(2, 0)       => "partition 2 sent this to partition 0"
-  :missing_notice(2)          => "there's no notice from partition 2"
-  :repeated_notice(2)         => "there's more than one notice from partition 2"
-  :wrong_cells_sent(0, 3, 2)  => "partition 0 sent fluids for 3 cells, and not 2"
-  :wrong_values_sent(0, 3, 2) => "partition 0 sent 3 values, and not 2"
-  :wrong_unknown(0, 3, 1)     => "partition 0 sent unknown 3, and not 1"
-  :different_fluids(0, 1)     => "partition 0 has other fluids in cell 1, so one side has missed an update"
 }

@@ -21,6 +21,11 @@ pub fn wet_row_processes() -> (Process<F64>, Process<F64>) {
   split(wet_row(), [10.0, 20.0, 0.3, 21.0, 7.0, 8.0], [30.0, 31.0, 4.0, 5.0, 6.0])
 }
 
+// The same two, with their copies up to date.
+pub fn traded_row_processes() -> (Process<F64>, Process<F64>) {
+  split(wet_row(), [10.0, 20.0, 0.3, 21.0, 30.0, 31.0], [30.0, 31.0, 20.0, 0.3, 21.0])
+}
+
 fn split(whole: Layout, left: [F64], right: [F64]) -> (Process<F64>, Process<F64>) {
   (
     Process { local: whole.local(0), values: left },
