@@ -1,5 +1,5 @@
-// The benchmark checks every value, so it also serves as a test at a realistic size.
+// This benchmark checks every value, so it also serves as a test at a realistic size.
 
-import ../bench/main as bench
+import ../bench/scattered
 
-fn main() { bench.run(100) }
+fn main() { scattered.run(100) }

@@ -1,9 +1,10 @@
-// Times the package on a cube that's cut into 64 partitions, and checks every value after each
-// remap. Its one argument is the number of cells along a side.
+// Times changes that are scattered at random through a cube of 64 partitions, and checks every
+// value after each remap. Its one argument is the number of cells along a side.
 
 import cellpack { Fluids, Layout, Mesh }
 import random
 import ../black_oil
+import ./times { Times }
 
 const blocks_per_side = 4
 const defaults: List<F64> = [-1.0, -2.0, -3.0, -4.0, -5.0]
@@ -17,49 +18,44 @@ fn main() -> u8 {
     return 0
   }
 
-  Log.line("usage: bench CELLS_PER_SIDE")
+  Log.line("usage: scattered CELLS_PER_SIDE")
   2
 }
 
 pub fn run(side: Size) {
-  var rng = random.new(1)
-  mesh = timed("Mesh.box", () => Mesh.box(side, side, side))
+  var rng = random.new(1), setup = Times.new()
+  mesh = setup.measure("Mesh.box", () => Mesh.box(side, side, side))
   owners = List.filled_by(mesh.cell_count, cell => block_of(cell, side))
   var fluids = List.filled_by(mesh.cell_count, _ => Fluids.all[rng.below(8)])
-  var layout = timed(
+  var layout = setup.measure(
     "Layout.new",
     () => Layout.new(mesh, owners, u32(blocks_per_side.pow(3)), black_oil.schema(), fluids),
   )
+  setup.print()
   Console.print("{layout.cell_count().with_commas()} cells, {layout.size().with_commas()} values")
 
   var values = List.filled(layout.size(), 0.0)
   for one_in in [10_000, 100, 1] {
     Console.print("\nNew fluids in 1 of every {one_in.with_commas()} cells")
-    timed("offset, for all", () => label_owned(layout, edit values))
-    timed("refresh_copies", () => layout.refresh_copies(edit values))
+    var times = Times.new()
+    times.measure("offset, for all", () => label_owned(layout, edit values))
+    times.measure("refresh_copies", () => layout.refresh_copies(edit values))
 
     before = copy fluids
     for edit each in fluids {
       if rng.below(one_in) == 0 { each = Fluids.all[rng.below(8)] }
     }
 
-    remap = timed("update", () => layout.update(fluids))
+    remap = times.measure("update", () => layout.update(fluids))
     var target = List.filled(remap.new_size, 0.5)
-    timed("apply_into", () => remap.apply_into(values, edit target, defaults))
-    timed("apply", () => remap.apply(edit values, defaults))
-    exchanges = timed("exchanges", () => layout.exchanges())
+    times.measure("apply_into", () => remap.apply_into(values, edit target, defaults))
+    times.measure("apply", () => remap.apply(edit values, defaults))
+    exchanges = times.measure("exchanges", () => layout.exchanges())
+    times.print()
     Console.print("{remap.runs.size} runs, {remap.fills.size} fills, {exchanges.size} exchanges")
     check_values(layout, before, values)
     check_values(layout, before, target)
   }
-}
-
-fn timed<R, E>(name: Str, work: fn() -> R fails E) -> R fails E {
-  start = Clock.monotonic()
-  answer = work()
-  milliseconds = (Clock.monotonic() - start).float_seconds() * 1000.0
-  Console.print("{name.pad_end(16)}{milliseconds.to_fixed(2).pad_start(9)} ms")
-  answer
 }
 
 fn block_of(cell: Int, side: Size) -> u32 {
