@@ -29,6 +29,9 @@ internal fn set_from(edit words: [u64], start: Size, mask: u64) {
   }
 
   words[start / 64] |= mask <<% (start % 64)
+
+  // The bits that didn't fit go in the next word. That's a shift by `64 - start % 64`, but a u64
+  // can't be shifted by 64, and two shifts get around that without a branch.
   overflow = mask >> 1 >> (63 - start % 64)
   if overflow != 0 { words[start / 64 + 1] |= overflow }
 }

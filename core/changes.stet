@@ -104,6 +104,9 @@ fn Change.changed_slots(self, batch_size: Size) -> List<u64> {
   slots
 }
 
+// Some of the 64 slots from `first` on. Bit k of `mask` stands for the slot `first + k`.
+type SlotMask { first: u32, mask: u64 }
+
 fn Change.mark_homes(self, batch_size: Size) -> List<u64> {
   claim every cell in 0..@after.size {
     if @changes(cell) { bits.has(result, @partitioning.home(cell)) }
@@ -130,12 +133,12 @@ fn Change.mark_homes(self, batch_size: Size) -> List<u64> {
   slots
 }
 
-fn mark_masks(edit slots: [u64], found: [(u32, u64)]) {
+fn mark_masks(edit slots: [u64], found: [SlotMask]) {
   claim every slot: Size {
     if bits.has(old slots, slot) or has_slot(found, slot) { bits.has(slots, slot) }
   }
 
-  for (first, changed) in found { bits.set_from(edit slots, first, changed) }
+  for each in found { bits.set_from(edit slots, each.first, each.mask) }
 }
 
 inline fn mark_copies(edit slots: [u64], link: Link) {
@@ -153,11 +156,11 @@ inline fn mark_copies(edit slots: [u64], link: Link) {
   }
 }
 
-// For each stretch of these cells that has a change, its first slot and a mask of its changes.
-simd fn Change.changed_homes(self, cells: Span) -> List<(u32, u64)> {
+// The homes of those of these cells that change, with a mask for each stretch that has any.
+simd fn Change.changed_homes(self, cells: Span) -> List<SlotMask> {
   claim @are_found(result, cells.start, cells.end)
 
-  var found = List<(u32, u64)>()
+  var found = List<SlotMask>()
   for start in cells.start..cells.end by 64 {
     end = min(start + 64, cells.end)
     changed = differences(@before[start..end], @after[start..end])
@@ -172,7 +175,9 @@ simd fn Change.changed_homes(self, cells: Span) -> List<(u32, u64)> {
 
       own = bits.lowest(changed >> (stretch.first_cell % 64), stretch.size)
 
-      if own != 0 { found.push((@partitioning.first_slots[stretch.number], own)) }
+      if own != 0 {
+        found.push(SlotMask { first: @partitioning.first_slots[stretch.number], mask: own })
+      }
     }
   }
 

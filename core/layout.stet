@@ -25,6 +25,7 @@ import ./remap { Remap }
 import ./schema { Schema }
 
 const unknowns_per_batch = 1 << 18
+const max_batch_size = 1 << 15
 const min_copies_to_share = 1 << 14
 
 // Says where each value is in the vector, which the caller keeps. Asking about a cell, a partition
@@ -107,8 +108,17 @@ pub fn Layout.update(edit self, fluids: [Fluids]) -> Remap fails Problem {
   proof has_no_gaps(self)
   if fluids.size != @fluids.size { fail :wrong_fluids_count(fluids.size, @fluids.size) }
 
-  cells_per_batch = unknowns_per_batch.ceil_div(max(@schema.unknown_count, 8)).round_up(64)
-  @change_fluids(fluids, cells_per_batch)
+  @change_fluids(fluids, batch_size_for(@schema))
+}
+
+// How many cells, and later how many slots, a core takes at a time in an update. Wide records are
+// more work, so they go in smaller batches. Narrow ones stop at `max_batch_size`, which leaves
+// enough batches for the cores to share.
+fn batch_size_for(schema: Schema) -> Size {
+  width = max(schema.unknown_count, unknowns_per_batch / max_batch_size)
+
+  // Cells and slots are marked in words of 64 bits, and a batch has to begin where a word does.
+  unknowns_per_batch.ceil_div(width).round_up(64)
 }
 
 fn Layout.change_fluids(edit self, fluids: [Fluids], batch_size: Size) -> Remap {

@@ -12,11 +12,11 @@ spec fn Change.are_marked(self, changed: [u64], first: Int, end: Int) -> Bool {
   }
 }
 
-spec fn has_slot(found: [(u32, u64)], slot: Int) -> Bool {
-  any (first, mask) in found { has_bit(mask, slot - first) }
+spec fn has_slot(found: [SlotMask], slot: Int) -> Bool {
+  any each in found { has_bit(each.mask, slot - each.first) }
 }
 
-spec fn Change.are_found(self, found: [(u32, u64)], first: Int, end: Int) -> Bool {
+spec fn Change.are_found(self, found: [SlotMask], first: Int, end: Int) -> Bool {
   every cell in first..end {
     if @changes(cell) { has_slot(found, @partitioning.home(cell)) }
   }
