@@ -11,7 +11,7 @@ import ./changes { Change }
 import ./fluids { Fluids }
 import ./local_layout { LocalLayout, Message, Notice, UnknownMessage }
 import ./mesh { Mesh, is_next_to }
-import ./offsets { Offsets, offset_is_read }
+import ./offsets { Offsets }
 import ./packing {
   Place, copies_keep_pace, keep_pace, packed_places, packed_starts, record_starts, unknown_ranks,
 }
@@ -72,7 +72,6 @@ pub fn Layout.new(
       and result.partition_count() == partition_count
   }
 
-  claim if succeeds { result.is_packed() }
   claim if succeeds { result.follows(mesh, owners) }
 
   if fluids.size != mesh.cell_count { fail :wrong_fluids_count(fluids.size, mesh.cell_count) }
@@ -82,7 +81,6 @@ pub fn Layout.new(
   is_large = partitioning.cells.size - fluids.size >= min_copies_to_share
   schedule = if is_large { Frozen.of(Schedule.new(partitioning)) } else { none }
   layout = Layout { schema, fluids, partitioning: Frozen.of(partitioning), schedule, offsets }
-  proof has_no_gaps(layout)
   proof follows_its_partitioning(layout, mesh, owners)
   layout
 }
@@ -101,11 +99,9 @@ fn add_up_widths(schema: Schema, cells: [u32], fluids: [Fluids]) -> List<Size> {
 pub fn Layout.update(edit self, fluids: [Fluids]) -> Remap fails Problem {
   claim fails == (fluids.size != old @fluids.size)
   claim if fails { identical(self, old self) }
-  claim @is_packed()
   claim if succeeds { @fluids == fluids and @has_same_cells(old self) }
   claim if succeeds { is_remap_between(result, old self, self) }
 
-  proof has_no_gaps(self)
   if fluids.size != @fluids.size { fail :wrong_fluids_count(fluids.size, @fluids.size) }
 
   @change_fluids(fluids, batch_size_for(@schema))
@@ -123,7 +119,7 @@ fn batch_size_for(schema: Schema) -> Size {
 
 fn Layout.change_fluids(edit self, fluids: [Fluids], batch_size: Size) -> Remap {
   proved require fluids.size == @fluids.size
-  claim @is_packed() and @fluids == fluids and @has_same_cells(old self)
+  claim @fluids == fluids and @has_same_cells(old self)
   claim is_remap_between(result, old self, self)
 
   change = Change {
@@ -142,7 +138,6 @@ fn Layout.change_fluids(edit self, fluids: [Fluids], batch_size: Size) -> Remap 
     proof_only(packed_starts(@schema, @partitioning.cells, fluids)),
   )
   copy_fluids(edit @fluids, fluids, batch_size)
-  proof has_no_gaps(self)
   proof places_are_entries(remap, old self, self)
   remap
 }

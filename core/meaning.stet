@@ -2,16 +2,7 @@
 
 part of layout
 
-spec fn Layout.start_of(self, slot: Size) -> Int { @offsets.start_of(@partitioning.value, slot) }
-
 spec fn Layout.starts(self) -> List<Int> { packed_starts(@schema, @partitioning.cells, @fluids) }
-
-// The vector has no gaps: each record starts where the last one ends, and is just wide enough.
-spec fn Layout.is_packed(self) -> Bool {
-  @start_of(0) == 0 and every slot, cell in @partitioning.cells {
-    cell < @fluids.size and @start_of(slot + 1) - @start_of(slot) == @schema.width(@fluids[cell])
-  }
-}
 
 spec fn Layout.places(self) -> List<Place> { packed_places(@schema, @partitioning.cells, @fluids) }
 

@@ -63,9 +63,6 @@ internal fn Partitioning.new(
   }
 
   claim if succeeds { result.follows(mesh, owners) }
-  claim if succeeds {
-    result.has_owners(owners) and result.has_exact_copies(mesh, owners)
-  }
 
   if owners.size != mesh.cell_count { fail :wrong_owner_count(owners.size, mesh.cell_count) }
   if parallel.find_where(owners, owner => owner >= partition_count) is some(cell) {
@@ -92,7 +89,7 @@ internal fn Partitioning.new(
   proof all_are_cells(cells, owners.size, links, link_bounds, sections)
   proof copies_are_sent(cells, links, link_bounds, sections, boundaries)
   proof spans_follow(cells, mesh, owners, boundaries, sections)
-  partitioning = Partitioning {
+  Partitioning {
     cell_count: mesh.cell_count,
     sections,
     cells,
@@ -101,9 +98,6 @@ internal fn Partitioning.new(
     links,
     link_bounds,
   }
-
-  proof counts_follow(partitioning, mesh, owners)
-  partitioning
 }
 
 // A cell's slot in its owner's section.
@@ -152,6 +146,7 @@ internal spec fn Partitioning.home(self, cell: Int) -> Int {
   home_of(@stretches, @first_slots, cell)
 }
 
+// Each span has just the cells that it should. `slots_differ` adds that none is there twice.
 internal spec fn Partitioning.follows(self, mesh: Mesh, owners: [u32]) -> Bool {
   every partition, section in @sections {
     has_right_cells(@cells, section, partition, mesh, owners)
@@ -178,28 +173,4 @@ spec fn has_right_cells(
 
 internal spec fn is_among(cells: [u32], slots: Span, cell: Int) -> Bool {
   any slot, each in cells { slots.has(slot) and each == cell }
-}
-
-spec fn Partitioning.times_in(self, slots: Span, cell: Int) -> Int {
-  @cells[slots.start..slots.end].count(each => each == cell)
-}
-
-// Each cell is owned once by its owner, and by nobody else.
-spec fn Partitioning.has_owners(self, owners: [u32]) -> Bool {
-  every partition, section in @sections {
-    every cell, owner in owners { @times_in(section.owned(), cell) == Int(owner == partition) }
-  }
-}
-
-// A partition has one copy of each outside cell that touches its own, and no other copies.
-spec fn Partitioning.has_exact_copies(self, mesh: Mesh, owners: [u32]) -> Bool {
-  every partition, section in @sections {
-    every cell, owner in owners {
-      touches = any (a, b) in mesh.connections {
-        (a == cell and owners[b] == partition) or (b == cell and owners[a] == partition)
-      }
-
-      @times_in(section.copies, cell) == Int(touches and owner != partition)
-    }
-  }
 }

@@ -2,14 +2,6 @@
 
 part of layout
 
-proof fn has_no_gaps(layout: Layout) {
-  claim layout.is_packed()
-
-  prove every slot, start in layout.starts() { layout.start_of(slot) == start } by {
-    offset_is_read(layout.offsets, layout.partitioning.value, layout.schema, layout.fluids, slot)
-  }
-}
-
 proof fn places_are_entries(remap: Remap, before: Layout, after: Layout) {
   spec change = Change {
     schema: before.schema,

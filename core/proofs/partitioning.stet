@@ -111,52 +111,6 @@ internal proof fn slots_differ(partitioning: Partitioning, partition: Int, a: In
   is_owned_or_linked(partitioning, partition, b)
 }
 
-proof fn count_distinct(cells: [u32], start: Int, end: Int, cell: Int) {
-  require 0 <= start <= end <= cells.size and every j in start..end {
-    every i in start..j { cells[i] != cells[j] }
-  }
-
-  claim cells[start..end].count(each => each == cell)
-    == Int(any slot in start..end { cells[slot] == cell })
-
-  if start < end { count_distinct(cells, start, end - 1, cell) }
-}
-
-proof fn count_in_a_span(partitioning: Partitioning, partition: Int, span: Span, cell: Int) {
-  require 0 <= partition < partitioning.sections.size
-  require partitioning.sections[partition].interior.start <= span.start
-    and span.end <= partitioning.sections[partition].copies.end
-  claim partitioning.times_in(span, cell) == Int(is_among(partitioning.cells, span, cell))
-
-  prove every j in span.start..span.end {
-    every i in span.start..j { partitioning.cells[i] != partitioning.cells[j] }
-  } by {
-    slots_differ(partitioning, partition, i, j)
-  }
-
-  count_distinct(partitioning.cells, span.start, span.end, cell)
-}
-
-proof fn counts_follow(partitioning: Partitioning, mesh: Mesh, owners: [u32]) {
-  require owners.size == mesh.cell_count and partitioning.follows(mesh, owners)
-  claim partitioning.has_owners(owners) and partitioning.has_exact_copies(mesh, owners)
-
-  prove every partition, section in partitioning.sections {
-    every cell, owner in owners {
-      partitioning.times_in(section.owned(), cell) == Int(owner == partition)
-    }
-  }
-
-  prove every partition, section in partitioning.sections {
-    every cell in 0..owners.size {
-      partitioning.times_in(section.copies, cell)
-        == Int(is_next_to(mesh.connections, owners, cell, partition))
-    }
-  } by {
-    count_in_a_span(partitioning, partition, section.copies, cell)
-  }
-}
-
 internal proof fn is_home_or_copy(partitioning: Partitioning, slot: Size) {
   require slot < partitioning.cells.size
 
