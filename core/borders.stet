@@ -82,10 +82,14 @@ fn Partitioning.slot_after(self, receiver: Size, link: Size) -> Size {
   if link < @link_bounds[receiver + 1] { @links[link].to } else { @sections[receiver].copies.end }
 }
 
+// Whether a cell's home is among a partition's own slots.
 internal spec fn Partitioning.owns(self, partition: Int, cell: Int) -> Bool {
-  @sections.get(partition) is some(section) and section.owns(@home(cell))
+  0 <= cell < @cell_count
+    and @sections.get(partition) is some(section)
+    and section.owns(@home(cell))
 }
 
+// Whether a partition copies any of another's cells, even if that's only rock.
 internal spec fn Partitioning.copies_from(self, receiver: Int, sender: Int) -> Bool {
   @sections.get(receiver) is some(section)
     and any slot in section.copies.start..section.copies.end { @owns(sender, @cells[slot]) }

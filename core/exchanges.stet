@@ -20,7 +20,7 @@ pub fn Layout.exchanges(self) -> List<Exchange> {
       has_exchange(result, sender, receiver) == @copies_from(receiver, sender)
     }
   } by {
-    links_join_neighbors(self, sender, receiver)
+    links_bring_their_senders(@partitioning.value, sender, receiver)
   }
 
   var exchanges = List<Exchange>()
@@ -157,11 +157,6 @@ pub spec fn Layout.is_exchange(self, exchange: Exchange) -> Bool {
         @is_sent(exchange.sender, to - run.to + run.from, to)
       }
     }
-}
-
-// Whether a partition copies any of another's cells, even if that's only rock.
-pub spec fn Layout.copies_from(self, receiver: Int, sender: Int) -> Bool {
-  0 <= receiver < @partition_count() and any cell in @copied_cells(receiver) { @owns(sender, cell) }
 }
 
 spec fn has_exchange(exchanges: [Exchange], sender: Int, receiver: Int) -> Bool {

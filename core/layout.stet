@@ -15,7 +15,10 @@ import ./offsets { Offsets }
 import ./packing {
   Place, copies_keep_pace, keep_pace, packed_places, packed_starts, record_starts, unknown_ranks,
 }
-import ./partitioning { Partitioning, is_among, is_home_or_copy, is_owned_or_linked, slots_differ }
+import ./partitioning {
+  Partitioning, is_among, is_home_or_copy, is_owned_or_linked, links_bring_their_senders,
+  slots_differ,
+}
 import ./problem { Problem }
 import ./ranges {
   Exchange, Run, Section, Span, add_run, are_longest, fill_in_order, is_landed_on, joins,

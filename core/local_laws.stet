@@ -138,8 +138,8 @@ pub proof fn neighbors_touch(
 
   if 0 <= other < whole.partition_count() {
     neighbors_copy_each_other(whole, mesh, owners, local.partition(), other)
-    prove whole.copies_from(local.partition(), other)
-      == whole.partitioning.copies_from(local.partition(), other)
+  } else {
+    prove every cell, owner in owners { owner == whole.owner_of(cell) }
   }
 }
 

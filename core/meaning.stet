@@ -44,10 +44,13 @@ pub spec fn is_remap_between(remap: Remap, before: Layout, after: Layout) -> Boo
     }
 }
 
+// These two pass on the partitioning's terms, which a caller's claims can't name.
 pub spec fn Layout.owns(self, partition: Int, cell: Int) -> Bool {
-  0 <= cell < @fluids.size
-    and 0 <= partition < @partitioning.sections.size
-    and @partitioning.sections[partition].owns(@partitioning.home(cell))
+  @partitioning.owns(partition, cell)
+}
+
+pub spec fn Layout.copies_from(self, receiver: Int, sender: Int) -> Bool {
+  @partitioning.copies_from(receiver, sender)
 }
 
 // Whether a partition owns or copies a cell.

@@ -2,7 +2,12 @@
 
 part of partitioning
 
-proof fn links_bring_their_senders(partitioning: Partitioning, sender: Int, receiver: Int) {
+// A partition copies from just the senders of its links.
+internal proof fn links_bring_their_senders(
+  partitioning: Partitioning,
+  sender: Int,
+  receiver: Int,
+) {
   spec bounds = partitioning.link_bounds
 
   require 0 <= receiver < partitioning.sections.size and 0 <= sender < partitioning.sections.size

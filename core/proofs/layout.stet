@@ -151,28 +151,6 @@ proof fn copy_is_found(layout: Layout, from: Int, entry: Entry) {
   }
 }
 
-proof fn links_join_neighbors(layout: Layout, sender: Int, receiver: Int) {
-  spec partitioning = layout.partitioning.value
-  spec copies = partitioning.sections[receiver].copies
-
-  require 0 <= receiver < layout.partition_count() and 0 <= sender < layout.partition_count()
-
-  claim layout.has_link(sender, receiver, partitioning.links.size)
-    == layout.copies_from(receiver, sender)
-
-  prove every at in partitioning.link_bounds[receiver]..partitioning.link_bounds[receiver + 1] {
-    link = partitioning.links[at]
-    cell = layout.copied_cells(receiver)[link.to - copies.start]
-    cell == partitioning.cells[link.from] and layout.owns(link.sender, cell)
-  }
-
-  prove every at, cell in layout.copied_cells(receiver) {
-    if layout.owns(sender, cell) { layout.has_link(sender, receiver, partitioning.links.size) }
-  } by {
-    is_owned_or_linked(partitioning, receiver, copies.start + at)
-  }
-}
-
 proof fn runs_fill_the_copies(layout: Layout, receiver: Int) {
   spec first = layout.partitioning.link_bounds[receiver]
   spec end = layout.partitioning.link_bounds[receiver + 1]
