@@ -8,7 +8,7 @@ import ./batches { Batches }
 import ./bits
 import ./fluids { Fluids }
 import ./offsets { Offsets, offset_is_read }
-import ./packing { Place, packed_places, packed_starts }
+import ./packing { Label, packed_labels, packed_starts }
 import ./partitioning { Link, Partitioning, is_home_or_copy }
 import ./ranges { Span, joins }
 import ./remap { Remap }
@@ -319,12 +319,12 @@ internal spec fn Change.new_starts(self) -> List<Int> {
   packed_starts(@schema, @partitioning.cells, @after)
 }
 
-spec fn Change.old_places(self) -> List<Place> {
-  packed_places(@schema, @partitioning.cells, @before)
+spec fn Change.old_labels(self) -> List<Label> {
+  packed_labels(@schema, @partitioning.cells, @before)
 }
 
-spec fn Change.new_places(self) -> List<Place> {
-  packed_places(@schema, @partitioning.cells, @after)
+spec fn Change.new_labels(self) -> List<Label> {
+  packed_labels(@schema, @partitioning.cells, @after)
 }
 
 internal spec fn Change.is_sound(self) -> Bool {
@@ -364,16 +364,16 @@ spec fn Change.is_right(self, remap: Remap, old_start: Int, new_start: Int) -> B
 }
 
 spec fn Change.survives(self, from: Int, to: Int) -> Bool {
-  0 <= from < @old_places().size
-    and 0 <= to < @new_places().size
-    and @old_places()[from] == @new_places()[to]
+  0 <= from < @old_labels().size
+    and 0 <= to < @new_labels().size
+    and @old_labels()[from] == @new_labels()[to]
 }
 
 spec fn Change.appears(self, at: Int, cell: u32, unknown: u32) -> Bool {
-  0 <= at < @new_places().size
+  0 <= at < @new_labels().size
     and cell < @before.size
-    and @partitioning.cells[@new_places()[at].slot] == cell
-    and @new_places()[at].unknown == unknown
+    and @partitioning.cells[@new_labels()[at].record] == cell
+    and @new_labels()[at].unknown == unknown
     and not @schema.needs(@before[cell], unknown)
 }
 

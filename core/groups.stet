@@ -67,8 +67,8 @@ internal inline fn group<Batch, Item, T: Plain>(
     }
 
     for at, item in items_of(batch) {
-      invariant every key, place in next {
-        place == bounds[key] + seen(keys, key, number, at) and place <= bounds[key + 1]
+      invariant every key, position in next {
+        position == bounds[key] + seen(keys, key, number, at) and position <= bounds[key + 1]
       }
 
       invariant are_placed(keys, origins, bounds, next, number, at)
@@ -113,8 +113,8 @@ internal spec fn Origin.is_before(self, batch: Int, at: Int) -> Bool {
   @batch < batch or (@batch == batch and @at < at)
 }
 
-// Each key's places, from its start up to its end, have just its items from before `at` in `batch`,
-// in order.
+// Each key's positions, from its start up to its end, have just its items from before `at` in
+// `batch`, in order.
 internal spec fn are_placed(
   keys: [List<u32>],
   origins: [Origin],

@@ -13,7 +13,7 @@ import ./local_layout { LocalLayout, Message, Notice, UnknownMessage }
 import ./mesh { Mesh, is_next_to }
 import ./offsets { Offsets }
 import ./packing {
-  Place, copies_keep_pace, keep_pace, packed_places, packed_starts, record_starts, unknown_ranks,
+  Label, copies_keep_pace, keep_pace, packed_labels, packed_starts, record_starts, unknown_ranks,
 }
 import ./partitioning {
   Partitioning, is_among, is_home_or_copy, is_owned_or_linked, links_bring_their_senders,
@@ -141,7 +141,7 @@ fn Layout.change_fluids(edit self, fluids: [Fluids], batch_size: Size) -> Remap 
     proof_only(packed_starts(@schema, @partitioning.cells, fluids)),
   )
   copy_fluids(edit @fluids, fluids, batch_size)
-  proof places_are_entries(remap, old self, self)
+  proof labels_are_entries(remap, old self, self)
   remap
 }
 

@@ -32,9 +32,9 @@ pub spec fn Layout.is_mirrored_for<T: Exact>(
   local: LocalLayout,
   vector: [T],
 ) -> Bool {
-  @lines_up(values.size, local, vector.size) and every at, place in local.places() {
+  @lines_up(values.size, local, vector.size) and every at, label in local.labels() {
     every owner in owners {
-      if @owns(owner, local.cells()[place.slot]) {
+      if @owns(owner, local.cells()[label.record]) {
         identical(vector[at], values[@origin(local) + at])
       }
     }
@@ -78,11 +78,11 @@ pub spec fn Layout.is_delivered<T: Exact>(
 ) -> Bool {
   before.size == receiver.size()
     and after.size == receiver.size()
-    and every at, place in receiver.places() {
-      cell = receiver.cells()[place.slot]
+    and every at, label in receiver.labels() {
+      cell = receiver.cells()[label.record]
       if @owns(sender.partition(), cell) {
         any from, value in source {
-          sender.holds(from, cell, place.unknown) and identical(after[at], value)
+          sender.holds(from, cell, label.unknown) and identical(after[at], value)
         }
       } else {
         identical(after[at], before[at])
@@ -114,7 +114,7 @@ pub proof fn is_its_section(whole: Layout, local: LocalLayout) {
     }
   }
 
-  places_match(whole, local)
+  labels_match(whole, local)
 }
 
 // A partition's neighbors are just those that touch it, so it's a neighbor of each of them.
@@ -164,21 +164,21 @@ pub proof fn values_arrive_in_place<T: Plain>(
   starts = record_starts(sender.schema, sent.map(place => sender.fluids.get(place) else :rock))
   borders_match(whole, sender, receiver)
   keep_pace(receiver.starts, received.start, starts, 0, received.size())
-  prove every at, place in receiver.places() {
-    cell = receiver.cells()[place.slot]
+  prove every at, label in receiver.labels() {
+    cell = receiver.cells()[label.record]
     if whole.owns(sender.partition(), cell) {
       any from, value in source {
-        sender.holds(from, cell, place.unknown) and identical(after[at], value)
+        sender.holds(from, cell, label.unknown) and identical(after[at], value)
       }
     } else {
       identical(after[at], before[at])
     }
   } by {
-    if received.has(place.slot) {
-      original = sent[place.slot - received.start]
-      from = sender.starts[original] + at - receiver.starts[place.slot]
-      prove sender.places()[from].slot == original
-      prove sender.holds(from, receiver.cells()[place.slot], place.unknown)
+    if received.has(label.record) {
+      original = sent[label.record - received.start]
+      from = sender.starts[original] + at - receiver.starts[label.record]
+      prove sender.labels()[from].record == original
+      prove sender.holds(from, receiver.cells()[label.record], label.unknown)
       prove identical(after[at], source[from])
     }
   }

@@ -2,7 +2,7 @@ part messages, unknown_messages, local_meaning, proofs/local_layout
 
 import ./fluids { Fluids }
 import ./layout { Entry }
-import ./packing { Place, keep_pace, record_places, record_starts, unknown_ranks }
+import ./packing { Label, keep_pace, record_labels, record_starts, unknown_ranks }
 import ./partitioning { Partitioning }
 import ./problem { Problem }
 import ./ranges { Run, Section, Span, joins }

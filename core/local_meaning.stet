@@ -2,13 +2,13 @@
 
 part of local_layout
 
-internal spec fn LocalLayout.places(self) -> List<Place> { record_places(@schema, @fluids) }
+internal spec fn LocalLayout.labels(self) -> List<Label> { record_labels(@schema, @fluids) }
 
 // Whether a position in the local vector is for this unknown of this cell.
 pub spec fn LocalLayout.holds(self, at: Int, cell: Int, unknown: Int) -> Bool {
-  0 <= at < @places().size
-    and @subdomain.cells[@places()[at].slot] == cell
-    and @places()[at].unknown == unknown
+  0 <= at < @labels().size
+    and @subdomain.cells[@labels()[at].record] == cell
+    and @labels()[at].unknown == unknown
 }
 
 pub spec fn LocalLayout.keeps(self, cell: Int) -> Bool {
@@ -93,7 +93,7 @@ pub spec fn LocalLayout.is_reached_by(self, remap: Remap, before: LocalLayout) -
     and remap.unknown_count == @schema.unknown_count
     and (every run in remap.runs {
       every to in run.to..run.to + run.size {
-        before.places()[to - run.to + run.from] == @places()[to]
+        before.labels()[to - run.to + run.from] == @labels()[to]
       }
     })
     and every fill in remap.fills {
@@ -188,8 +188,8 @@ internal spec fn LocalLayout.has_values_of<T: Exact>(
 
   ranks = unknown_ranks(@schema, @fluids_in(places), unknown)
   values.size == @size() and picked.size == ranks[count] and every i in 0..count {
-    every from, place in @places() {
-      if place.slot == places[i] and place.unknown == unknown {
+    every from, label in @labels() {
+      if label.record == places[i] and label.unknown == unknown {
         identical(picked[ranks[i]], values[from])
       }
     }
@@ -239,9 +239,9 @@ spec fn LocalLayout.has_taken<T: Plain>(
   before.size == @size()
     and after.size == @size()
     and end - start <= message.fluids.size
-    and every at, place in @places() {
-      if start <= place.slot < end and place.unknown == message.unknown {
-        rank = ranks[place.slot - start]
+    and every at, label in @labels() {
+      if start <= label.record < end and label.unknown == message.unknown {
+        rank = ranks[label.record - start]
         rank < message.values.size and identical(after[at], message.values[rank])
       } else {
         identical(after[at], before[at])

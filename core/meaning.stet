@@ -4,15 +4,15 @@ part of layout
 
 spec fn Layout.starts(self) -> List<Int> { packed_starts(@schema, @partitioning.cells, @fluids) }
 
-spec fn Layout.places(self) -> List<Place> { packed_places(@schema, @partitioning.cells, @fluids) }
+spec fn Layout.labels(self) -> List<Label> { packed_labels(@schema, @partitioning.cells, @fluids) }
 
 // Whether a position is where this partition keeps this unknown of this cell.
 pub spec fn Layout.holds(self, at: Int, entry: Entry) -> Bool {
-  0 <= at < @places().size
+  0 <= at < @labels().size
     and 0 <= entry.partition < @partitioning.sections.size
-    and @partitioning.sections[entry.partition].has(@places()[at].slot)
-    and @partitioning.cells[@places()[at].slot] == entry.cell
-    and @places()[at].unknown == entry.unknown
+    and @partitioning.sections[entry.partition].has(@labels()[at].record)
+    and @partitioning.cells[@labels()[at].record] == entry.cell
+    and @labels()[at].unknown == entry.unknown
 }
 
 // Two layouts have the same schema, and the same cells and copies in the same order.
@@ -62,10 +62,10 @@ pub spec fn Layout.keeps(self, partition: Int, cell: Int) -> Bool {
 
 // Whether a position is where a cell's owner keeps this unknown.
 pub spec fn Layout.is_original(self, at: Int, cell: Int, unknown: Int) -> Bool {
-  0 <= at < @places().size
+  0 <= at < @labels().size
     and 0 <= cell < @fluids.size
-    and @places()[at].slot == @partitioning.home(cell)
-    and @places()[at].unknown == unknown
+    and @labels()[at].record == @partitioning.home(cell)
+    and @labels()[at].unknown == unknown
 }
 
 pub spec fn Layout.is_record(self, span: Span, partition: Int, cell: Int) -> Bool {
@@ -95,8 +95,8 @@ pub spec fn Layout.follows(self, mesh: Mesh, owners: [u32]) -> Bool {
 
 // Whether a position is for the same cell and unknown as an owner's value.
 pub spec fn Layout.is_copy_of(self, at: Int, original: Int) -> Bool {
-  0 <= at < @places().size
-    and @is_original(original, @partitioning.cells[@places()[at].slot], @places()[at].unknown)
+  0 <= at < @labels().size
+    and @is_original(original, @partitioning.cells[@labels()[at].record], @labels()[at].unknown)
 }
 
 // Whatever can be looked up now has the value that the same lookup found before, or else its
@@ -147,8 +147,8 @@ pub proof fn has_one_position(layout: Layout, entry: Entry, a: Int, b: Int) {
     slots_differ(
       layout.partitioning.value,
       entry.partition,
-      layout.places()[a].slot,
-      layout.places()[b].slot,
+      layout.labels()[a].record,
+      layout.labels()[b].record,
     )
   }
 }
@@ -160,7 +160,7 @@ pub proof fn has_one_entry(layout: Layout, at: Int, a: Entry, b: Entry) {
 
 // The vector has only values that are needed. Each is in the span of its section that lists its
 // cell, so interior cells come before boundary cells, and those before copies.
-pub proof fn is_in_its_place(layout: Layout, at: Int, entry: Entry) {
+pub proof fn is_in_the_right_span(layout: Layout, at: Int, entry: Entry) {
   spec section = layout.section(entry.partition)
   spec cell = u32(entry.cell)
 
@@ -178,9 +178,9 @@ pub proof fn is_in_its_place(layout: Layout, at: Int, entry: Entry) {
 
   slots = layout.partitioning.sections[entry.partition]
   prove every slot, each in layout.partitioning.cells {
-    if slots.has(slot) and each == entry.cell { slot == layout.places()[at].slot }
+    if slots.has(slot) and each == entry.cell { slot == layout.labels()[at].record }
   } by {
-    slots_differ(layout.partitioning.value, entry.partition, slot, layout.places()[at].slot)
+    slots_differ(layout.partitioning.value, entry.partition, slot, layout.labels()[at].record)
   }
 }
 

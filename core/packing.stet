@@ -22,26 +22,30 @@ internal spec fn packed_starts(schema: Schema, cells: [u32], fluids: [Fluids]) -
   earlier + [earlier[cells.size - 1] + schema.width(fluids.get(cell) else :rock)]
 }
 
-// One unknown of one slot's record.
-internal spec data Place { slot: Int, unknown: Int }
+// What a position is for, which is one unknown of one record. A record's number is its slot in a
+// whole layout, and its place in a local one.
+internal spec data Label { record: Int, unknown: Int }
 
 // What each position of that vector is for.
-internal spec fn packed_places(schema: Schema, cells: [u32], fluids: [Fluids]) -> List<Place> {
+internal spec fn packed_labels(schema: Schema, cells: [u32], fluids: [Fluids]) -> List<Label> {
   opaque
   spec starts = packed_starts(schema, cells, fluids)
 
   claim result.size == starts[cells.size]
-  claim every at, place in result {
-    0 <= place.slot < cells.size
-      and starts[place.slot] <= at < starts[place.slot + 1]
-      and place.unknown
-        == schema.unknowns(fluids.get(cells[place.slot]) else :rock)[at - starts[place.slot]]
+  claim every at, label in result {
+    0 <= label.record < cells.size
+      and starts[label.record] <= at < starts[label.record + 1]
+      and label.unknown
+        == schema.unknowns(fluids.get(cells[label.record]) else :rock)[at - starts[label.record]]
   }
 
   bounds = packed_starts(schema, cells, fluids)
   range_list(0, bounds[cells.size]).map(at => {
     slot = slot_at(bounds, cells.size, at)
-    Place { slot, unknown: schema.unknowns(fluids.get(cells[slot]) else :rock)[at - bounds[slot]] }
+    Label {
+      record: slot,
+      unknown: schema.unknowns(fluids.get(cells[slot]) else :rock)[at - bounds[slot]],
+    }
   })
 }
 
@@ -86,22 +90,22 @@ internal spec fn record_starts(schema: Schema, fluids: [Fluids]) -> List<Int> {
   earlier + [earlier[fluids.size - 1] + schema.width(mix)]
 }
 
-// The same for `packed_places`.
-internal spec fn record_places(schema: Schema, fluids: [Fluids]) -> List<Place> {
+// The same for `packed_labels`.
+internal spec fn record_labels(schema: Schema, fluids: [Fluids]) -> List<Label> {
   opaque
   spec starts = record_starts(schema, fluids)
 
   claim result.size == starts[fluids.size]
-  claim every at, place in result {
-    0 <= place.slot < fluids.size
-      and starts[place.slot] <= at < starts[place.slot + 1]
-      and place.unknown == schema.unknowns(fluids[place.slot])[at - starts[place.slot]]
+  claim every at, label in result {
+    0 <= label.record < fluids.size
+      and starts[label.record] <= at < starts[label.record + 1]
+      and label.unknown == schema.unknowns(fluids[label.record])[at - starts[label.record]]
   }
 
   bounds = record_starts(schema, fluids)
   range_list(0, bounds[fluids.size]).map(at => {
     slot = slot_at(bounds, fluids.size, at)
-    Place { slot, unknown: schema.unknowns(fluids[slot])[at - bounds[slot]] }
+    Label { record: slot, unknown: schema.unknowns(fluids[slot])[at - bounds[slot]] }
   })
 }
 

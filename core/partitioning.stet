@@ -1,4 +1,4 @@
-// Puts the records in order. Each cell, and each copy of one, gets a *slot*, which is the place of
+// Puts the records in order. Each cell, and each copy of one, gets a *slot*, which is the index of
 // its record in that order. Slots don't depend on the fluids, so they're worked out only once.
 
 part homes, links, borders, proofs/partitioning, proofs/homes, proofs/links, proofs/borders

@@ -15,9 +15,9 @@ pub spec fn Layout.is_unknown_delivered<T: Exact>(
 ) -> Bool {
   before.size == receiver.size()
     and after.size == receiver.size()
-    and every at, place in receiver.places() {
-      cell = receiver.cells()[place.slot]
-      if @owns(sender.partition(), cell) and place.unknown == unknown {
+    and every at, label in receiver.labels() {
+      cell = receiver.cells()[label.record]
+      if @owns(sender.partition(), cell) and label.unknown == unknown {
         any from, value in source {
           sender.holds(from, cell, unknown) and identical(after[at], value)
         }
@@ -39,8 +39,8 @@ pub spec fn Layout.is_traded<T: Exact>(
 ) -> Bool {
   @lines_up(fresh.size, local, after.size)
     and before.size == after.size
-    and every at, place in local.places() {
-      is_set = place.unknown == unknown and place.slot >= local.owned_cells().size
+    and every at, label in local.labels() {
+      is_set = label.unknown == unknown and label.record >= local.owned_cells().size
       identical(after[at], if is_set { fresh[@origin(local) + at] } else { before[at] })
     }
 }
@@ -66,9 +66,9 @@ pub proof fn unknown_arrives_in_place<T: Plain>(
   sent = sender.border(message.receiver).sent_places
   received = receiver.border(message.sender).received
   borders_match(whole, sender, receiver)
-  prove every at, place in receiver.places() {
-    cell = receiver.cells()[place.slot]
-    if whole.owns(sender.partition(), cell) and place.unknown == unknown {
+  prove every at, label in receiver.labels() {
+    cell = receiver.cells()[label.record]
+    if whole.owns(sender.partition(), cell) and label.unknown == unknown {
       any from, value in source {
         sender.holds(from, cell, unknown) and identical(after[at], value)
       }
@@ -76,12 +76,12 @@ pub proof fn unknown_arrives_in_place<T: Plain>(
       identical(after[at], before[at])
     }
   } by {
-    if received.has(place.slot) and place.unknown == unknown {
-      original = sent[place.slot - received.start]
-      from = sender.starts[original] + at - receiver.starts[place.slot]
-      prove sender.fluids[original] == receiver.fluids[place.slot]
-      prove sender.places()[from].slot == original
-      prove sender.holds(from, receiver.cells()[place.slot], unknown)
+    if received.has(label.record) and label.unknown == unknown {
+      original = sent[label.record - received.start]
+      from = sender.starts[original] + at - receiver.starts[label.record]
+      prove sender.fluids[original] == receiver.fluids[label.record]
+      prove sender.labels()[from].record == original
+      prove sender.holds(from, receiver.cells()[label.record], unknown)
       prove identical(after[at], source[from])
     }
   }

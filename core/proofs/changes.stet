@@ -59,11 +59,11 @@ proof fn keeps_a_row(
   prove every to in change.new_starts()[start]..change.new_starts()[end] {
     change.survives(to - change.distance(start), to)
   } by {
-    slot = change.new_places()[to].slot
+    slot = change.new_labels()[to].record
     prove start <= slot < end
     prove change.distance(slot) == change.distance(start)
       and change.distance(slot + 1) == change.distance(start)
-    prove change.old_places()[to - change.distance(start)].slot == slot
+    prove change.old_labels()[to - change.distance(start)].record == slot
   }
 }
 
@@ -83,7 +83,7 @@ proof fn changes_a_record(
   claim change.is_remap(remap, first, record.slot + 1)
 
   prove every at in change.new_starts()[record.slot]..change.new_starts()[record.slot + 1] {
-    change.new_places()[at].slot == record.slot
+    change.new_labels()[at].record == record.slot
   }
 }
 

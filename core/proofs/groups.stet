@@ -1,4 +1,4 @@
-// Terms and lemmas which show that the counts leave each item a place of its own.
+// Terms and lemmas which show that the counts leave each item a position of its own.
 
 part of groups
 

@@ -2,7 +2,7 @@
 
 part of layout
 
-proof fn places_are_entries(remap: Remap, before: Layout, after: Layout) {
+proof fn labels_are_entries(remap: Remap, before: Layout, after: Layout) {
   spec change = Change {
     schema: before.schema,
     partitioning: before.partitioning.value,
@@ -18,7 +18,7 @@ proof fn places_are_entries(remap: Remap, before: Layout, after: Layout) {
   prove every run in remap.runs {
     every to in run.to..run.to + run.size {
       joins(remap.runs, to - run.to + run.from, to)
-        and before.places()[to - run.to + run.from] == after.places()[to]
+        and before.labels()[to - run.to + run.from] == after.labels()[to]
     }
   }
 }
@@ -45,7 +45,7 @@ proof fn follows_its_partitioning(layout: Layout, mesh: Mesh, owners: [u32]) {
 proof fn is_in_its_spans(layout: Layout, partition: Int, at: Int) {
   spec slots = layout.partitioning.sections[partition]
   spec section = layout.offsets.sections[partition]
-  spec slot = layout.places()[at].slot
+  spec slot = layout.labels()[at].record
 
   require 0 <= partition < layout.partitioning.sections.size and 0 <= at < layout.size()
 
@@ -71,15 +71,15 @@ proof fn run_ends_with_link(layout: Layout, number: Int) {
 proof fn link_pairs_up(layout: Layout, number: Int, to: Int) {
   spec link = layout.partitioning.links[number]
   spec run = layout.offsets.link_runs[number]
-  spec place = layout.places()[to]
+  spec label = layout.labels()[to]
 
   require 0 <= number < layout.partitioning.links.size and run.lands_on(to)
 
-  claim to < layout.size() and link.to <= place.slot < link.to + link.size
+  claim to < layout.size() and link.to <= label.record < link.to + link.size
   claim layout.is_original(
     to - run.to + run.from,
-    layout.partitioning.cells[place.slot],
-    place.unknown,
+    layout.partitioning.cells[label.record],
+    label.unknown,
   )
 
   each = layout.partitioning.links[number]
@@ -187,7 +187,7 @@ proof fn is_linked_to_its_original(layout: Layout, at: Int, original: Int) {
   claim joins(layout.offsets.link_runs, original, at)
     or (at == original and not is_landed_on(layout.offsets.link_runs, at))
 
-  (slot, runs) = (layout.places()[at].slot, layout.offsets.link_runs)
+  (slot, runs) = (layout.labels()[at].record, layout.offsets.link_runs)
   is_home_or_copy(layout.partitioning.value, slot)
   prove every number, link in layout.partitioning.links {
     runs[number].lands_on(at) == (link.to <= slot < link.to + link.size)

@@ -2,17 +2,17 @@
 
 part of layout
 
-proof fn places_match(whole: Layout, local: LocalLayout) {
+proof fn labels_match(whole: Layout, local: LocalLayout) {
   spec first = whole.partitioning.sections[local.partition()].interior.start
   spec origin = whole.starts()[first]
 
   require whole.agrees_with(local)
 
   claim every place, start in local.starts { whole.starts()[first + place] == origin + start }
-  claim every at, place in local.places() {
-    origin + at < whole.places().size
-      and whole.places()[origin + at].slot == first + place.slot
-      and whole.places()[origin + at].unknown == place.unknown
+  claim every at, label in local.labels() {
+    origin + at < whole.labels().size
+      and whole.labels()[origin + at].record == first + label.record
+      and whole.labels()[origin + at].unknown == label.unknown
   }
 
   keep_pace(
@@ -69,19 +69,19 @@ proof fn is_copy_in_the_whole(
   owner: LocalLayout,
   from: Int,
 ) {
-  spec place = local.places()[at]
-  spec cell = local.cells()[place.slot]
+  spec label = local.labels()[at]
+  spec cell = local.cells()[label.record]
 
   require whole.agrees_with(local) and whole.agrees_with(owner) and 0 <= at < local.size()
-  require whole.owns(owner.partition(), cell) and owner.holds(from, cell, place.unknown)
+  require whole.owns(owner.partition(), cell) and owner.holds(from, cell, label.unknown)
 
   claim whole.is_copy_of(whole.origin(local) + at, whole.origin(owner) + from)
 
-  places_match(whole, local)
-  places_match(whole, owner)
+  labels_match(whole, local)
+  labels_match(whole, owner)
   is_owned_or_linked(
     whole.partitioning.value,
     owner.partition(),
-    whole.places()[whole.origin(owner) + from].slot,
+    whole.labels()[whole.origin(owner) + from].record,
   )
 }

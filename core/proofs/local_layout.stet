@@ -4,22 +4,22 @@ part of local_layout
 
 // Whether a remap is right for the places before `end`.
 spec fn LocalLayout.is_plan(self, remap: Remap, after: [Fluids], end: Int) -> Bool {
-  new_places = record_places(@schema, after)
+  new_labels = record_labels(@schema, after)
   0 <= end <= @fluids.size
     and after.size == @fluids.size
     and remap.old_size == @starts[end]
     and remap.new_size == record_starts(@schema, after)[end]
     and remap.unknown_count == @schema.unknown_count
     and (every fill in remap.fills {
-      fill.at < new_places.size
-        and fill.cell == @subdomain.cells[new_places[fill.at].slot]
-        and fill.unknown == new_places[fill.at].unknown
-        and not @schema.needs(@fluids[new_places[fill.at].slot], fill.unknown)
+      fill.at < new_labels.size
+        and fill.cell == @subdomain.cells[new_labels[fill.at].record]
+        and fill.unknown == new_labels[fill.at].unknown
+        and not @schema.needs(@fluids[new_labels[fill.at].record], fill.unknown)
     })
     and every from: Size {
       every to: Size {
         if joins(remap.runs, from, to) {
-          from < @places().size and to < new_places.size and @places()[from] == new_places[to]
+          from < @labels().size and to < new_labels.size and @labels()[from] == new_labels[to]
         }
       }
     }
@@ -38,13 +38,14 @@ proof fn keeps_records(
   require remap.has_kept(earlier, local.starts[end] - local.starts[start])
   claim local.is_plan(remap, after, end)
 
-  (new_starts, new_places) =
-    (record_starts(local.schema, after), record_places(local.schema, after))
+  (new_starts, new_labels) =
+    (record_starts(local.schema, after), record_labels(local.schema, after))
   keep_pace(new_starts, start, local.starts, start, end - start)
   prove every to in new_starts[start]..new_starts[end] {
-    local.places()[to - new_starts[start] + local.starts[start]] == new_places[to]
+    local.labels()[to - new_starts[start] + local.starts[start]] == new_labels[to]
   } by {
-    prove local.places()[to - new_starts[start] + local.starts[start]].slot == new_places[to].slot
+    prove local.labels()[to - new_starts[start] + local.starts[start]].record
+      == new_labels[to].record
   }
 }
 

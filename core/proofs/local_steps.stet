@@ -52,11 +52,11 @@ pub proof fn remaps_agree<T: Exact>(
   is_its_section(before, old_local)
   is_its_section(after, local)
   prove every at, value in vector { identical(value, values[after.origin(local) + at]) } by {
-    place = local.places()[at]
+    label = local.labels()[at]
     entry = Entry {
       partition: local.partition(),
-      cell: local.cells()[place.slot],
-      unknown: place.unknown,
+      cell: local.cells()[label.record],
+      unknown: label.unknown,
     }
 
     prove after.holds(after.origin(local) + at, entry)
@@ -87,8 +87,8 @@ pub proof fn own_values_stay<T: Exact>(
     and whole.is_mirrored_for([local.partition()], stale, local, vector)
   claim whole.is_mirrored_for([local.partition()], fresh, local, vector)
 
-  prove every at, place in local.places() {
-    if whole.owns(local.partition(), local.cells()[place.slot]) {
+  prove every at, label in local.labels() {
+    if whole.owns(local.partition(), local.cells()[label.record]) {
       whole.is_copy_of(whole.origin(local) + at, whole.origin(local) + at)
     }
   } by {
@@ -114,10 +114,10 @@ pub proof fn message_refreshes<T: Exact>(
   require whole.is_delivered(sender, source, receiver, before, after)
   claim whole.is_mirrored_for(heard + [sender.partition()], fresh, receiver, after)
 
-  prove every at, place in receiver.places() {
+  prove every at, label in receiver.labels() {
     every from in 0..source.size {
-      cell = receiver.cells()[place.slot]
-      if whole.owns(sender.partition(), cell) and sender.holds(from, cell, place.unknown) {
+      cell = receiver.cells()[label.record]
+      if whole.owns(sender.partition(), cell) and sender.holds(from, cell, label.unknown) {
         identical(source[from], fresh[whole.origin(receiver) + at])
       }
     }
@@ -140,7 +140,7 @@ pub proof fn nothing_is_left<T: Exact>(
   claim whole.is_mirrored(values, local, vector)
 
   prove every at, value in vector { identical(value, values[whole.origin(local) + at]) } by {
-    place = local.places()[at].slot
+    place = local.labels()[at].record
     is_own_or_neighbors(whole, local, place, whole.owner_of(local.cells()[place]))
   }
 }

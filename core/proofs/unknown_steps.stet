@@ -14,9 +14,9 @@ pub spec fn Layout.is_traded_with<T: Exact>(
 ) -> Bool {
   @lines_up(fresh.size, local, after.size)
     and before.size == after.size
-    and every at, place in local.places() {
-      is_set = place.unknown == unknown
-        and any owner in owners { @owns(owner, local.cells()[place.slot]) }
+    and every at, label in local.labels() {
+      is_set = label.unknown == unknown
+        and any owner in owners { @owns(owner, local.cells()[label.record]) }
       identical(after[at], if is_set { fresh[@origin(local) + at] } else { before[at] })
     }
 }
@@ -29,8 +29,8 @@ pub spec fn Layout.is_mirrored_in<T: Exact>(
   local: LocalLayout,
   vector: [T],
 ) -> Bool {
-  @lines_up(values.size, local, vector.size) and every at, place in local.places() {
-    if place.slot < local.owned_cells().size or unknowns.has(place.unknown) {
+  @lines_up(values.size, local, vector.size) and every at, label in local.labels() {
+    if label.record < local.owned_cells().size or unknowns.has(label.unknown) {
       identical(vector[at], values[@origin(local) + at])
     }
   }
@@ -56,10 +56,10 @@ pub proof fn unknown_refreshes<T: Exact>(
   require whole.is_unknown_delivered(unknown, sender, source, receiver, before, after)
   claim whole.is_traded_with(heard + [sender.partition()], unknown, fresh, receiver, first, after)
 
-  prove every at, place in receiver.places() {
+  prove every at, label in receiver.labels() {
     every from in 0..source.size {
-      cell = receiver.cells()[place.slot]
-      if whole.owns(sender.partition(), cell) and sender.holds(from, cell, place.unknown) {
+      cell = receiver.cells()[label.record]
+      if whole.owns(sender.partition(), cell) and sender.holds(from, cell, label.unknown) {
         identical(source[from], fresh[whole.origin(receiver) + at])
       }
     }
