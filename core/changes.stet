@@ -8,7 +8,7 @@ import ./batches { Batches }
 import ./bits
 import ./fluids { Fluids }
 import ./offsets { Offsets, offset_is_read }
-import ./packing { Label, packed_labels, packed_starts }
+import ./packing { Label, fluids_by_slot, packed_labels, packed_starts }
 import ./partitioning { Link, Partitioning, is_home_or_copy }
 import ./ranges { Span, joins }
 import ./remap { Remap }
@@ -312,19 +312,19 @@ fn Change.gather(self, changed: [u64], slots: Span) -> List<ChangedRecord> {
 }
 
 internal spec fn Change.old_starts(self) -> List<Int> {
-  packed_starts(@schema, @partitioning.cells, @before)
+  packed_starts(@schema, fluids_by_slot(@partitioning.cells, @before))
 }
 
 internal spec fn Change.new_starts(self) -> List<Int> {
-  packed_starts(@schema, @partitioning.cells, @after)
+  packed_starts(@schema, fluids_by_slot(@partitioning.cells, @after))
 }
 
 spec fn Change.old_labels(self) -> List<Label> {
-  packed_labels(@schema, @partitioning.cells, @before)
+  packed_labels(@schema, fluids_by_slot(@partitioning.cells, @before))
 }
 
 spec fn Change.new_labels(self) -> List<Label> {
-  packed_labels(@schema, @partitioning.cells, @after)
+  packed_labels(@schema, fluids_by_slot(@partitioning.cells, @after))
 }
 
 internal spec fn Change.is_sound(self) -> Bool {

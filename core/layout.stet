@@ -11,10 +11,8 @@ import ./changes { Change }
 import ./fluids { Fluids }
 import ./local_layout { LocalLayout, Message, Notice, UnknownMessage }
 import ./mesh { Mesh, is_next_to }
-import ./offsets { Offsets }
-import ./packing {
-  Label, copies_keep_pace, keep_pace, packed_labels, packed_starts, record_starts, unknown_ranks,
-}
+import ./offsets { Offsets, add_up_widths }
+import ./packing { Label, fluids_by_slot, keep_pace, packed_labels, packed_starts }
 import ./partitioning {
   Partitioning, is_among, is_home_or_copy, is_owned_or_linked, links_bring_their_senders,
   slots_differ,
@@ -46,7 +44,7 @@ pub type Layout {
   // Every offset that's kept is that of a vector with no gaps.
   claim @offsets.agree_with(
     @partitioning.value,
-    packed_starts(@schema, @partitioning.cells, @fluids),
+    packed_starts(@schema, fluids_by_slot(@partitioning.cells, @fluids)),
   )
 
 // What one position in the vector holds. It's a copy unless the partition owns the cell.
@@ -80,21 +78,13 @@ pub fn Layout.new(
   if fluids.size != mesh.cell_count { fail :wrong_fluids_count(fluids.size, mesh.cell_count) }
 
   partitioning = Partitioning.new(mesh, owners, partition_count)
-  offsets = Offsets.new(partitioning, add_up_widths(schema, partitioning.cells, fluids))
+  starts = add_up_widths(schema, partitioning.cells, cell => fluids[cell])
+  offsets = Offsets.new(partitioning, starts)
   is_large = partitioning.cells.size - fluids.size >= min_copies_to_share
   schedule = if is_large { Frozen.of(Schedule.new(partitioning)) } else { none }
   layout = Layout { schema, fluids, partitioning: Frozen.of(partitioning), schedule, offsets }
   proof follows_its_partitioning(layout, mesh, owners)
   layout
-}
-
-fn add_up_widths(schema: Schema, cells: [u32], fluids: [Fluids]) -> List<Size> {
-  claim result == packed_starts(schema, cells, fluids)
-
-  var starts = List<Size>.filled(cells.size + 1, 0)
-  for slot, cell in cells { starts[slot + 1] = starts[slot] + schema.width(fluids[cell]) }
-
-  starts
 }
 
 // Changes the layout to suit new fluids, and returns the remap that brings a vector along. The
@@ -138,7 +128,7 @@ fn Layout.change_fluids(edit self, fluids: [Fluids], batch_size: Size) -> Remap 
     @partitioning.value,
     resizes,
     proof_only((old self).starts()),
-    proof_only(packed_starts(@schema, @partitioning.cells, fluids)),
+    proof_only(packed_starts(@schema, fluids_by_slot(@partitioning.cells, fluids))),
   )
   copy_fluids(edit @fluids, fluids, batch_size)
   proof labels_are_entries(remap, old self, self)

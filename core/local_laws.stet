@@ -161,7 +161,7 @@ pub proof fn values_arrive_in_place<T: Plain>(
 
   sent = sender.border(message.receiver).sent_places
   received = receiver.border(message.sender).received
-  starts = record_starts(sender.schema, sent.map(place => sender.fluids.get(place) else :rock))
+  starts = packed_starts(sender.schema, sender.fluids_in(sent))
   borders_match(whole, sender, receiver)
   keep_pace(receiver.starts, received.start, starts, 0, received.size())
   prove every at, label in receiver.labels() {
@@ -199,7 +199,7 @@ pub proof fn is_accepted<T: Plain>(
 
   sent = sender.border(message.receiver).sent_places
   received = receiver.border(message.sender).received
-  starts = record_starts(sender.schema, sent.map(place => sender.fluids.get(place) else :rock))
+  starts = packed_starts(sender.schema, sender.fluids_in(sent))
   borders_match(whole, sender, receiver)
   prove message.fluids == receiver.fluids[received.start..received.end]
   keep_pace(receiver.starts, received.start, starts, 0, received.size())

@@ -2,7 +2,8 @@ part messages, unknown_messages, local_meaning, proofs/local_layout
 
 import ./fluids { Fluids }
 import ./layout { Entry }
-import ./packing { Label, keep_pace, record_labels, record_starts, unknown_ranks }
+import ./offsets { add_up_widths }
+import ./packing { Label, keep_pace, packed_labels, packed_starts, unknown_ranks }
 import ./partitioning { Partitioning }
 import ./problem { Problem }
 import ./ranges { Run, Section, Span, joins }
@@ -22,7 +23,7 @@ pub type LocalLayout {
 }
   claim @fluids.size == @subdomain.cells.size
   // The vector has no gaps.
-  claim @starts == record_starts(@schema, @fluids)
+  claim @starts == packed_starts(@schema, @fluids)
 
 // `model_fluids` has an item for each of the model's cells.
 internal fn LocalLayout.new(
@@ -37,17 +38,8 @@ internal fn LocalLayout.new(
 
   subdomain = Subdomain.new(partitioning, partition)
   fluids = subdomain.cells.map(cell => model_fluids[cell])
-  starts = add_up_widths(schema, fluids)
+  starts = add_up_widths(schema, fluids, mix => mix)
   LocalLayout { schema, fluids, subdomain: Frozen.of(subdomain), starts }
-}
-
-fn add_up_widths(schema: Schema, fluids: [Fluids]) -> List<Size> {
-  claim result == record_starts(schema, fluids)
-
-  var starts = List<Size>.filled(fluids.size + 1, 0)
-  for place, mix in fluids { starts[place + 1] = starts[place] + schema.width(mix) }
-
-  starts
 }
 
 // Changes the layout to suit new fluids, and returns the remap that brings a vector along. `fluids`
@@ -63,7 +55,7 @@ pub fn LocalLayout.update(edit self, fluids: [Fluids], notices: [Notice]) -> Rem
 
   after = @gather_fluids(fluids, notices)
   remap = @plan_remap(after)
-  @starts = add_up_widths(@schema, after)
+  @starts = add_up_widths(@schema, after, mix => mix)
   @fluids = after
   remap
 }

@@ -2,7 +2,7 @@
 
 part of local_layout
 
-internal spec fn LocalLayout.labels(self) -> List<Label> { record_labels(@schema, @fluids) }
+internal spec fn LocalLayout.labels(self) -> List<Label> { packed_labels(@schema, @fluids) }
 
 // Whether a position in the local vector is for this unknown of this cell.
 pub spec fn LocalLayout.holds(self, at: Int, cell: Int, unknown: Int) -> Bool {
@@ -110,6 +110,10 @@ pub spec fn LocalLayout.is_message_of<T: Plain>(self, message: Message<T>, value
   }
 }
 
+internal spec fn LocalLayout.fluids_in(self, places: [Int]) -> List<Fluids> {
+  places.map(place => @fluids.get(place) else :rock)
+}
+
 // Whether these are the fluids of the first few of `places`, and their records end to end.
 internal spec fn LocalLayout.has_records<T: Exact>(
   self,
@@ -120,7 +124,7 @@ internal spec fn LocalLayout.has_records<T: Exact>(
 ) -> Bool {
   require fluids.size <= places.size
 
-  starts = record_starts(@schema, places.map(place => @fluids.get(place) else :rock))
+  starts = packed_starts(@schema, @fluids_in(places))
   values.size == @size() and records.size == starts[fluids.size] and every i, mix in fluids {
     @fluids.get(places[i]) == mix and every at in starts[i]..starts[i + 1] {
       identical(records[at], values[at - starts[i] + @starts[places[i]]])
@@ -169,10 +173,6 @@ pub spec fn LocalLayout.is_unknown_message_of<T: Plain>(
         message.unknown, message.values, border.sent_places, border.sent_places.size, values,
       )
   }
-}
-
-internal spec fn LocalLayout.fluids_in(self, places: [Int]) -> List<Fluids> {
-  places.map(place => @fluids.get(place) else :rock)
 }
 
 // Whether `picked` is one unknown's values in the first `count` of `places`, in order.

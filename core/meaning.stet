@@ -2,9 +2,13 @@
 
 part of layout
 
-spec fn Layout.starts(self) -> List<Int> { packed_starts(@schema, @partitioning.cells, @fluids) }
+spec fn Layout.starts(self) -> List<Int> {
+  packed_starts(@schema, fluids_by_slot(@partitioning.cells, @fluids))
+}
 
-spec fn Layout.labels(self) -> List<Label> { packed_labels(@schema, @partitioning.cells, @fluids) }
+spec fn Layout.labels(self) -> List<Label> {
+  packed_labels(@schema, fluids_by_slot(@partitioning.cells, @fluids))
+}
 
 // Whether a position is where this partition keeps this unknown of this cell.
 pub spec fn Layout.holds(self, at: Int, entry: Entry) -> Bool {

@@ -3,7 +3,7 @@
 
 import parallel
 import ./fluids { Fluids }
-import ./packing { copies_keep_pace, packed_starts }
+import ./packing { fluids_by_slot, keep_pace, packed_starts }
 import ./partitioning { Link, Partitioning, is_home_or_copy }
 import ./ranges { Run, Section, Span }
 import ./schema { Schema }
@@ -18,6 +18,23 @@ internal type Offsets {
   internal readonly sections: List<Section>,  // The values in each partition's slots.
   internal readonly link_runs: List<Run>,     // The values in each link's slots.
   internal readonly size: Size,
+}
+
+// Where each record starts, and then where the last one ends. Asking for their fluids one at a time
+// saves a whole layout from making a list of them.
+internal fn add_up_widths<Record: Plain>(
+  schema: Schema,
+  records: [Record],
+  fluids_of: pure fn(Record) -> Fluids,
+) -> List<Size> {
+  claim result == packed_starts(schema, records.map(record => fluids_of(record)))
+
+  var starts = List<Size>.filled(records.size + 1, 0)
+  for at, record in records {
+    starts[at + 1] = starts[at] + schema.width(fluids_of(record))
+  }
+
+  starts
 }
 
 // `by_slot` says where each slot's record starts, and then where the last one ends.
@@ -266,7 +283,7 @@ internal proof fn offset_is_read(
   fluids: [Fluids],
   slot: Size,
 ) {
-  spec starts = packed_starts(schema, partitioning.cells, fluids)
+  spec starts = packed_starts(schema, fluids_by_slot(partitioning.cells, fluids))
 
   require offsets.agree_with(partitioning, starts) and slot <= partitioning.cells.size
 
@@ -276,7 +293,7 @@ internal proof fn offset_is_read(
     is_home_or_copy(partitioning, slot)
     if partitioning.links.get(partitioning.first_link_past(slot)) is some(link)
         and link.to <= slot {
-      copies_keep_pace(schema, partitioning.cells, fluids, link, link.size)
+      keep_pace(starts, link.to, starts, link.from, link.size)
     }
   }
 }

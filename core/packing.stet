@@ -1,82 +1,11 @@
 // The plain meaning of a packed vector, which the claims compare the tuned code with.
 
 import ./fluids { Fluids }
-import ./partitioning { Link }
 import ./schema { Schema }
 
-// Where each slot's record starts, and then where the last one ends, if there are no gaps.
-internal spec fn packed_starts(schema: Schema, cells: [u32], fluids: [Fluids]) -> List<Int> {
-  opaque
-
-  claim result.size == cells.size + 1 and result[0] == 0
-  claim every slot, cell in cells {
-    result[slot + 1] == result[slot] + schema.width(fluids.get(cell) else :rock)
-  }
-
-  claim every j, later in result {
-    every i in 0..j { result[i] <= later }
-  }
-
-  cell = cells.last() else return [0]
-  earlier = packed_starts(schema, cells[..cells.size - 1], fluids)
-  earlier + [earlier[cells.size - 1] + schema.width(fluids.get(cell) else :rock)]
-}
-
-// What a position is for, which is one unknown of one record. A record's number is its slot in a
-// whole layout, and its place in a local one.
-internal spec data Label { record: Int, unknown: Int }
-
-// What each position of that vector is for.
-internal spec fn packed_labels(schema: Schema, cells: [u32], fluids: [Fluids]) -> List<Label> {
-  opaque
-  spec starts = packed_starts(schema, cells, fluids)
-
-  claim result.size == starts[cells.size]
-  claim every at, label in result {
-    0 <= label.record < cells.size
-      and starts[label.record] <= at < starts[label.record + 1]
-      and label.unknown
-        == schema.unknowns(fluids.get(cells[label.record]) else :rock)[at - starts[label.record]]
-  }
-
-  bounds = packed_starts(schema, cells, fluids)
-  range_list(0, bounds[cells.size]).map(at => {
-    slot = slot_at(bounds, cells.size, at)
-    Label {
-      record: slot,
-      unknown: schema.unknowns(fluids.get(cells[slot]) else :rock)[at - bounds[slot]],
-    }
-  })
-}
-
-spec fn slot_at(starts: [Int], count: Int, at: Int) -> Int {
-  require 0 <= count < starts.size and starts[0] <= at < starts[count]
-  claim 0 <= result < count and starts[result] <= at < starts[result + 1]
-
-  if starts[count - 1] <= at { count - 1 } else { slot_at(starts, count - 1, at) }
-}
-
-// The records that a link copies are spaced as their copies are.
-internal proof fn copies_keep_pace(
-  schema: Schema,
-  cells: [u32],
-  fluids: [Fluids],
-  link: Link,
-  count: Int,
-) {
-  spec starts = packed_starts(schema, cells, fluids)
-
-  require link.is_copied_in(cells) and 0 <= count <= link.size
-
-  claim every slot in link.to..=link.to + count {
-    starts[slot] - starts[link.to] == starts[slot - link.to + link.from] - starts[link.from]
-  }
-
-  if count > 0 { copies_keep_pace(schema, cells, fluids, link, count - 1) }
-}
-
-// Like `packed_starts`, but given the fluids of each record in turn.
-internal spec fn record_starts(schema: Schema, fluids: [Fluids]) -> List<Int> {
+// Where each record starts, and then where the last one ends, if there are no gaps. Here and below,
+// `fluids` has an item for each record.
+internal spec fn packed_starts(schema: Schema, fluids: [Fluids]) -> List<Int> {
   opaque
 
   claim result.size == fluids.size + 1 and result[0] == 0
@@ -86,14 +15,18 @@ internal spec fn record_starts(schema: Schema, fluids: [Fluids]) -> List<Int> {
   }
 
   mix = fluids.last() else return [0]
-  earlier = record_starts(schema, fluids[..fluids.size - 1])
+  earlier = packed_starts(schema, fluids[..fluids.size - 1])
   earlier + [earlier[fluids.size - 1] + schema.width(mix)]
 }
 
-// The same for `packed_labels`.
-internal spec fn record_labels(schema: Schema, fluids: [Fluids]) -> List<Label> {
+// What a position is for, which is one unknown of one record. A record's number is its slot in a
+// whole layout, and its place in a local one.
+internal spec data Label { record: Int, unknown: Int }
+
+// The label of each position in that vector.
+internal spec fn packed_labels(schema: Schema, fluids: [Fluids]) -> List<Label> {
   opaque
-  spec starts = record_starts(schema, fluids)
+  spec starts = packed_starts(schema, fluids)
 
   claim result.size == starts[fluids.size]
   claim every at, label in result {
@@ -102,11 +35,19 @@ internal spec fn record_labels(schema: Schema, fluids: [Fluids]) -> List<Label> 
       and label.unknown == schema.unknowns(fluids[label.record])[at - starts[label.record]]
   }
 
-  bounds = record_starts(schema, fluids)
+  bounds = packed_starts(schema, fluids)
   range_list(0, bounds[fluids.size]).map(at => {
-    slot = slot_at(bounds, fluids.size, at)
-    Label { record: slot, unknown: schema.unknowns(fluids[slot])[at - bounds[slot]] }
+    record = record_at(bounds, fluids.size, at)
+    Label { record, unknown: schema.unknowns(fluids[record])[at - bounds[record]] }
   })
+}
+
+// Which of the first `count` records has a position.
+spec fn record_at(starts: [Int], count: Int, at: Int) -> Int {
+  require 0 <= count < starts.size and starts[0] <= at < starts[count]
+  claim 0 <= result < count and starts[result] <= at < starts[result + 1]
+
+  if starts[count - 1] <= at { count - 1 } else { record_at(starts, count - 1, at) }
 }
 
 // For each record, how many of those before it have this unknown, and then how many do in all.
@@ -139,4 +80,9 @@ internal proof fn keep_pace(a: [Int], a_first: Int, b: [Int], b_first: Int, coun
   }
 
   if count > 0 { keep_pace(a, a_first, b, b_first, count - 1) }
+}
+
+// A whole layout keeps its fluids by cell. This lists them by record, given the cell in each slot.
+internal spec fn fluids_by_slot(cells: [u32], by_cell: [Fluids]) -> List<Fluids> {
+  cells.map(cell => by_cell.get(cell) else :rock)
 }

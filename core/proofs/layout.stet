@@ -63,8 +63,7 @@ proof fn run_ends_with_link(layout: Layout, number: Int) {
 
   claim run.to + run.size == layout.starts()[link.to + link.size]
 
-  each = layout.partitioning.links[number]
-  copies_keep_pace(layout.schema, layout.partitioning.cells, layout.fluids, each, each.size)
+  keep_pace(layout.starts(), link.to, layout.starts(), link.from, link.size)
 }
 
 // A link's run takes an owner's value to a copy of the same cell and unknown.
@@ -82,8 +81,7 @@ proof fn link_pairs_up(layout: Layout, number: Int, to: Int) {
     label.unknown,
   )
 
-  each = layout.partitioning.links[number]
-  copies_keep_pace(layout.schema, layout.partitioning.cells, layout.fluids, each, each.size)
+  keep_pace(layout.starts(), link.to, layout.starts(), link.from, link.size)
 }
 
 proof fn kept_cells_are_brought(layout: Layout, partition: Int, cell: Int) {
@@ -121,8 +119,7 @@ proof fn link_brings_record(layout: Layout, partition: Int, number: Int, cell: I
     and layout.partitioning.cells[slot] == cell
   claim layout.starts()[slot] == layout.starts()[home] - run.from + run.to
 
-  each = layout.partitioning.links[number]
-  copies_keep_pace(layout.schema, layout.partitioning.cells, layout.fluids, each, each.size)
+  keep_pace(layout.starts(), link.to, layout.starts(), link.from, link.size)
 }
 
 // A partition's links take an outside value to its copy, if it has one, and to nowhere else.

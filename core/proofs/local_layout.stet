@@ -4,11 +4,11 @@ part of local_layout
 
 // Whether a remap is right for the places before `end`.
 spec fn LocalLayout.is_plan(self, remap: Remap, after: [Fluids], end: Int) -> Bool {
-  new_labels = record_labels(@schema, after)
+  new_labels = packed_labels(@schema, after)
   0 <= end <= @fluids.size
     and after.size == @fluids.size
     and remap.old_size == @starts[end]
-    and remap.new_size == record_starts(@schema, after)[end]
+    and remap.new_size == packed_starts(@schema, after)[end]
     and remap.unknown_count == @schema.unknown_count
     and (every fill in remap.fills {
       fill.at < new_labels.size
@@ -39,7 +39,7 @@ proof fn keeps_records(
   claim local.is_plan(remap, after, end)
 
   (new_starts, new_labels) =
-    (record_starts(local.schema, after), record_labels(local.schema, after))
+    (packed_starts(local.schema, after), packed_labels(local.schema, after))
   keep_pace(new_starts, start, local.starts, start, end - start)
   prove every to in new_starts[start]..new_starts[end] {
     local.labels()[to - new_starts[start] + local.starts[start]] == new_labels[to]
@@ -69,6 +69,6 @@ proof fn packs_a_run<T: Exact>(
     values,
   )
 
-  starts = record_starts(local.schema, places.map(place => local.fluids.get(place) else :rock))
+  starts = packed_starts(local.schema, local.fluids_in(places))
   keep_pace(starts, run.to, local.starts, run.from, run.size)
 }
