@@ -12,6 +12,8 @@ import ./core/ranges
 import ./core/remap
 import ./core/schema
 
+pub type Cargo = layout.Cargo
+
 // What the caller says about the model.
 pub type Fluids = fluids.Fluids
 pub type Mesh = mesh.Mesh

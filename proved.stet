@@ -6,10 +6,10 @@ part proved_processes, proved_unknowns
 
 import ./cellpack { Fluids, Layout, LocalLayout, Mesh, Notice, Problem }
 import ./core/layout {
-  all_unknowns_are_traded, is_accepted, is_its_section, message_refreshes, neighbors_touch,
+  all_unknowns_are_traded, records_are_accepted, is_its_section, message_refreshes, neighbors_touch,
   no_copy_is_left, nothing_is_left, notice_is_true, own_values_stay, remapping_loses_nothing,
-  remaps_agree, unknown_arrives_in_place, unknown_is_accepted, unknown_refreshes, updates_agree,
-  values_arrive_in_place,
+  remaps_agree, unknown_arrives, unknown_is_accepted, unknown_refreshes, updates_agree,
+  records_arrive,
 }
 
 pub fn step_floats(edit model: Layout, fluids: [Fluids], edit values: List<F64>, defaults: [F64])

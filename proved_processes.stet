@@ -221,14 +221,10 @@ fn deliver<T: Plain>(
   edit vector: [T],
 ) fails Problem {
   spec share_a_model = model.is_source_of(sender) and model.is_source_of(receiver)
-  spec are_in_step = model.agrees_with(sender)
-    and model.agrees_with(receiver)
-    and addressee == receiver.partition()
-    and sender.neighbors().has(addressee)
-    and receiver.neighbors().has(sender.partition())
+  spec are_in_step = model.are_in_step(sender, receiver) and addressee == receiver.partition()
 
   claim if succeeds and share_a_model {
-    model.is_delivered(sender, source, receiver, old vector, vector)
+    model.is_delivered(:whole_records, sender, source, receiver, old vector, vector)
   }
 
   claim if fails { identical(vector, old vector) }
@@ -238,14 +234,14 @@ fn deliver<T: Plain>(
 
   message = sender.pack(addressee, source)
   prove if are_in_step { receiver.can_unpack(message) } by {
-    is_accepted(model, sender, source, message, receiver)
+    records_are_accepted(model, sender, source, message, receiver)
   }
 
   receiver.unpack(message, edit vector)
   prove if share_a_model {
-    model.is_delivered(sender, source, receiver, old vector, vector)
+    model.is_delivered(:whole_records, sender, source, receiver, old vector, vector)
   } by {
-    values_arrive_in_place(model, sender, source, message, receiver, old vector, vector)
+    records_arrive(model, sender, source, message, receiver, old vector, vector)
   }
 }
 

@@ -166,15 +166,11 @@ fn deliver_unknown<T: Plain>(
   edit vector: [T],
 ) fails Problem {
   spec share_a_model = model.is_source_of(sender) and model.is_source_of(receiver)
-  spec are_in_step = model.agrees_with(sender)
-    and model.agrees_with(receiver)
-    and addressee == receiver.partition()
-    and packed == named
-    and sender.neighbors().has(addressee)
-    and receiver.neighbors().has(sender.partition())
+  spec are_in_step =
+    model.are_in_step(sender, receiver) and addressee == receiver.partition() and packed == named
 
   claim if succeeds and share_a_model {
-    model.is_unknown_delivered(named, sender, source, receiver, old vector, vector)
+    model.is_delivered(:one_unknown(named), sender, source, receiver, old vector, vector)
   }
 
   claim if fails { identical(vector, old vector) }
@@ -189,8 +185,8 @@ fn deliver_unknown<T: Plain>(
 
   receiver.unpack_unknown(message, named, edit vector)
   prove if share_a_model {
-    model.is_unknown_delivered(named, sender, source, receiver, old vector, vector)
+    model.is_delivered(:one_unknown(named), sender, source, receiver, old vector, vector)
   } by {
-    unknown_arrives_in_place(model, named, sender, source, message, receiver, old vector, vector)
+    unknown_arrives(model, named, sender, source, message, receiver, old vector, vector)
   }
 }

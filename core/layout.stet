@@ -1,9 +1,10 @@
 part exchanges
 part meaning
 part local_laws
-part unknown_laws
+part message_laws
 part proofs/layout
 part proofs/local_laws
+part proofs/message_laws
 part proofs/local_steps
 part proofs/unknown_steps
 

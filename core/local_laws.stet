@@ -41,6 +41,24 @@ pub spec fn Layout.is_mirrored_for<T: Exact>(
   }
 }
 
+// Each copy of this unknown has the value that it has in `fresh`, a refreshed whole vector, and
+// every other position is as it was.
+pub spec fn Layout.is_traded<T: Exact>(
+  self,
+  unknown: Int,
+  fresh: [T],
+  local: LocalLayout,
+  before: [T],
+  after: [T],
+) -> Bool {
+  @lines_up(fresh.size, local, after.size)
+    and before.size == after.size
+    and every at, label in local.labels() {
+      is_set = label.unknown == unknown and label.record >= local.owned_cells().size
+      identical(after[at], if is_set { fresh[@origin(local) + at] } else { before[at] })
+    }
+}
+
 spec fn Layout.lines_up(self, whole_size: Int, local: LocalLayout, local_size: Int) -> Bool {
   @agrees_with(local)
     and whole_size == @size()
@@ -64,30 +82,6 @@ pub spec fn Layout.is_told_by(self, notice: Notice) -> Bool {
   cells = @partitioning.cells_sent(notice.sender, notice.receiver)
   notice.fluids.size == cells.size
     and every at, cell in cells { @fluids.get(cell) == notice.fluids[at] }
-}
-
-// Each of the receiver's copies of the sender's cells has the sender's value for the same cell and
-// unknown, and every other position is as it was.
-pub spec fn Layout.is_delivered<T: Exact>(
-  self,
-  sender: LocalLayout,
-  source: [T],
-  receiver: LocalLayout,
-  before: [T],
-  after: [T],
-) -> Bool {
-  before.size == receiver.size()
-    and after.size == receiver.size()
-    and every at, label in receiver.labels() {
-      cell = receiver.cells()[label.record]
-      if @owns(sender.partition(), cell) {
-        any from, value in source {
-          sender.holds(from, cell, label.unknown) and identical(after[at], value)
-        }
-      } else {
-        identical(after[at], before[at])
-      }
-    }
 }
 
 // A local layout's vector is exactly its partition's section, counted from 0.
@@ -141,66 +135,4 @@ pub proof fn neighbors_touch(
   } else {
     prove every cell, owner in owners { owner == whole.owner_of(cell) }
   }
-}
-
-// An accepted message never puts a value on a different cell or unknown, even if one of the two has
-// missed an update.
-pub proof fn values_arrive_in_place<T: Plain>(
-  whole: Layout,
-  sender: LocalLayout,
-  source: [T],
-  message: Message<T>,
-  receiver: LocalLayout,
-  before: [T],
-  after: [T],
-) {
-  require whole.is_source_of(sender) and whole.is_source_of(receiver)
-  require sender.is_message_of(message, source)
-  require receiver.can_unpack(message) and receiver.is_unpacked(message, before, after)
-  claim whole.is_delivered(sender, source, receiver, before, after)
-
-  sent = sender.border(message.receiver).sent_places
-  received = receiver.border(message.sender).received
-  starts = packed_starts(sender.schema, sender.fluids_in(sent))
-  borders_match(whole, sender, receiver)
-  keep_pace(receiver.starts, received.start, starts, 0, received.size())
-  prove every at, label in receiver.labels() {
-    cell = receiver.cells()[label.record]
-    if whole.owns(sender.partition(), cell) {
-      any from, value in source {
-        sender.holds(from, cell, label.unknown) and identical(after[at], value)
-      }
-    } else {
-      identical(after[at], before[at])
-    }
-  } by {
-    if received.has(label.record) {
-      original = sent[label.record - received.start]
-      from = sender.starts[original] + at - receiver.starts[label.record]
-      prove sender.labels()[from].record == original
-      prove sender.holds(from, receiver.cells()[label.record], label.unknown)
-      prove identical(after[at], source[from])
-    }
-  }
-}
-
-// A neighbor's message is accepted if neither has missed an update.
-pub proof fn is_accepted<T: Plain>(
-  whole: Layout,
-  sender: LocalLayout,
-  source: [T],
-  message: Message<T>,
-  receiver: LocalLayout,
-) {
-  require whole.agrees_with(sender) and whole.agrees_with(receiver)
-  require sender.is_message_of(message, source) and message.receiver == receiver.partition()
-  require receiver.neighbors().has(sender.partition())
-  claim receiver.can_unpack(message)
-
-  sent = sender.border(message.receiver).sent_places
-  received = receiver.border(message.sender).received
-  starts = packed_starts(sender.schema, sender.fluids_in(sent))
-  borders_match(whole, sender, receiver)
-  prove message.fluids == receiver.fluids[received.start..received.end]
-  keep_pace(receiver.starts, received.start, starts, 0, received.size())
 }

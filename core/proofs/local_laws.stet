@@ -24,27 +24,6 @@ proof fn labels_match(whole: Layout, local: LocalLayout) {
   )
 }
 
-// What one side of a border sends is what the other side receives.
-proof fn borders_match(whole: Layout, sender: LocalLayout, receiver: LocalLayout) {
-  spec sent = sender.border(receiver.partition()).sent_places
-  spec received = receiver.border(sender.partition()).received
-
-  require whole.is_source_of(sender) and whole.is_source_of(receiver)
-  require sender.neighbors().has(receiver.partition())
-    and receiver.neighbors().has(sender.partition())
-
-  claim sent.size == received.size()
-  claim every place in received.start..received.end {
-    original = sent[place - received.start]
-    0 <= original < sender.owned_cells().size
-      and sender.cells()[original] == receiver.cells()[place]
-  }
-
-  claim every place, cell in receiver.cells() {
-    received.has(place) == whole.owns(sender.partition(), cell)
-  }
-}
-
 spec fn Layout.owner_of(self, cell: Int) -> Int {
   claim if 0 <= cell < @fluids.size { @owns(result, cell) }
 

@@ -111,7 +111,7 @@ pub proof fn message_refreshes<T: Exact>(
   require whole.is_refreshed(stale, fresh)
     and whole.is_mirrored_for([sender.partition()], stale, sender, source)
   require whole.is_mirrored_for(heard, fresh, receiver, before)
-  require whole.is_delivered(sender, source, receiver, before, after)
+  require whole.is_delivered(:whole_records, sender, source, receiver, before, after)
   claim whole.is_mirrored_for(heard + [sender.partition()], fresh, receiver, after)
 
   prove every at, label in receiver.labels() {
