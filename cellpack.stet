@@ -12,8 +12,6 @@ import ./core/ranges
 import ./core/remap
 import ./core/schema
 
-pub type Cargo = layout.Cargo
-
 // What the caller says about the model.
 pub type Fluids = fluids.Fluids
 pub type Mesh = mesh.Mesh
@@ -36,3 +34,7 @@ pub type Message<T: Plain> = local_layout.Message<T>
 pub type UnknownMessage<T: Plain> = local_layout.UnknownMessage<T>
 
 pub type Problem = problem.Problem
+
+// These are only for claims, which use them to say what a trade has done.
+pub type Cargo = layout.Cargo
+pub type Selection = layout.Selection

@@ -2,14 +2,13 @@
 // types that the package gives it, so these are called for F64, and for u64, which tells NaNs
 // apart.
 
-part proved_processes, proved_unknowns
+part proved_processes, proved_trades
 
 import ./cellpack { Fluids, Layout, LocalLayout, Mesh, Notice, Problem }
 import ./core/layout {
-  all_unknowns_are_traded, records_are_accepted, is_its_section, message_refreshes, neighbors_touch,
-  no_copy_is_left, nothing_is_left, notice_is_true, own_values_stay, remapping_loses_nothing,
-  remaps_agree, unknown_arrives, unknown_is_accepted, unknown_refreshes, updates_agree,
-  records_arrive,
+  Cargo, all_unknowns_are_traded, is_its_section, message_refreshes, neighbors_touch,
+  no_copy_is_left, notice_is_true, own_values_stay, records_are_accepted, records_arrive,
+  remapping_loses_nothing, remaps_agree, unknown_arrives, unknown_is_accepted, updates_agree,
 }
 
 pub fn step_floats(edit model: Layout, fluids: [Fluids], edit values: List<F64>, defaults: [F64])

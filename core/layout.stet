@@ -5,8 +5,8 @@ part message_laws
 part proofs/layout
 part proofs/local_laws
 part proofs/message_laws
-part proofs/local_steps
-part proofs/unknown_steps
+part proofs/update_steps
+part proofs/trade_steps
 
 import ./changes { Change }
 import ./fluids { Fluids }

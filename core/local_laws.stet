@@ -13,57 +13,54 @@ pub spec fn Layout.agrees_with(self, local: LocalLayout) -> Bool {
     and every place, cell in local.subdomain.cells { @fluids.get(cell) == local.fluids[place] }
 }
 
-// Whether a local layout and its vector are, bit for bit, their section of the whole.
-pub spec fn Layout.is_mirrored<T: Exact>(
-  self,
-  values: [T],
-  local: LocalLayout,
-  vector: [T],
-) -> Bool {
-  @lines_up(values.size, local, vector.size)
-    and every at, value in vector { identical(value, values[@origin(local) + at]) }
-}
+// Some of the positions in a local vector. `copies_from` has the partitions that own those copies.
+pub spec type Selection = everything | own_cells | copies(Cargo) | copies_from(List<Int>, Cargo)
 
-// The same, for just the cells that some partitions own.
-pub spec fn Layout.is_mirrored_for<T: Exact>(
-  self,
-  owners: [Int],
-  values: [T],
-  local: LocalLayout,
-  vector: [T],
-) -> Bool {
-  @lines_up(values.size, local, vector.size) and every at, label in local.labels() {
-    every owner in owners {
-      if @owns(owner, local.cells()[label.record]) {
-        identical(vector[at], values[@origin(local) + at])
-      }
+spec fn Layout.selects(self, selection: Selection, local: LocalLayout, label: Label) -> Bool {
+  match selection {
+    :everything => true
+    :own_cells => label.record < local.owned_cells().size
+    :copies(cargo) => label.record >= local.owned_cells().size and cargo.has(label.unknown)
+    :copies_from(senders, cargo) => {
+      local.cells().get(label.record) is some(cell)
+        and cargo.has(label.unknown)
+        and any sender in senders { @owns(sender, cell) }
     }
   }
 }
 
-// Each copy of this unknown has the value that it has in `fresh`, a refreshed whole vector, and
-// every other position is as it was.
+// Whether a local layout is its section of the whole, and the selected positions of its vector
+// have, bit for bit, the whole vector's values.
+pub spec fn Layout.is_mirrored<T: Exact>(
+  self,
+  selection: Selection,
+  values: [T],
+  local: LocalLayout,
+  vector: [T],
+) -> Bool {
+  @agrees_with(local)
+    and values.size == @size()
+    and vector.size == local.size()
+    and @origin(local) + vector.size <= values.size
+    and every at, label in local.labels() {
+      if @selects(selection, local, label) { identical(vector[at], values[@origin(local) + at]) }
+    }
+}
+
+// The selected positions now mirror `fresh`, a refreshed whole vector, and no others have changed.
 pub spec fn Layout.is_traded<T: Exact>(
   self,
-  unknown: Int,
+  selection: Selection,
   fresh: [T],
   local: LocalLayout,
   before: [T],
   after: [T],
 ) -> Bool {
-  @lines_up(fresh.size, local, after.size)
+  @is_mirrored(selection, fresh, local, after)
     and before.size == after.size
     and every at, label in local.labels() {
-      is_set = label.unknown == unknown and label.record >= local.owned_cells().size
-      identical(after[at], if is_set { fresh[@origin(local) + at] } else { before[at] })
+      @selects(selection, local, label) or identical(after[at], before[at])
     }
-}
-
-spec fn Layout.lines_up(self, whole_size: Int, local: LocalLayout, local_size: Int) -> Bool {
-  @agrees_with(local)
-    and whole_size == @size()
-    and local_size == local.size()
-    and @origin(local) + local_size <= whole_size
 }
 
 // Where a local layout's section starts in the whole vector.

@@ -55,6 +55,7 @@ proof fn is_copy_in_the_whole(
   require whole.owns(owner.partition(), cell) and owner.holds(from, cell, label.unknown)
 
   claim whole.is_copy_of(whole.origin(local) + at, whole.origin(owner) + from)
+  claim owner.labels()[from].record < owner.owned_cells().size
 
   labels_match(whole, local)
   labels_match(whole, owner)

@@ -1,45 +1,32 @@
-// The terms and lemmas with which proved.stet follows a process through trades of one unknown.
+// The lemmas with which proved_trades.stet follows a process through a trade.
 
 part of layout
 
-// Like `is_traded`, but for just the cells that some partitions own.
-pub spec fn Layout.is_traded_with<T: Exact>(
-  self,
-  owners: [Int],
-  unknown: Int,
+// A refresh changes none of a partition's own values.
+pub proof fn own_values_stay<T: Exact>(
+  whole: Layout,
+  stale: [T],
   fresh: [T],
   local: LocalLayout,
-  before: [T],
-  after: [T],
-) -> Bool {
-  @lines_up(fresh.size, local, after.size)
-    and before.size == after.size
-    and every at, label in local.labels() {
-      is_set = label.unknown == unknown
-        and any owner in owners { @owns(owner, local.cells()[label.record]) }
-      identical(after[at], if is_set { fresh[@origin(local) + at] } else { before[at] })
-    }
-}
-
-// Like `is_mirrored`, but for just the partition's own cells and its copies of some unknowns.
-pub spec fn Layout.is_mirrored_in<T: Exact>(
-  self,
-  unknowns: [Int],
-  values: [T],
-  local: LocalLayout,
   vector: [T],
-) -> Bool {
-  @lines_up(values.size, local, vector.size) and every at, label in local.labels() {
-    if label.record < local.owned_cells().size or unknowns.has(label.unknown) {
-      identical(vector[at], values[@origin(local) + at])
+) {
+  require whole.is_refreshed(stale, fresh) and whole.is_mirrored(:own_cells, stale, local, vector)
+  claim whole.is_mirrored(:own_cells, fresh, local, vector)
+
+  prove every at, label in local.labels() {
+    if label.record < local.owned_cells().size {
+      whole.is_copy_of(whole.origin(local) + at, whole.origin(local) + at)
     }
+  } by {
+    is_copy_in_the_whole(whole, local, at, local, at)
   }
 }
 
-// A message does for one unknown of its sender's cells what a refresh does.
-pub proof fn unknown_refreshes<T: Exact>(
+// A message does for its cargo, in the copies of its sender's cells, what a refresh does. The
+// receiver's vector was `first` before it had heard from anyone.
+pub proof fn message_refreshes<T: Exact>(
   whole: Layout,
-  unknown: Int,
+  cargo: Cargo,
   stale: [T],
   fresh: [T],
   sender: LocalLayout,
@@ -50,11 +37,16 @@ pub proof fn unknown_refreshes<T: Exact>(
   after: [T],
   heard: [Int],
 ) {
-  require whole.is_refreshed(stale, fresh)
-    and whole.is_mirrored_for([sender.partition()], stale, sender, source)
-  require whole.is_traded_with(heard, unknown, fresh, receiver, first, before)
-  require whole.is_delivered(:one_unknown(unknown), sender, source, receiver, before, after)
-  claim whole.is_traded_with(heard + [sender.partition()], unknown, fresh, receiver, first, after)
+  require whole.is_refreshed(stale, fresh) and whole.is_mirrored(:own_cells, stale, sender, source)
+  require whole.is_traded(:copies_from(heard, cargo), fresh, receiver, first, before)
+  require whole.is_delivered(cargo, sender, source, receiver, before, after)
+  claim whole.is_traded(
+    :copies_from(heard + [sender.partition()], cargo),
+    fresh,
+    receiver,
+    first,
+    after,
+  )
 
   prove every at, label in receiver.labels() {
     every from in 0..source.size {
@@ -71,17 +63,17 @@ pub proof fn unknown_refreshes<T: Exact>(
 // A partition's neighbors own all of its copies, and none of its own cells.
 pub proof fn no_copy_is_left<T: Exact>(
   whole: Layout,
-  unknown: Int,
+  cargo: Cargo,
   fresh: [T],
   local: LocalLayout,
   before: [T],
   after: [T],
   heard: [Int],
 ) {
-  require whole.is_traded_with(heard, unknown, fresh, local, before, after)
+  require whole.is_traded(:copies_from(heard, cargo), fresh, local, before, after)
   require every neighbor in local.neighbors() { heard.has(neighbor) }
   require every sender in heard { local.neighbors().has(sender) }
-  claim whole.is_traded(unknown, fresh, local, before, after)
+  claim whole.is_traded(:copies(cargo), fresh, local, before, after)
 
   prove every place, cell in local.cells() {
     (place >= local.owned_cells().size) == any owner in heard { whole.owns(owner, cell) }
@@ -104,6 +96,7 @@ proof fn owner_has_a_border(whole: Layout, local: LocalLayout, owner: Int) {
   }
 }
 
+// Every value in a copy is for one of the schema's unknowns.
 pub proof fn all_unknowns_are_traded<T: Exact>(
   whole: Layout,
   unknowns: [Int],
@@ -111,7 +104,13 @@ pub proof fn all_unknowns_are_traded<T: Exact>(
   local: LocalLayout,
   vector: [T],
 ) {
-  require whole.is_mirrored_in(unknowns, values, local, vector)
+  require whole.is_mirrored(:own_cells, values, local, vector)
+  require every unknown in unknowns {
+    whole.is_mirrored(:copies(:one_unknown(unknown)), values, local, vector)
+  }
+
   require every unknown in 0..whole.schema.unknown_count { unknowns.has(unknown) }
-  claim whole.is_mirrored(values, local, vector)
+  claim whole.is_mirrored(:everything, values, local, vector)
+
+  prove every label in local.labels() { unknowns.has(label.unknown) }
 }

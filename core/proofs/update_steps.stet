@@ -1,4 +1,4 @@
-// The lemmas with which proved.stet follows a process through an update and an exchange.
+// The lemmas with which proved_processes.stet follows a process through an update.
 
 part of layout
 
@@ -42,12 +42,13 @@ pub proof fn remaps_agree<T: Exact>(
   vector: [T],
   defaults: [T],
 ) {
-  require before.is_mirrored(old_values, old_local, old_vector) and after.agrees_with(local)
+  require before.is_mirrored(:everything, old_values, old_local, old_vector)
+    and after.agrees_with(local)
   require after.has_same_cells(before) and is_remap_between(remap, before, after)
   require local.has_same_cells(old_local) and local.is_reached_by(local_remap, old_local)
   require values.size == after.size() and remap.is_applied(old_values, values, defaults)
   require vector.size == local.size() and local_remap.is_applied(old_vector, vector, defaults)
-  claim after.is_mirrored(values, local, vector)
+  claim after.is_mirrored(:everything, values, local, vector)
 
   is_its_section(before, old_local)
   is_its_section(after, local)
@@ -72,75 +73,5 @@ pub proof fn remaps_agree<T: Exact>(
       prove not old_local.needs(entry.cell, entry.unknown)
       prove not before.schema.needs(before.fluids[entry.cell], entry.unknown)
     }
-  }
-}
-
-// A refresh changes none of a partition's own values.
-pub proof fn own_values_stay<T: Exact>(
-  whole: Layout,
-  stale: [T],
-  fresh: [T],
-  local: LocalLayout,
-  vector: [T],
-) {
-  require whole.is_refreshed(stale, fresh)
-    and whole.is_mirrored_for([local.partition()], stale, local, vector)
-  claim whole.is_mirrored_for([local.partition()], fresh, local, vector)
-
-  prove every at, label in local.labels() {
-    if whole.owns(local.partition(), local.cells()[label.record]) {
-      whole.is_copy_of(whole.origin(local) + at, whole.origin(local) + at)
-    }
-  } by {
-    is_copy_in_the_whole(whole, local, at, local, at)
-  }
-}
-
-// A message does for its sender's cells what a refresh does.
-pub proof fn message_refreshes<T: Exact>(
-  whole: Layout,
-  stale: [T],
-  fresh: [T],
-  sender: LocalLayout,
-  source: [T],
-  receiver: LocalLayout,
-  before: [T],
-  after: [T],
-  heard: [Int],
-) {
-  require whole.is_refreshed(stale, fresh)
-    and whole.is_mirrored_for([sender.partition()], stale, sender, source)
-  require whole.is_mirrored_for(heard, fresh, receiver, before)
-  require whole.is_delivered(:whole_records, sender, source, receiver, before, after)
-  claim whole.is_mirrored_for(heard + [sender.partition()], fresh, receiver, after)
-
-  prove every at, label in receiver.labels() {
-    every from in 0..source.size {
-      cell = receiver.cells()[label.record]
-      if whole.owns(sender.partition(), cell) and sender.holds(from, cell, label.unknown) {
-        identical(source[from], fresh[whole.origin(receiver) + at])
-      }
-    }
-  } by {
-    is_copy_in_the_whole(whole, receiver, at, sender, from)
-  }
-}
-
-// Once a partition has heard from all of its neighbors, it has every value.
-pub proof fn nothing_is_left<T: Exact>(
-  whole: Layout,
-  values: [T],
-  local: LocalLayout,
-  vector: [T],
-  heard: [Int],
-) {
-  require whole.is_mirrored_for(heard, values, local, vector)
-  require heard.has(local.partition())
-    and every neighbor in local.neighbors() { heard.has(neighbor) }
-  claim whole.is_mirrored(values, local, vector)
-
-  prove every at, value in vector { identical(value, values[whole.origin(local) + at]) } by {
-    place = local.labels()[at].record
-    is_own_or_neighbors(whole, local, place, whole.owner_of(local.cells()[place]))
   }
 }
