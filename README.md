@@ -157,25 +157,11 @@ Notices and messages don't say which step, vector or model they're from. If your
 - **A stale vector of the right size** is accepted, as by a whole layout. If you update and forget to remap, its values are packed as if they were for the new fluids.
 
 ## Speed
-These times are for a black-oil simulation of 10 million cells and about 20 million values in 256 partitions, on four cores of an EPYC. In most steps 1 cell in 200 changes, and in every tenth 1 in 5. Its 50 steps take 5.8 s, or 9.5 s on one core. It peaks at 940 MB, of which about 150 MB is the layout.
-
-| Call | Mean time |
-|-|-:|
-| `Mesh.box` | 7 ms |
-| `Layout.new` | 94 ms |
-| `update` | 14 ms |
-| `apply` | 4 ms |
-| `apply_into` | 5 ms |
-| `exchanges` | 0.06 ms |
-| `refresh_copies` | 0.6 ms |
-| `offset` for all of a cell's unknowns, and reading them | 5 ns |
-| `offset_in` for a neighbor's pressure, and reading it | 3 ns |
+[bench/README.md](bench/README.md) has the times.
 
 On a large model, `Mesh.box`, `Layout.new`, `update`, `apply`, `apply_into` and `refresh_copies` use several cores, and give the same answers on any number. Set `STET_CORES` to limit that, as when each core already has a process of its own. `apply_into` allocates nothing below 131,072 values, and nor does `refresh_copies` below 16,384 copied cells. Above that, sharing the work takes a little, which doesn't grow with the model. `apply` may set aside up to a quarter of the vector if values move far. And if the vector outgrows its list, the list doubles its capacity as usual, so reserve room first if you have a limit on address space. `refresh_copies` is fastest if partitions that touch have numbers that are close together.
 
-A local layout takes 17 bytes for each of its cells and copies, and a little for its schema and its borders, whatever the size of the model. For one of those 256 partitions, `local` takes about 0.7 ms and `update` 0.1 ms. Packing for all of its neighbors takes 0.01 ms, and so does unpacking. One unknown's values have to be picked out cell by cell, so packing or unpacking pressures takes about twice as long as whole records do, and the saving is in what you carry. bench/processes.stet times those.
-
-To time it yourself, run `stet build bench/simulation.stet -o tmp/simulation` and then `tmp/simulation 500`. bench/unusual.stet times tiny and odd models, and bench/main.stet one whose changes are scattered at random.
+A local layout takes 17 bytes for each of its cells and copies, and a little for its schema and its borders, whatever the size of the model.
 
 ## What's proved
 These hold for a model of any size, and cover the code that runs on several cores. [Their limits](#where-the-proofs-stop) are below. core/meaning.stet, core/local_meaning.stet, core/local_laws.stet and core/unknown_laws.stet have the terms that the claims use, and proved.stet, proved_processes.stet and proved_unknowns.stet have the claims that span several calls.
