@@ -22,7 +22,8 @@
     not on the model's size or partition count.
 
 ## Other rules
-- Sections are in order of partition, and a partition may own nothing.
+- Sections are in order of partition, and a partition may own nothing. Its neighbors are listed in
+  rising order.
 - Interior cells are in order of their numbers. Boundary cells are ordered by the list of partitions
   that copy them, and then by number. Copies are in the same order as the records that they copy.
 - A value survives if its cell needs the same unknown before and after an update. An unknown that
@@ -33,9 +34,9 @@
   Touching goes both ways, and a repeated connection, or one from a cell to itself, has no effect.
 - A local layout refuses to make a notice or a message for a partition that doesn't exist, as for any
   other that isn't its neighbor. It doesn't panic.
-- A message of one unknown is refused whenever its fluids differ from the receiver's, since that's
-  how a process learns of a missed update. It's also refused if the receiver names another unknown,
-  even if it has no values.
+- A message of one unknown has the fluids of every cell that its receiver copies from its sender, and
+  a value for each that needs the unknown. It's refused whenever those fluids differ, even if that
+  doesn't affect its unknown, and whenever the receiver names another, even if it has no values.
 - A notice or a message with several faults is refused for the first of these: its receiver, its
   sender, being repeated, its unknown, its number of cells, its fluids, its number of values. A fault
   in the caller's own list or vector comes before those, and a missing notice comes last.
