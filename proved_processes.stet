@@ -68,11 +68,9 @@ fn update_process<T: Plain>(
 
   remap = model.update(fluids)
   remap.apply(edit values, defaults)
-  prove if is_ready { cluster.is_of(model) }
 
   var notices = List<Notice>()
-  for done, sender in process.senders {
-    invariant notices.size == done
+  for sender in process.senders {
     invariant if is_ready {
       every at, notice in notices {
         notice.sender == process.senders[at]

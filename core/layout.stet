@@ -221,6 +221,8 @@ pub inline fn Layout.offset_in(self, partition: Int, cell: Int, unknown: Int) ->
 
   offset = try @offset(cell, unknown)
   section = @offsets.sections[partition]
+
+  // The value is among a partition's owned ones just if that partition owns its cell.
   proof is_in_its_spans(self, partition, offset)
   if section.interior.start <= offset < section.boundary.end { return offset }
 

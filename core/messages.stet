@@ -95,6 +95,8 @@ pub fn LocalLayout.pack_into<T: Plain>(self, neighbor: Int, values: [T], edit me
     invariant message.fluids.size == (border.sent.get(done)?.to else border.sent_places.size)
     invariant @has_records(message.fluids, message.values, border.sent_places, values)
 
+    // The run ends within the layout, since its last place is one that the border sends.
+    prove border.sent_places[run.to + run.size - 1] == run.from + run.size - 1
     proof packs_a_run(self, values, border.sent_places, run, message.fluids, message.values)
     places = run.source()
     message.fluids.extend(@fluids[places.start..places.end])

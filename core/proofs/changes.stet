@@ -81,10 +81,6 @@ proof fn changes_a_record(
     and remap.new_size == earlier.new_size + change.schema.width(record.after)
     and remap.has_changed(earlier, change.schema, record.cell, record.before, record.after)
   claim change.is_remap(remap, first, record.slot + 1)
-
-  prove every at in change.new_starts()[record.slot]..change.new_starts()[record.slot + 1] {
-    change.new_labels()[at].record == record.slot
-  }
 }
 
 proof fn adds_a_resize(change: Change, resizes: [Resize], first: Int, resize: Resize) {

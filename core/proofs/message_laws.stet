@@ -100,7 +100,5 @@ proof fn copying_delivers<T: Exact>(
     from = sender.starts[original] + at - receiver.starts[label.record]
     prove sender.fluids[original] == receiver.fluids[label.record]
     prove sender.labels()[from].record == original
-    prove sender.holds(from, receiver.cells()[label.record], label.unknown)
-    prove identical(after[at], source[from])
   }
 }
