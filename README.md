@@ -93,12 +93,12 @@ These hold for a model of any size, when it's new and after any updates.
 - An accepted message never puts a value on another cell or unknown, even if either side has missed updates.
 
 **Refusals**
-- A refused call changes nothing, and a call is refused just for the reasons on this page. So no call in a step is refused if the processes are in step and your lists have the right sizes.
+- A refused call changes nothing. Apart from a model that's too large, a call is refused just for the reasons on this page. So no call in a step is refused if the processes are in step and your lists have the right sizes.
 - A model is never refused as too large while its cells plus twice its connections number fewer than 2^32, which covers any box of up to 613 million cells.
 
 ### What the proofs assume
 - They cover calls that return. Only a whole layout's `offset` and `offset_in`, and a local one's `offset_by_place`, are proved not to panic on valid arguments.
-- They assume that you make none of the [mistakes above](#mistakes-that-arent-noticed), except where they mention one, and that no owned value changes during a trade.
+- They assume that you make none of the [mistakes above](#mistakes-that-arent-noticed), except where they mention one, that notices and messages arrive as they were made, and that no owned value changes during a trade.
 - Those about values cover vectors of F64 and of u64, though other types use the same code. Stet counts all of F64's NaNs as one value, so keep a vector of u64 if you need a proof that tells them apart.
 - `Schema.new` is proved to follow this package's rules, such as black oil's, but not one of your own. Everything else is proved for any schema.
 - A parallel loop is proved as if its passes ran in order, which Stet promises gives the same result.
